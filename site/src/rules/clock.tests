@@ -1,0 +1,15 @@
+expect face(0) == "00:00" and face(245) == "04:05" and face(1441) == "00:01" and face(-1) == "23:59"
+
+expect moment(1439) == "23:59" and moment(1440) == "00:00 next day"
+expect moment(-5) == "23:55 the day before" and moment(2900) == "00:20, 2 days later"
+
+expect span(0) == "0 min" and span(59) == "59 min" and span(120) == "2 h"
+expect span(1565) == "26 h 5 min"
+
+expect read(" 4:05 ") == 245
+
+test "every time of day reads back" (time: TimeOfDay) { expect read(face(time)) == time }
+
+test "what isn't a time is refused" {
+  expect read(each("", "4", "24:00", "04:60", "4:5", "-1:00", "04:05:00", ":30", "ab:cd")) is none
+}

@@ -1,0 +1,50 @@
+// When one mirror copies from its source.
+import json { Json }
+import ./clock { day }
+
+// An interval divides the day, so that a mirror copies at the same times every day.
+pub type Interval = Int where 1 <= it <= day and day % it == 0
+
+// `start` is the first copy of the day. A copy ends by the time that the next one begins.
+pub data Schedule { interval: Interval, start: Int, duration: Int }
+  where 0 <= start < interval and 1 <= duration <= interval
+
+pub Schedule is Json
+
+pub spec fn Schedule.begins_at(self, minute: Int) -> Bool {
+  (minute - @start).floor_mod(@interval) == 0
+}
+
+// How long something that the source has from `ready` waits for the next copy to begin.
+pub fn Schedule.wait(self, ready: Int) -> Int {
+  claim 0 <= result < @interval
+  claim @begins_at(ready + result)
+  claim every minute in ready..ready + result { not @begins_at(minute) }
+
+  (@start - ready).floor_mod(@interval)
+}
+
+// A copy holds a connection from the minute that it begins, and frees it at the minute that it
+// ends.
+pub fn Schedule.is_copying(self, minute: Int) -> Bool {
+  claim result == any begin in minute - @duration + 1..=minute { @begins_at(begin) }
+
+  since_start = (minute - @start).floor_mod(@interval)
+  prove @begins_at(minute - since_start)
+  since_start < @duration
+}
+
+// The same schedule, shifted so that one of its copies begins at `minute`.
+pub fn Schedule.through(self, minute: Int) -> Schedule {
+  claim result.begins_at(minute)
+  claim result.interval == @interval and result.duration == @duration
+
+  Schedule { ..self, start: minute.floor_mod(@interval) }
+}
+
+// When each copy begins, from `from` until just before `to`.
+pub fn Schedule.starts(self, from: Int, to: Int) -> List<Int> {
+  var starts = List<Int>()
+  for minute in from + @wait(from)..to by @interval { starts.push(minute) }
+  starts
+}
