@@ -1,0 +1,17 @@
+// Random inputs for the tests, each repeatable from a seed.
+import random
+import ./schedule { Interval, Schedule }
+
+const intervals: List<Interval> = [15, 45, 60, 90, 120, 180, 240, 360, 480, 720, 1440]
+
+fn any_schedule(edit rng: random.Rng) -> Schedule {
+  interval = intervals[rng.below(intervals.size)]
+  longest = if rng.below(8) == 0 { interval } else { interval / 4 }
+  Schedule { interval, start: rng.below(interval), duration: 1 + rng.below(longest) }
+}
+
+pub fn route(seed: u16) -> List<Schedule> {
+  var rng = random.new(seed), schedules = List<Schedule>()
+  for _ in 0..1 + rng.below(4) { schedules.push(any_schedule(edit rng)) }
+  schedules
+}
