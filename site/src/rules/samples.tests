@@ -1,5 +1,6 @@
-// Random inputs for the tests, each repeatable from a seed.
+// Inputs for the tests. The random ones are repeatable from a seed.
 import random
+import ./network { Mirror, Name }
 import ./schedule { Interval, Schedule }
 
 const intervals: List<Interval> = [15, 45, 60, 90, 120, 180, 240, 360, 480, 720, 1440]
@@ -14,4 +15,14 @@ pub fn route(seed: u16) -> List<Schedule> {
   var rng = random.new(seed), schedules = List<Schedule>()
   for _ in 0..1 + rng.below(4) { schedules.push(any_schedule(edit rng)) }
   schedules
+}
+
+pub fn mirror(
+  name: Name,
+  source: Name,
+  interval: Interval = 60,
+  start: Int = 0,
+  duration: Int = 10,
+) -> Mirror {
+  Mirror { name, source, schedule: Schedule { interval, start, duration } }
 }

@@ -1,6 +1,6 @@
 // When one mirror copies from its source.
 import json { Json }
-import ./clock { day }
+import ./clock { TimeOfDay, day }
 
 // An interval divides the day, so that a mirror copies at the same times every day.
 pub type Interval = Int where 1 <= it <= day and day % it == 0
@@ -26,7 +26,7 @@ pub fn Schedule.wait(self, ready: Int) -> Int {
 
 // A copy holds a connection from the minute that it begins, and frees it at the minute that it
 // ends.
-pub fn Schedule.is_copying(self, minute: Int) -> Bool {
+pub fn Schedule.is_copying(self, minute: TimeOfDay) -> Bool {
   claim result == any begin in minute - @duration + 1..=minute { @begins_at(begin) }
 
   since_start = (minute - @start).floor_mod(@interval)

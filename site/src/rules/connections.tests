@@ -1,0 +1,28 @@
+import ./network { Mirror, Origin }
+import ./samples { mirror }
+
+fn under_limit(limit: Int?, mirrors: List<Mirror>) -> Network {
+  Network(Origin { name: "top", limit }, mirrors)
+}
+
+test "copies that run back to back share one connection" {
+  network = under_limit(1, [mirror("a", "top", start: 0), mirror("b", "top", start: 10)])
+  expect overloads(network).is_empty()
+  expect daily_load(network, "top").sum() == 24 * 20
+}
+
+test "one minute of overlap is over the limit" {
+  network = under_limit(1, [mirror("a", "top", start: 0), mirror("b", "top", start: 9)])
+  expect overloads(network) == [Overload { host: "top", limit: 1, peak: 2, at: 9 }]
+}
+
+test "an overlap across midnight counts" {
+  late = mirror("a", "top", interval: 1440, start: 1435)
+  early = mirror("b", "top", interval: 1440, start: 2)
+  expect overload(under_limit(1, [late, early]), "top")?.at == 2
+}
+
+test "only a host's own mirrors count, and only against a limit" {
+  expect overloads(under_limit(1, [mirror("a", "top"), mirror("b", "a"), mirror("c", "a")])) == []
+  expect overloads(under_limit(0, [mirror("a", "top")])).size == 1
+}

@@ -1,0 +1,146 @@
+// The tree of mirrors. A host is the origin or a mirror, and is known by its name.
+import json { Json }
+import ./schedule { Schedule }
+
+// Beyond this, the page would be too slow to use.
+pub const max_mirrors = 500
+
+pub type Name = Text where not it.is_empty()
+
+// How many mirrors may copy from a host at the same time.
+pub type Limit = Int where it >= 0
+
+pub data Origin { name: Name, limit: Limit? = none }
+
+pub data Mirror {
+  key name: Name,
+  source: Name,
+  schedule: Schedule,
+  limit: Limit? = none,
+  volunteer: Text = "",
+  is_locked: Bool = false,
+}
+
+pub type Network { pub readonly origin: Origin, pub readonly mirrors: List<Mirror> }
+  claim every mirror in @mirrors { mirror.name != @origin.name }
+  // allow(slow-guard): it's only read from the page's own storage, and has at most `max_mirrors`.
+  claim every later in 0..@mirrors.size {
+    every earlier in 0..later { @mirrors[earlier].name != @mirrors[later].name }
+  }
+  // Every mirror is fed from the origin, so there are no loops.
+  // allow(slow-guard): as above.
+  claim every mirror in @mirrors { find_line(@origin, @mirrors, mirror.name) is not none }
+
+pub Network is Json
+
+pub type Flaw = same_name(Text) | cut_off(Text) | too_many
+
+pub Flaw is Shown {
+  fn text(self) -> LogLine {
+    match self {
+      :same_name(name) => "There's already a server called {name}."
+      :cut_off(name) => "No release could reach {name}, since its sources don't lead to the origin."
+      :too_many => "This page holds up to {max_mirrors} mirrors."
+    }
+  }
+}
+
+pub fn Network.new(take origin: Origin, take mirrors: List<Mirror>) -> Network {
+  claim if succeeds { result.origin == origin and result.mirrors == mirrors }
+
+  if mirrors.size > max_mirrors { fail Flaw.too_many }
+  for at, mirror in mirrors {
+    if mirror.name == origin.name or mirrors[..at].any(it => it.name == mirror.name) {
+      fail Flaw.same_name(mirror.name)
+    }
+  }
+
+  for mirror in mirrors {
+    if find_line(origin, mirrors, mirror.name) is none { fail Flaw.cut_off(mirror.name) }
+  }
+
+  Network { origin, mirrors }
+}
+
+// Each mirror in `line` copies from the one before it, from the origin down to the host `name`.
+pub spec fn is_line(origin: Origin, mirrors: [Mirror], line: [Mirror], name: Str) -> Bool {
+  (every mirror in line { mirrors.has(mirror) })
+    and (every i in 1..line.size { line[i].source == line[i - 1].name })
+    and if line.is_empty() {
+      name == origin.name
+    } else {
+      line[0].source == origin.name and line[line.size - 1].name == name
+    }
+}
+
+fn find_line(origin: Origin, mirrors: [Mirror], name: Str) -> List<Mirror>? {
+  claim if result is some(line) { is_line(origin, mirrors, line, name) }
+
+  var line = List<Mirror>(), top: Text = name
+  while top != origin.name {
+    invariant every mirror in line { mirrors.has(mirror) }
+    invariant every i in 1..line.size { line[i].source == line[i - 1].name }
+    invariant if line.is_empty() {
+      top == name
+    } else {
+      line[0].source == top and line[line.size - 1].name == name
+    }
+
+    // A line that's longer than the list has gone round a loop.
+    if line.size == mirrors.size { return none }
+    mirror = try mirrors.first_where(it => it.name == top)
+    line.insert(0, mirror)
+    top = mirror.source
+  }
+
+  line
+}
+
+// The mirrors that a release passes through to reach this one, which comes last.
+pub fn Network.line_to(self, mirror: Mirror) -> List<Mirror> {
+  claim is_line(@origin, @mirrors, result, mirror.name)
+
+  find_line(@origin, @mirrors, mirror.name) else panic("the mirror is from another network")
+}
+
+pub fn Network.route_to(self, mirror: Mirror) -> List<Schedule> {
+  @line_to(mirror).map(it => it.schedule)
+}
+
+pub fn Network.mirror(self, name: Str) -> Mirror? { @mirrors.first_where(it => it.name == name) }
+
+pub fn Network.hosts(self) -> List<Name> { [@origin.name] + @mirrors.map(it => it.name) }
+
+pub fn Network.limit_of(self, host: Str) -> Limit? {
+  if host == @origin.name { @origin.limit } else { (try @mirror(host)).limit }
+}
+
+pub fn Network.fed_by(self, host: Str) -> List<Mirror> { @mirrors.filter(it => it.source == host) }
+
+// The hosts that a mirror could copy from without making a loop.
+pub fn Network.possible_sources(self, name: Str) -> List<Name> {
+  outside = @mirrors.filter(mirror => not @line_to(mirror).any(it => it.name == name))
+  [@origin.name] + outside.map(it => it.name)
+}
+
+pub fn Network.adding(self, mirror: Mirror) -> Network { Network(@origin, @mirrors + [mirror]) }
+
+// If the name changes, the mirrors that copied from the old one follow it.
+pub fn Network.replacing(self, name: Str, replacement: Mirror) -> Network {
+  mirrors = @mirrors.map(it => if it.name == name { replacement } else { it })
+  Network(@origin, redirect(mirrors, name, replacement.name))
+}
+
+pub fn Network.with_origin(self, origin: Origin) -> Network {
+  Network(origin, redirect(@mirrors, @origin.name, origin.name))
+}
+
+// The mirrors that copied from the removed one move up to its source.
+pub fn Network.without(self, removed: Mirror) -> Network {
+  others = @mirrors.filter(it => it.name != removed.name)
+  Network(@origin, redirect(others, removed.name, removed.source))
+}
+
+fn redirect(mirrors: [Mirror], from: Str, to: Name) -> List<Mirror> {
+  mirrors.map(it => if it.source == from { Mirror { ..it, source: to } } else { it })
+}

@@ -1,0 +1,56 @@
+import ./samples { mirror }
+
+fn family() -> Network {
+  Network(Origin { name: "top", limit: 2 }, [
+    mirror("leaf", "middle"),
+    Mirror { ..mirror("middle", "hub"), limit: 1 },
+    mirror("hub", "top"),
+    mirror("other", "top"),
+  ])
+}
+
+fn links(network: Network) -> Text { network.mirrors.map(it => "{it.source}>{it.name}").join(" ") }
+
+test "a line runs from the origin down, whatever the order of the list" {
+  expect family().line_to(family().mirrors[0]).map(it => it.name) == ["hub", "middle", "leaf"]
+}
+
+test "each host has its own limit" {
+  expect family().hosts().map(it => family().limit_of(it)) == [2, none, 1, none, none]
+}
+
+test "a name can't be used twice" {
+  expect family().adding(mirror("hub", "top")) fails Flaw.same_name("hub")
+  expect family().adding(mirror("top", "hub")) fails Flaw.same_name("top")
+  expect family().replacing("hub", mirror("leaf", "top")) fails Flaw.same_name("leaf")
+  expect family().with_origin(Origin { name: "hub" }) fails Flaw.same_name("hub")
+}
+
+test "a loop or a missing source is refused" {
+  expect family().replacing("hub", mirror("hub", "leaf")) fails Flaw.cut_off("leaf")
+  expect family().adding(mirror("new", "new")) fails Flaw.cut_off("new")
+  expect family().adding(mirror("new", "nowhere")) fails Flaw.cut_off("new")
+  expect family().possible_sources("middle") == ["top", "hub", "other"]
+}
+
+test "mirrors follow a source that is renamed" {
+  expect links(family().replacing("hub", mirror("core", "other")))
+    == "middle>leaf core>middle other>core top>other"
+  expect links(family().with_origin(Origin { name: "peak" }))
+    == "middle>leaf hub>middle peak>hub peak>other"
+}
+
+test "removing a mirror hands its mirrors to its source" {
+  expect links(family().without(family().mirrors[1])) == "hub>leaf top>hub top>other"
+}
+
+test "a network has a largest size" {
+  full = Network(Origin { name: "top" }, List.filled_by(max_mirrors, i => mirror("m{i}", "top")))
+  expect full.adding(mirror("extra", "top")) fails Flaw.too_many
+}
+
+test "saved text that has a loop isn't read" {
+  saved = json.encode(family())
+  expect json.try_decode<Network>(saved) == family()
+  expect json.try_decode<Network>(saved.replace(`"source":"hub"`, `"source":"leaf"`)) is none
+}
