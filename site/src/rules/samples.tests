@@ -1,6 +1,6 @@
 // Inputs for the tests. The random ones are repeatable from a seed.
 import random
-import ./network { Mirror, Name }
+import ./network { Limit, Mirror, Name, Network, Origin }
 import ./schedule { Interval, Schedule }
 
 const intervals: List<Interval> = [15, 45, 60, 90, 120, 180, 240, 360, 480, 720, 1440]
@@ -25,4 +25,26 @@ pub fn mirror(
   duration: Int = 10,
 ) -> Mirror {
   Mirror { name, source, schedule: Schedule { interval, start, duration } }
+}
+
+fn any_limit(edit rng: random.Rng) -> Limit? {
+  if rng.below(4) == 0 { none } else { 1 + rng.below(3) }
+}
+
+// The mirrors are listed in no order, some are locked, and some hosts may be over their limits.
+pub fn network(seed: u16, most_mirrors: Int = 7) -> Network {
+  var rng = random.new(seed), mirrors = List<Mirror>()
+  for number in 1..=1 + rng.below(most_mirrors) {
+    mirrors.push(Mirror {
+      name: "m{number}",
+      source: "m{rng.below(number)}",
+      schedule: any_schedule(edit rng),
+      limit: any_limit(edit rng),
+      volunteer: "v{rng.below(3)}",
+      is_locked: rng.below(4) == 0,
+    })
+  }
+
+  rng.shuffle(edit mirrors)
+  Network(Origin { name: "m0", limit: any_limit(edit rng) }, mirrors)
 }

@@ -1,0 +1,81 @@
+// A host as someone has typed it, in the form or in a row of a spreadsheet.
+import unicode
+import ./clock
+import ./network { Limit, Mirror, Name, Origin }
+import ./schedule { Interval, Schedule }
+
+pub data Entry {
+  name: Text = "",
+  source: Text = "",
+  interval: Text = "",
+  start: Text = "",
+  duration: Text = "",
+  limit: Text = "",
+  volunteer: Text = "",
+  is_locked: Bool = false,
+}
+
+pub table Mistake | message: Str {
+  name            | "Give it a name."
+  source          | "Say which server it copies from."
+  interval        | "The interval has to be a number of minutes that divides a day, such as 30, 240 or 1440."
+  start           | "The starting time has to be a time of day, such as 04:35."
+  duration        | "A copy has to take a whole number of minutes, from 1 up."
+  overlap         | "A copy can't take longer than the interval, or the next would begin before it ends."
+  limit           | "The connection limit has to be a whole number from 0 up, or blank for no limit."
+}
+
+pub fn from_origin(origin: Origin) -> Entry {
+  Entry { name: origin.name, limit: limit_text(origin.limit) }
+}
+
+pub fn from_mirror(mirror: Mirror) -> Entry {
+  Entry {
+    name: mirror.name,
+    source: mirror.source,
+    interval: "{mirror.schedule.interval}",
+    start: clock.face(mirror.schedule.start),
+    duration: "{mirror.schedule.duration}",
+    limit: limit_text(mirror.limit),
+    volunteer: mirror.volunteer,
+    is_locked: mirror.is_locked,
+  }
+}
+
+pub fn Entry.to_origin(self) -> Origin {
+  Origin { name: read_name(@name) else fail Mistake.name, limit: read_limit(@limit) }
+}
+
+pub fn Entry.to_mirror(self) -> Mirror {
+  Mirror {
+    name: read_name(@name) else fail Mistake.name,
+    source: read_name(@source) else fail Mistake.source,
+    schedule: @to_schedule(),
+    limit: read_limit(@limit),
+    volunteer: one_line(@volunteer),
+    is_locked: @is_locked,
+  }
+}
+
+// The starting time may be that of any copy in the day.
+pub fn Entry.to_schedule(self) -> Schedule {
+  interval = Interval.of(@interval.trim().to_int() else 0) else fail Mistake.interval
+  start = clock.read(@start) else fail Mistake.start
+  duration = @duration.trim().to_int() else fail Mistake.duration
+  if duration < 1 { fail Mistake.duration }
+  if duration > interval { fail Mistake.overlap }
+  Schedule { interval, start: start % interval, duration }
+}
+
+fn one_line(text: Str) -> Text { unicode.trim(text).words().list().join(" ") }
+
+fn read_name(text: Str) -> Name? { Name.of(one_line(text)) }
+
+fn read_limit(text: Str) -> Limit? {
+  if text.is_blank() { return none }
+  Limit.of(text.trim().to_int() else fail Mistake.limit) else fail Mistake.limit
+}
+
+fn limit_text(limit: Limit?) -> Text {
+  if limit is some(number) { "{number}" } else { "" }
+}

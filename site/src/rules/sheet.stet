@@ -1,0 +1,97 @@
+// A network as a CSV file, with a row for each host. The origin is the row that has no source.
+import csv
+import ./entry { Entry, Mistake }
+import ./network { Flaw, Mirror, Network, Origin }
+
+const needed_columns: List<Text> = ["name", "source", "interval", "start", "duration"]
+const columns: List<Text> = needed_columns + ["limit", "volunteer", "locked"]
+
+pub data Unreadable { reason: Text }
+
+pub fn write(network: Network) -> Text {
+  var writer = csv.Writer.for_people(',')
+  writer.write_row(columns)
+  for row in [entry.from_origin(network.origin)] + network.mirrors.map(entry.from_mirror) {
+    locked = if row.is_locked { "yes" } else { "" }
+    writer.write_row([
+      row.name,
+      row.source,
+      row.interval,
+      row.start,
+      row.duration,
+      row.limit,
+      row.volunteer,
+      locked,
+    ])
+  }
+
+  // Without this mark, Excel garbles accented names.
+  "\u{feff}{writer.take_text()}"
+}
+
+pub fn read(text: Str) -> Network {
+  read_rows(text) catch e {
+    match e {
+      Unreadable(problem) => fail problem
+      csv.ParseError(problem) => fail Unreadable { reason: "Line {problem.line} isn't valid CSV." }
+      Flaw(flaw) => fail Unreadable { reason: "{flaw}" }
+    }
+  }
+}
+
+fn read_rows(text: Str) -> Network {
+  var reader = csv.named_reader(text, csv.guess_separator(text))
+  reader.rename_columns(name => name.trim().lower_ascii())
+  if needed_columns.first_where(it => not reader.names.has(it)) is some(missing) {
+    fail Unreadable { reason: "The first line has no column called “{missing}”." }
+  }
+
+  var origin: Origin? = none, mirrors = List<Mirror>()
+  while reader.next() {
+    if reader.row.all(it => it.is_blank()) { continue }
+    row = read_entry(reader)
+    {
+      if origin is none and row.source.is_blank() {
+        origin = row.to_origin()
+      } else {
+        mirrors.push(row.to_mirror())
+      }
+    } catch mistake {
+      fail Unreadable { reason: "Line {reader.line}: {mistake.message}" }
+    }
+  }
+
+  top = origin else fail Unreadable { reason: "One row has to be the origin, with a blank source." }
+  Network(top, mirrors)
+}
+
+fn read_entry(reader: csv.Reader) -> Entry {
+  Entry {
+    name: cell(reader, "name"),
+    source: cell(reader, "source"),
+    interval: cell(reader, "interval"),
+    start: without_seconds(cell(reader, "start")),
+    duration: cell(reader, "duration"),
+    limit: cell(reader, "limit"),
+    volunteer: cell(reader, "volunteer"),
+    is_locked: read_lock(reader),
+  }
+}
+
+// A word that isn't known is refused, since guessing wrong would unlock a schedule.
+fn read_lock(reader: csv.Reader) -> Bool {
+  match cell(reader, "locked").trim().lower_ascii() {
+    "yes" | "true" => true
+    "no" | "false" | "" => false
+    else => fail Unreadable { reason: "Line {reader.line}: “locked” has to be yes, no or blank." }
+  }
+}
+
+// A spreadsheet may save 04:35 as 04:35:00.
+fn without_seconds(time: Str) -> Text {
+  if time.split(':').list().size == 3 { time.strip_suffix(":00") else time } else { time }
+}
+
+fn cell(reader: csv.Reader, column: Str) -> Text {
+  csv.unescape_formula(reader.get(column) else "")
+}

@@ -1,0 +1,62 @@
+import ./samples
+import ./schedule { Schedule }
+
+const heading = "name,source,interval,start,duration,limit,volunteer,locked\ntop,,,,,2,,\n"
+
+fn refusal(text: Str) -> Text {
+  _ = read(text) catch problem { return problem.reason }
+  "accepted"
+}
+
+test "what is written reads back" (seed: u16) {
+  expect read(write(samples.network(seed))) == samples.network(seed)
+}
+
+test "awkward names read back" {
+  name = each("=SUM(1)", "'quoted", "a,b;c", `say "hi"`, "São Paulo", "-1")
+  network =
+    Network(Origin { name: "top" }, [Mirror { ..samples.mirror(name, "top"), volunteer: name }])
+  expect read(write(network)) == network
+}
+
+test "a spreadsheet's habits are accepted" {
+  network =
+    read("Source; Name;Duration;Start;Interval\r\ntop; a ;20;14:20:00;240\r\n;;;;\r\n;top;;;\r\n")
+  expect network.origin == Origin { name: "top" }
+  expect network.mirrors == [
+    Mirror {
+      name: "a",
+      source: "top",
+      schedule: Schedule { interval: 240, start: 140, duration: 20 },
+    },
+  ]
+}
+
+test "a wrong row is named by its line" {
+  (row, mistake) = each(
+    (" ,top,60,00:00,10,,,", Mistake.name),
+    ("a,,60,00:00,10,,,", Mistake.source),
+    ("a,top,300,00:00,10,,,", Mistake.interval),
+    ("a,top,60,25:00,10,,,", Mistake.start),
+    ("a,top,60,00:00,0,,,", Mistake.duration),
+    ("a,top,60,00:00,1.5,,,", Mistake.duration),
+    ("a,top,60,00:00,61,,,", Mistake.overlap),
+    ("a,top,60,00:00,10,-1,,", Mistake.limit),
+  )
+  expect refusal(heading + row) == "Line 3: {mistake.message}"
+}
+
+test "a wrong file is refused with the reason" {
+  expect refusal("name,source\n") == "The first line has no column called “interval”."
+  expect refusal(heading.lines()[0]) == "One row has to be the origin, with a blank source."
+  expect refusal(heading + "a,top,60") == "Line 3 isn't valid CSV."
+  expect refusal(heading + "a,top,60,00:00,10,,,maybe")
+    == "Line 3: “locked” has to be yes, no or blank."
+  expect refusal(heading + "a,b,60,00:00,10,,,")
+    == "No release could reach a, since its sources don't lead to the origin."
+}
+
+test "no text makes the reader panic" (text: Text) {
+  _ = refusal(text)
+  _ = refusal(heading + text)
+}
