@@ -1,0 +1,79 @@
+// Where things go on the timeline, which has a lane for each mirror.
+import ./clock { day, hour }
+import ./report { Stop }
+import ./schedule { Schedule }
+
+const tick_steps: List<Int> = [
+  5,
+  10,
+  15,
+  30,
+  hour,
+  2 * hour,
+  3 * hour,
+  4 * hour,
+  6 * hour,
+  12 * hour,
+  day,
+]
+
+const most_ticks = 9
+
+// More copies than this can't be told apart in one lane.
+const most_copies = 150
+
+// A stretch of time, from `from` until just before `to`.
+pub data Stretch { from: Int, to: Int }
+
+pub fn Stretch.minutes(self) -> Int { @to - @from }
+
+// What to show of a release that takes up to `longest` to arrive. There's room before it for the
+// copies that just missed it, and room after for the last label.
+pub fn window(release: Int, longest: Int) -> Stretch {
+  reach = max(longest, 30)
+  Stretch { from: release - reach / 12, to: release + reach + reach / 8 }
+}
+
+// How far across the window a minute is.
+pub fn Stretch.percent(self, minute: Int) -> F64 { F64(minute - @from) * 100.0 / F64(@minutes()) }
+
+// The round times to label.
+pub fn Stretch.ticks(self) -> List<Int> {
+  step = tick_steps.first_where(it => @minutes() <= it * most_ticks)
+    else day * @minutes().ceil_div(day * most_ticks)
+  var ticks = List<Int>()
+  for minute in @from.ceil_div(step) * step..@to by step { ticks.push(minute) }
+  ticks
+}
+
+// The copies that show in the window, or one long band if there are too many to draw.
+pub fn Stretch.copies(self, schedule: Schedule) -> List<Stretch> {
+  if @minutes() > most_copies * schedule.interval { return [self] }
+  starts = schedule.starts(@from - schedule.duration + 1, @to)
+  starts.map(start => Stretch { from: start, to: start + schedule.duration })
+}
+
+// A line runs down from where a host gets the release to each mirror that it feeds.
+pub data Lane {
+  stop: Stop,
+  // When the lines that only pass through this lane do so, on their way to later ones.
+  passing: List<Int>,
+  has_next_sibling: Bool,
+}
+
+// A lane for each stop, by its mirror's name. Siblings are drawn in the order of their stops.
+pub fn lanes(origin: Str, stops: [Stop]) -> Map<Text, Lane> {
+  var found = Map<Text, Lane>()
+  add_lanes(edit found, stops, origin, [])
+  found
+}
+
+fn add_lanes(edit found: Map<Text, Lane>, stops: [Stop], source: Str, passing: [Int]) {
+  siblings = stops.filter(it => it.mirror.source == source)
+  for at, stop in siblings {
+    has_next_sibling = at + 1 < siblings.size
+    found[stop.mirror.name] = Lane { stop, passing, has_next_sibling }
+    below: List<Int> = if has_next_sibling { passing + [stop.hop.ready] } else { copy passing }
+    add_lanes(edit found, stops, stop.mirror.name, below)
+  }
+}

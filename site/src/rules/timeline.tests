@@ -1,0 +1,28 @@
+import ./network { Network, Origin }
+import ./samples { mirror }
+
+expect window(600, 240) == Stretch { from: 580, to: 870 }
+expect Stretch { from: 100, to: 300 }.percent(150) == 25.0
+expect Stretch { from: -70, to: 250 }.ticks() == [-60, 0, 60, 120, 180, 240]
+
+test "any window has a few ticks" (longest: u16) {
+  expect 2 <= window(0, longest).ticks().size <= most_ticks
+}
+
+test "a copy shows if any of it is in the window" {
+  hourly = Schedule { interval: 60, start: 0, duration: 10 }
+  expect Stretch { from: 9, to: 120 }.copies(hourly).map(it => it.from) == [0, 60]
+  expect Stretch { from: 10, to: 121 }.copies(hourly).map(it => it.to) == [70, 130]
+  expect Stretch { from: 0, to: 10_000 }.copies(hourly) == [Stretch { from: 0, to: 10_000 }]
+}
+
+test "a line passes the lanes between a source and its later mirrors" {
+  network = Network(Origin { name: "top" }, [
+    mirror("a", "top"), mirror("b", "top"), mirror("a1", "a"), mirror("a2", "a"), mirror("x", "a1"),
+    mirror("b1", "b"),
+  ])
+  found = lanes("top", report.stops(network, 30))
+  expect found.map(
+    (name, lane) => "{name} {lane.has_next_sibling} {lane.passing.map(it => "{it}").join(",")}"
+  ) == ["a true ", "a1 true 30", "x false 30,70", "a2 false 30", "b false ", "b1 false "]
+}
