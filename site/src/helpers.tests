@@ -1,0 +1,23 @@
+// What the page tests share.
+import json
+import test_tabs { BrowserTab, css, open_tab }
+import ./rules/sheet
+
+// Small enough to work out by hand. The hub finishes at 00:40, 04:40 and so on, five minutes after
+// the leaf has begun.
+pub const small = """
+  name,source,interval,start,duration,limit,volunteer,locked
+  top,,,,,1,,
+  hub,top,240,00:10,30,1,Ada,yes
+  leaf,hub,240,00:35,20,,Bo,
+  side,top,60,00:45,10,0,Cy,
+  """
+
+pub fn open_with(rows: Str) -> BrowserTab {
+  tab = open_tab("/")
+  tab.store(:local, "mirrors", json.encode(sheet.read(rows)))
+  tab.reload()
+  tab
+}
+
+pub fn pick(tab: BrowserTab, name: Str) { tab.click(css(".host .name", text: name)) }

@@ -1,0 +1,35 @@
+// Which host is being looked at, and which release is being traced.
+import ../rules/clock { TimeOfDay }
+import ../rules/report { Standing }
+import ./workspace
+
+// The worst and the best follow the selected mirror, and a time stays where it's put.
+pub type Choice = worst | best | at(TimeOfDay)
+
+var picked: Text? = none
+pub var choice = Choice.worst
+
+// Until a host is picked, or if that one has gone, it's the stalest mirror.
+pub live host: Text = if @picked is some(name) and workspace.network.hosts().has(name) {
+  name
+} else {
+  report.stalest(workspace.standings)?.mirror.name else workspace.network.origin.name
+}
+
+// This is none for the origin.
+pub live standing: Standing? = workspace.standings.first_where(it => it.mirror.name == @host)
+
+pub live release: TimeOfDay = match @choice {
+  :worst => @standing?.delays.worst.release else 0
+  :best => @standing?.delays.best.release else 0
+  :at(time) => time
+}
+
+pub fn select(name: Str) { @picked = name }
+
+pub fn choose(next: Choice) { @choice = next }
+
+pub fn show_worst(name: Str) {
+  select(name)
+  choose(:worst)
+}

@@ -1,0 +1,78 @@
+.timeline {
+  --names-width: 13.5rem;
+  --figures-width: 6.75rem;
+  padding: 0;
+  min-width: 0;
+}
+
+.release {
+  display: flex;
+  flex-wrap: wrap;
+  align-items: center;
+  gap: 0.5rem 1rem;
+  padding: 0.75rem 1rem;
+  border-bottom: 1px solid var(--border);
+}
+
+.release .time { display: flex; align-items: center; gap: 0.5rem; white-space: nowrap }
+.release .time input { width: auto }
+.release [type="range"] { flex: 1 1 8rem; width: auto }
+
+.chart { position: relative }
+.chart :global([role="tree"]) { border: 0; border-radius: 0; padding: 0; background: none }
+.chart :global([role="treeitem"]) { position: relative; height: 2.375rem; border-radius: 0 }
+
+.ruler {
+  display: flex;
+  justify-content: space-between;
+  padding: 0.5rem 1rem;
+  color: var(--muted-foreground);
+  font-size: 0.75rem;
+}
+
+.ticks {
+  position: absolute;
+  inset: 0 var(--figures-width) 0 var(--names-width);
+  pointer-events: none;
+}
+
+.tick { position: absolute; top: 1.875rem; bottom: 0; border-left: 1px solid var(--grid) }
+
+.tick span {
+  position: absolute;
+  top: -1.375rem;
+  translate: -50%;
+  font-variant-numeric: tabular-nums;
+}
+
+.host {
+  display: inline-flex;
+  align-items: center;
+  gap: 0.375rem;
+  max-width: max(2.5rem, var(--names-width) - 2rem - var(--depth) * 1rem);
+}
+
+.name { overflow: hidden; text-overflow: ellipsis; white-space: nowrap }
+.mark { display: flex; font-size: 0.8em }
+.mark:not(.danger) { color: var(--muted-foreground) }
+.worst { position: absolute; right: 1rem; top: 50%; translate: 0 -50%; font-size: 0.8125rem }
+
+.legend {
+  display: flex;
+  flex-wrap: wrap;
+  gap: 0.25rem 1.25rem;
+  margin: 0;
+  padding: 0.75rem 1rem;
+  border-top: 1px solid var(--border);
+  list-style: none;
+  color: var(--muted-foreground);
+  font-size: 0.75rem;
+}
+
+.legend li { display: flex; align-items: center; gap: 0.375rem; margin: 0 }
+.legend i { width: 1rem; height: 3px }
+.key-wait { background: var(--stale) }
+.key-miss { background: var(--missed) }
+.legend .key-carry, .legend .key-copy { height: 10px; border-radius: 3px }
+.key-carry { background: var(--fresh) }
+.key-copy { background: var(--idle) }

@@ -1,0 +1,136 @@
+// The tree of mirrors, with one release traced down it from left to right.
+import icons { Icon }
+import extra/tree_view
+import extra/viewers/trees
+import ../rules/clock
+import ../rules/network { Network }
+import ../rules/report
+import ../rules/timeline { Stretch }
+import ../state/focus
+import ../state/workspace
+import ./lane { MirrorLane, OriginLane }
+
+fn outline_of(network: Network) -> trees.Tree {
+  trees.from_records(
+    network.hosts(),
+    name => trees.Item { id: name, label: name, starts_open: true },
+    name => network.mirror(name)?.source,
+  )
+}
+
+pub view Timeline() {
+  live longest = report.stalest(workspace.standings)?.delays.worst.delay else 0
+  live window = timeline.window(focus.release, @longest)
+  live stops = report.stops(workspace.network, focus.release)
+  live lanes = timeline.lanes(workspace.network.origin.name, @stops)
+  live outline = outline_of(workspace.network)
+  live tree = tree_view.tree(
+    @outline,
+    selected: focus.host,
+    selects_branches: true,
+    on.select: focus.select(value),
+  )
+
+  <section class="timeline card" aria-label="Timeline">
+    <ReleasePicker/>
+    <div class="chart">
+      <Ruler window={@window}/>
+      <tree_view.Rows tree={@tree} label="Mirrors">
+        view row(it) {
+          <tree_view.TreeRow tree={@tree} row={it}>
+            <HostName name={it.id}/>
+            if @lanes.get(it.id) is some(found) {
+              <MirrorLane lane={found} window={@window} is_open={it.is_open == true}/>
+            } else {
+              <OriginLane window={@window} is_open={it.is_open == true}/>
+            }
+            <WorstDelay name={it.id}/>
+          </tree_view.TreeRow>
+        }
+      </tree_view.Rows>
+    </div>
+    <Legend/>
+  </section>
+}
+
+view ReleasePicker() {
+  <div class="release">
+    <label class="time">
+      "A release at"
+      <input
+        type="time"
+        value={clock.face(focus.release)}
+        on.change={if clock.read(value) is some(time) { focus.choose(:at(time)) }}
+      />
+    </label>
+    <input
+      type="range"
+      aria-label="Release time"
+      aria-valuetext={clock.face(focus.release)}
+      min="0"
+      max={clock.day - 1}
+      value={Int(focus.release)}
+      on.input={focus.choose(:at(clock.time_of_day(value)))}
+    />
+    if focus.standing is not none {
+      <div class="segmented" role="group" aria-label="Release to trace for {focus.host}">
+        <button aria-pressed={focus.choice == :worst} on.click={focus.choose(:worst)}>
+          "Worst case"
+        </button>
+        <button aria-pressed={focus.choice == :best} on.click={focus.choose(:best)}>
+          "Best case"
+        </button>
+      </div>
+    }
+  </div>
+}
+
+view Ruler(window: Stretch) {
+  <div class="ruler" aria-hidden="true">
+    <span>"Mirror"</span>
+    <span>"Worst delay"</span>
+    <div class="ticks">
+      for tick in window.ticks() {
+        <span class="tick" style.left="{window.percent(tick)}%">
+          <span>{clock.face(tick)}</span>
+        </span>
+      }
+    </div>
+  </div>
+}
+
+view HostName(name: Str) {
+  <span class="host">
+    <span class="name">{name}</span>
+    if workspace.network.mirror(name)?.is_locked == true {
+      <span class="mark" role="img" aria-label="Locked" data-tip="Locked">
+        <Icon name={icons.lock}/>
+      </span>
+    }
+    if workspace.overloads.any(it => it.host == name) {
+      <span
+        class="mark danger"
+        role="img"
+        aria-label="Over its limit"
+        data-tip="Over its connection limit"
+      >
+        <Icon name={icons.triangle_alert}/>
+      </span>
+    }
+  </span>
+}
+
+view WorstDelay(name: Str) {
+  if workspace.standings.first_where(it => it.mirror.name == name) is some(standing) {
+    <span class="worst number">{clock.span(standing.delays.worst.delay)}</span>
+  }
+}
+
+view Legend() {
+  <ul class="legend">
+    <li><i class="key-wait"></i>"Waiting for its next copy"</li>
+    <li><i class="key-miss"></i>"Waiting after a near miss"</li>
+    <li><i class="key-carry"></i>"The copy that brings the release"</li>
+    <li><i class="key-copy"></i>"Other copies"</li>
+  </ul>
+}

@@ -1,0 +1,56 @@
+import test_tabs { BrowserTab, css }
+import ../helpers { open_with, pick, small }
+
+with test_tabs
+
+fn arrivals(tab: BrowserTab) -> List<Text> {
+  tab.texts(css(".arrival")).map(text => text.words().list().last() else "")
+}
+
+test "it begins with the stalest mirror's worst release" {
+  tab = open_with(small)
+  expect tab.texts(css(".worst")) == ["4 h 29 min", "8 h 44 min", "1 h 9 min"]
+  expect tab.texts(css("[aria-selected=true] .name")) == ["leaf"]
+  expect arrivals(tab) == ["00:11", "04:40", "08:55", "00:55"]
+  expect tab.count(css(".missed")) == 2
+  expect tab.texts(css("[data-mirror=leaf] .miss")) == ["missed by 5 min"]
+}
+
+test "the worst and best cases follow the selection, and a chosen time stays" {
+  tab = open_with(small)
+  pick(tab, "side")
+  expect arrivals(tab) == ["00:46", "04:40", "08:55", "01:55"]
+  tab.click("Best case")
+  expect arrivals(tab) == ["00:45", "04:40", "08:55", "00:55"]
+  tab.type("Release time", "1210")
+  pick(tab, "hub")
+  expect arrivals(tab) == ["20:10", "20:40", "00:55", "20:55"]
+  tab.type("A release at", "20:11")
+  tab.press("tab")
+  expect arrivals(tab) == ["20:11", "00:40", "04:55", "20:55"]
+}
+
+// The minutes at which each of these begins and ends, measured against the ruler on the screen.
+fn drawn(tab: BrowserTab, selector: Str) -> List<(Int, Int)> {
+  ticks = tab.bounding_boxes(css(".tick"))
+  expect tab.texts(css(".tick"))[..2] == ["00:00", "02:00"]
+  (zero, per_minute) = (ticks[0].x, (ticks[1].x - ticks[0].x) / 120.0)
+  tab.bounding_boxes(css(selector)).map(box => {
+    (from, to) = ((box.x - zero) / per_minute, (box.x + box.width - zero) / per_minute)
+    (from.round().to_int_clamped(-999, 999), to.round().to_int_clamped(-999, 999))
+  })
+}
+
+test "bars are drawn at their times" {
+  tab = open_with(small)
+  expect drawn(tab, ".wait") == [(11, 250), (280, 515), (11, 45)]
+  expect drawn(tab, ".carry") == [(250, 280), (515, 535), (45, 55)]
+  expect drawn(tab, "[data-mirror=leaf] .copy") == [(35, 55), (275, 295), (515, 535)]
+  expect drawn(tab, "[data-mirror=leaf] .branch").map(((from, to)) => (from + to) / 2) == [11, 280]
+}
+
+test "locked mirrors and hosts over their limits are marked" {
+  tab = open_with(small.replace("00:45", "00:39"))
+  expect tab.texts(css(".host:has([aria-label=Locked])")) == ["hub"]
+  expect tab.texts(css(".host:has([aria-label='Over its limit'])")) == ["top"]
+}
