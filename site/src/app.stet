@@ -1,5 +1,7 @@
 import icons { Icon }
 import widgets/tooltips
+import ./views/inspector { Inspector }
+import ./views/summary { Summary }
 import ./views/timeline { Timeline }
 
 view Page() {
@@ -11,7 +13,8 @@ view Page() {
       </hgroup>
     </header>
     <main>
-      <Timeline/>
+      <Summary/>
+      <div class="trace"><Timeline/><Inspector/></div>
     </main>
     <tooltips.Tooltips/>
   </div>

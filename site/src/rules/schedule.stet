@@ -48,3 +48,9 @@ pub fn Schedule.starts(self, from: Int, to: Int) -> List<Int> {
   for minute in from + @wait(from)..to by @interval { starts.push(minute) }
   starts
 }
+
+// Such as "every 4 h from 00:35".
+pub fn Schedule.rhythm(self) -> Text {
+  if @interval == day { return "daily at {clock.face(@start)}" }
+  "every {clock.span(@interval)} from {clock.face(@start)}"
+}

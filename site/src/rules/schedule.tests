@@ -14,3 +14,6 @@ test "a copy that began before midnight still holds its connection after it" {
 expect four_hourly.through(14 * 60 + 20).start == 140
 expect four_hourly.starts(-10, 470) == [-10, 230]
 expect Interval.of(90) is not none and Interval.of(300) is none and Interval.of(0) is none
+
+expect four_hourly.rhythm() == "every 4 h from 03:50"
+expect Schedule { ..four_hourly, interval: 1440 }.rhythm() == "daily at 03:50"

@@ -15,7 +15,7 @@
 }
 
 .release .time { display: flex; align-items: center; gap: 0.5rem; white-space: nowrap }
-.release .time input { width: auto }
+.release .time input { width: 4.25rem; text-align: center; font-variant-numeric: tabular-nums }
 .release [type="range"] { flex: 1 1 8rem; width: auto }
 
 .chart { position: relative }

@@ -58,7 +58,8 @@ view ReleasePicker() {
     <label class="time">
       "A release at"
       <input
-        type="time"
+        size="5"
+        autocomplete="off"
         value={clock.face(focus.release)}
         on.change={if clock.read(value) is some(time) { focus.choose(:at(time)) }}
       />

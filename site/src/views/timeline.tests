@@ -12,7 +12,7 @@ test "it begins with the stalest mirror's worst release" {
   expect tab.texts(css(".worst")) == ["4 h 29 min", "8 h 44 min", "1 h 9 min"]
   expect tab.texts(css("[aria-selected=true] .name")) == ["leaf"]
   expect arrivals(tab) == ["00:11", "04:40", "08:55", "00:55"]
-  expect tab.count(css(".missed")) == 2
+  expect tab.count(css(".lane.missed")) == 2
   expect tab.texts(css("[data-mirror=leaf] .miss")) == ["missed by 5 min"]
 }
 

@@ -1,0 +1,54 @@
+.inspector { padding: 0; min-width: 0; overflow-wrap: anywhere }
+header, section { padding: 0.875rem 1rem }
+section { font-size: 0.8125rem; border-top: 1px solid var(--border) }
+h2 { margin: 0; font-size: 1.125rem }
+h3 { margin-bottom: 0.625rem; font-size: 0.875rem }
+.about { margin: 0.25rem 0 0; font-size: 0.8125rem }
+
+.cases { display: grid; grid-template-columns: 1fr 1fr; gap: 0.5rem; margin-bottom: 0.875rem }
+
+.case {
+  display: grid;
+  justify-content: start;
+  gap: 0;
+  padding: 0.375rem 0.625rem;
+  border: 1px solid var(--border);
+  border-radius: var(--radius);
+  line-height: 1.35;
+  text-align: start;
+}
+
+.case strong { font-size: 1.125rem }
+.case small { color: var(--muted-foreground) }
+
+.case[aria-pressed="true"] {
+  border-color: var(--fresh);
+  background: color-mix(in srgb, var(--fresh) 9%, transparent);
+}
+
+.journey { margin: 0; padding: 0; list-style: none; font-size: 0.8125rem }
+
+.journey li {
+  position: relative;
+  display: grid;
+  margin: 0 0 0 4px;
+  padding: 0 0 0.625rem 0.875rem;
+  border-left: 2px solid var(--branch);
+}
+
+.journey li:last-child { padding-bottom: 0; border-color: transparent }
+
+.journey li::before {
+  content: "";
+  position: absolute;
+  top: 0;
+  left: -6px;
+  width: 10px;
+  height: 10px;
+  border-radius: 50%;
+  background: var(--fresh);
+}
+
+.journey .missed::before { background: var(--missed) }
+.journey strong { margin-top: -0.3em }
+.journey small { color: var(--muted-foreground); font-size: inherit }

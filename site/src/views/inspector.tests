@@ -1,0 +1,53 @@
+import test_tabs { css }
+import ../helpers { open_with, pick, small }
+
+with test_tabs
+
+test "it explains the worst case step by step" {
+  tab = open_with(small)
+  expect tab.texts(css(".about"))
+    == ["Copies from hub every 4 h from 00:35, taking 20 min. Run by Bo."]
+  expect tab.texts(css(".case > *"))
+    == ["Worst", "8 h 44 min", "if released at 00:11", "Best", "4 h 45 min", "if released at 00:10"]
+  expect tab.is_visible("The 00:11 release takes 8 h 44 min")
+  expect tab.texts(css(".journey li > *")) == [
+    "hub has it at 04:40",
+    "It began a copy at 00:10, 1 min too soon, so it waits 3 h 59 min for its 04:10 copy.",
+    "leaf has it at 08:55",
+    "It began a copy at 04:35, 5 min too soon, so it waits 3 h 55 min for its 08:35 copy.",
+  ]
+}
+
+test "it tells of no wait, a plain wait and the next day" {
+  tab = open_with(small)
+  pick(tab, "hub")
+  tab.click(css(".case:last-child"))
+  expect tab.texts(css(".journey small")) == ["No wait: its 00:10 copy begins as top gets it."]
+  tab.type("Release time", "1380")
+  expect tab.texts(css(".journey li > *"))
+    == ["hub has it at 00:40 next day", "It waits 1 h 10 min for its 00:10 copy."]
+}
+
+test "the chart of delays has a tooth for each copy, and picks a release while it's pressed" {
+  tab = open_with(small.replace("240", "720"))
+  expect tab.attribute(css(".delays polygon"), "points")
+    == "0,0 0,775 10,765 11,1484 730,765 731,1484 1439,776 1439,0"
+  plot = css(".delays .plot")
+  width = tab.bounding_box(plot).width
+  tab.point_at(plot, width / 2.0, 20.0)
+  tab.pointer_down()
+  expect tab.value("A release at") == "12:00"
+  tab.point_at(plot, width + 10.0, 20.0)
+  tab.pointer_up()
+  tab.point_at(plot, 5.0, 20.0)
+  expect tab.value("A release at") == "23:59"
+}
+
+test "a host shows its connections through the day" {
+  tab = open_with(small.replace("240,00:10", "1440,00:10").replace("60,00:45", "720,00:39"))
+  expect tab.count(css(".loads")) == 0
+  pick(tab, "top")
+  expect tab.texts(css(".loads.over figcaption")) == ["Up to 2 copies at once, with a limit of 1."]
+  expect tab.attribute(css(".loads polygon"), "points")
+    == "0,0 10,0 10,1 39,1 39,2 40,2 40,1 49,1 49,0 759,0 759,1 769,1 769,0"
+}

@@ -1,0 +1,25 @@
+import test_tabs { css }
+import ../helpers { open_with, pick, small }
+
+with test_tabs
+
+test "the headline figures" {
+  tab = open_with(small)
+  expect tab.texts(css(".summary dd")) == [
+    "8 h 44 min",
+    "to leaf, for a release at 00:11",
+    "4 h 47 min",
+    "over 3 mirrors",
+    "All kept",
+    "at every minute of the day",
+  ]
+  pick(tab, "side")
+  tab.click("Best case")
+  tab.click("leaf, for a release at 00:11")
+  expect tab.is_visible("The 00:11 release takes 8 h 44 min")
+}
+
+test "an exceeded limit is named" {
+  tab = open_with(small.replace("00:45", "00:39"))
+  expect tab.texts(css(".summary dd"))[4..] == ["1 exceeded", "top allows 1, and has 2 at 00:39"]
+}
