@@ -1,21 +1,46 @@
 import icons { Icon }
+import widgets/shortcuts
+import widgets/toasts
 import widgets/tooltips
+import ./state/editor
+import ./state/workspace
+import ./views/host_form { HostForm }
+import ./views/toolbar { Toolbar }
 import ./views/inspector { Inspector }
 import ./views/summary { Summary }
 import ./views/timeline { Timeline }
 
+type Action = undo | redo
+
+const commands = [
+  shortcuts.Command { id: Action.undo, label: "Undo", keys: "mod+z" },
+  shortcuts.Command { id: Action.redo, label: "Redo", keys: "mod+shift+z" },
+]
+
+fn run(chosen: Action) {
+  match chosen {
+    :undo => workspace.step_back()
+    :redo => workspace.step_forward()
+  }
+}
+
 view Page() {
-  <div class="app">
+  var listener = shortcuts.Listener()
+
+  <div class="app" on.keydown={if @listener.press(event, commands) is some(chosen) { run(chosen) }}>
     <header class="masthead">
       <hgroup>
         <h1><Icon name={icons.timer_reset}/>"How Stale Is That Mirror"</h1>
         <p>"Find the longest that a release can take to reach each mirror, then shorten it."</p>
       </hgroup>
+      <Toolbar/>
     </header>
     <main>
       <Summary/>
       <div class="trace"><Timeline/><Inspector/></div>
     </main>
+    if editor.form is some(opened) { <HostForm opened={opened}/> }
+    <toasts.ToastList/>
     <tooltips.Tooltips/>
   </div>
 }

@@ -1,6 +1,7 @@
 // What the page tests share.
 import json
 import test_tabs { BrowserTab, css, open_tab }
+import ./rules/network { Network }
 import ./rules/sheet
 
 // Small enough to work out by hand. The hub finishes at 00:40, 04:40 and so on, five minutes after
@@ -21,3 +22,9 @@ pub fn open_with(rows: Str) -> BrowserTab {
 }
 
 pub fn pick(tab: BrowserTab, name: Str) { tab.click(css(".host .name", text: name)) }
+
+// The saved network, as the rows of a CSV file.
+pub fn rows(tab: BrowserTab) -> List<Text> {
+  saved = json.decode<Network>(tab.stored(:local, "mirrors") else "")
+  sheet.write(saved).lines()[1..].map(line => Text(line))
+}

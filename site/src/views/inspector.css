@@ -1,5 +1,5 @@
 .inspector { padding: 0; min-width: 0; overflow-wrap: anywhere }
-header, section { padding: 0.875rem 1rem }
+header, section { display: block; margin: 0; padding: 0.875rem 1rem }
 section { font-size: 0.8125rem; border-top: 1px solid var(--border) }
 h2 { margin: 0; font-size: 1.125rem }
 h3 { margin-bottom: 0.625rem; font-size: 0.875rem }
@@ -52,3 +52,6 @@ h3 { margin-bottom: 0.625rem; font-size: 0.875rem }
 .journey .missed::before { background: var(--missed) }
 .journey strong { margin-top: -0.3em }
 .journey small { color: var(--muted-foreground); font-size: inherit }
+
+.actions { display: flex; flex-wrap: wrap; gap: 0.375rem; margin-top: 0.625rem }
+.actions .danger { margin-inline-start: auto }

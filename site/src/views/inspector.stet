@@ -1,5 +1,9 @@
 // All about the selected host.
+import icons { Icon }
+import widgets/toasts
 import ../rules/clock
+import ../rules/network { Mirror }
+import ../state/editor
 import ../rules/report { Standing, Stop }
 import ../rules/route { Case }
 import ../state/focus { Choice }
@@ -19,6 +23,7 @@ pub view Inspector() {
           "The origin, where releases are published."
         }
       </p>
+      <Actions/>
     </header>
     if focus.standing is some(standing) {
       <section>
@@ -38,6 +43,39 @@ pub view Inspector() {
       </section>
     }
   </aside>
+}
+
+view Actions() {
+  <div class="actions">
+    <button class="small" on.click={editor.open(focus.host)}>
+      <Icon name={icons.pencil}/>"Edit"
+    </button>
+    <button class="small" on.click={editor.add_under(focus.host)}>
+      <Icon name={icons.plus}/>"Add a mirror"
+    </button>
+    if focus.standing?.mirror is some(mirror) {
+      <button class="small" on.click={workspace.set_locked(mirror, not mirror.is_locked)}>
+        if mirror.is_locked { "Unlock" } else { "Lock" }
+      </button>
+      // The second half of a double click would remove the next mirror that's shown.
+      <button
+        class="small ghost icon danger"
+        aria-label="Remove {mirror.name}"
+        data-tip="Remove"
+        on.click={if event.click_count < 2 { remove(mirror) }}
+      >
+        <Icon name={icons.trash_2}/>
+      </button>
+    }
+  </div>
+}
+
+fn remove(mirror: Mirror) {
+  feeds_others = not workspace.network.fed_by(mirror.name).is_empty()
+  workspace.change_to(workspace.network.without(mirror))
+  focus.select(mirror.source)
+  moved = if feeds_others { " Its mirrors now copy from {mirror.source}." } else { "" }
+  toasts.show("Removed {mirror.name}.{moved}")
 }
 
 view CaseButton(label: Str, extreme: Case, choice: Choice) {

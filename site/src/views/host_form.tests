@@ -1,0 +1,108 @@
+import test_tabs { BrowserTab, css, open_tab }
+import ../helpers { open_with, pick, rows, small }
+
+with test_tabs
+
+fn problem(tab: BrowserTab) -> List<Text> { tab.texts(css("form [role=alert]")) }
+
+test "a mirror is added under the selected one, and is still there after a reload" {
+  tab = open_with(small)
+  pick(tab, "hub")
+  tab.click("Add a mirror")
+  tab.type("Name", " twig ")
+  tab.type("Volunteer", "Di")
+  tab.type("Every", "2 h")
+  tab.type("Starting at (UTC)", "14:45")
+  expect tab.texts(css("#start-hint")) == ["Copies at 00:45, 02:45, 04:45…"]
+  tab.type("Minutes per copy", "7")
+  tab.type("Connection limit", "3")
+  tab.click("Save")
+  expect tab.texts(css(".inspector h2")) == ["twig"]
+  expect tab.texts(css(".case strong")) == ["4 h 41 min", "42 min"]
+  tab.reload()
+  expect tab.texts(css(".host .name")) == ["top", "hub", "leaf", "twig", "side"]
+  expect rows(tab).last() == "twig,hub,120,00:45,7,3,Di,"
+}
+
+test "a mistake keeps the form open with what was typed, and changes nothing" {
+  tab = open_with(small)
+  tab.click("Add a mirror")
+  tab.click("Save")
+  expect problem(tab) == ["Give it a name."]
+  tab.type("Name", "hub")
+  expect problem(tab) == []
+  tab.click("Save")
+  expect problem(tab) == ["There's already a server called hub."]
+  tab.type("Minutes per copy", "241")
+  tab.click("Save")
+  expect problem(tab)[0].starts_with("A copy can't take longer")
+  expect tab.value("Name") == "hub"
+  tab.press("escape")
+  expect tab.is_disabled("Undo")
+  tab.click("Add a mirror")
+  expect tab.value("Name") == "" and problem(tab) == []
+}
+
+test "an edit changes the delays, and can be undone and redone" {
+  tab = open_with(small)
+  tab.click("Edit")
+  tab.type("Starting at (UTC)", "00:40")
+  tab.click("Save")
+  expect tab.texts(css(".worst"))[1] == "4 h 49 min"
+  tab.click("Undo")
+  expect tab.texts(css(".worst"))[1] == "8 h 44 min" and tab.is_disabled("Undo")
+  tab.press("ctrl+shift+z")
+  expect tab.texts(css(".worst"))[1] == "4 h 49 min" and tab.is_disabled("Redo")
+  tab.press("ctrl+z")
+  expect tab.texts(css(".worst"))[1] == "8 h 44 min"
+}
+
+test "saving an untouched form changes nothing, even with an unusual interval" {
+  tab = open_with(small.replace("240,00:10", "48,00:10"))
+  pick(tab, each("top", "hub"))
+  tab.click("Edit")
+  tab.click("Save")
+  expect tab.count(css("form")) == 0 and tab.is_disabled("Undo")
+}
+
+test "a mirror can't be put under itself, and renaming a source keeps its mirrors" {
+  tab = open_with(small)
+  pick(tab, "hub")
+  tab.click("Edit")
+  expect tab.texts(css("form select option"))[..3] == ["top", "side", "5 min"]
+  tab.type("Name", "core")
+  tab.click("Save")
+  pick(tab, "top")
+  tab.click("Edit")
+  tab.type("Name", "peak")
+  tab.type("Connection limit", "")
+  tab.click("Save")
+  expect rows(tab) == [
+    "peak,,,,,,,", "core,peak,240,00:10,30,1,Ada,yes", "leaf,core,240,00:35,20,,Bo,",
+    "side,peak,60,00:45,10,0,Cy,",
+  ]
+}
+
+test "a mirror is unlocked and removed, and its mirrors move up" {
+  tab = open_with(small)
+  pick(tab, "hub")
+  tab.click("Unlock")
+  expect rows(tab)[1] == "hub,top,240,00:10,30,1,Ada,"
+  tab.click("Remove hub")
+  expect tab.is_visible("Removed hub. Its mirrors now copy from top.")
+  expect rows(tab)[1..] == ["leaf,top,240,00:35,20,,Bo,", "side,top,60,00:45,10,0,Cy,"]
+  expect tab.texts(css(".inspector h2")) == ["top"]
+}
+
+test "two tabs at once don't undo or bring back each other's work" {
+  first = open_with(small)
+  second = open_tab("/")
+  first.click("Lock")
+  first.click("Edit")
+  second.click("Remove leaf")
+  first.click("Save")
+  expect problem(first) == ["This mirror has been renamed or removed in another tab."]
+  first.click("Cancel")
+  expect first.is_disabled("Undo")
+  expect first.texts(css(".host .name")) == ["top", "hub", "side"]
+}
