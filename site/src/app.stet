@@ -3,6 +3,7 @@ import widgets/shortcuts
 import widgets/toasts
 import widgets/tooltips
 import ./state/editor
+import ./state/shift
 import ./state/workspace
 import ./views/host_form { HostForm }
 import ./views/toolbar { Toolbar }
@@ -10,17 +11,19 @@ import ./views/inspector { Inspector }
 import ./views/summary { Summary }
 import ./views/timeline { Timeline }
 
-type Action = undo | redo
+type Action = undo | redo | cancel_drag
 
 const commands = [
   shortcuts.Command { id: Action.undo, label: "Undo", keys: "mod+z" },
   shortcuts.Command { id: Action.redo, label: "Redo", keys: "mod+shift+z" },
+  shortcuts.Command { id: Action.cancel_drag, label: "Cancel a drag", keys: "escape" },
 ]
 
 fn run(chosen: Action) {
   match chosen {
     :undo => workspace.step_back()
     :redo => workspace.step_forward()
+    :cancel_drag => shift.cancel()
   }
 }
 

@@ -135,6 +135,14 @@ pub fn Network.with_origin(self, origin: Origin) -> Network {
   Network(origin, redirect(@mirrors, @origin.name, origin.name))
 }
 
+// The mirror is listed just before the one called `before`, or else last.
+pub fn Network.moving(self, moved: Mirror, source: Name, before: Str?) -> Network {
+  var others = @mirrors.filter(it => it.name != moved.name)
+  position = others.find_where(it => before == it.name) else others.size
+  others.insert(position, Mirror { ..moved, source })
+  Network(@origin, others)
+}
+
 // The mirrors that copied from the removed one move up to its source.
 pub fn Network.without(self, removed: Mirror) -> Network {
   others = @mirrors.filter(it => it.name != removed.name)

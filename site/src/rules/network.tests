@@ -40,6 +40,13 @@ test "mirrors follow a source that is renamed" {
     == "middle>leaf hub>middle peak>hub peak>other"
 }
 
+test "a mirror moves to a place among its new siblings" {
+  expect links(family().moving(family().mirrors[0], "top", "other"))
+    == "hub>middle top>hub top>leaf top>other"
+  expect links(family().moving(family().mirrors[0], "top", none))
+    == "hub>middle top>hub top>other top>leaf"
+}
+
 test "removing a mirror hands its mirrors to its source" {
   expect links(family().without(family().mirrors[1])) == "hub>leaf top>hub top>other"
 }

@@ -1,7 +1,7 @@
 // Where things go on the timeline, which has a lane for each mirror.
 import ./clock { day, hour }
 import ./report { Stop }
-import ./schedule { Schedule }
+import ./schedule { Interval, Schedule }
 
 const tick_steps: List<Int> = [
   5,
@@ -75,5 +75,16 @@ fn add_lanes(edit found: Map<Text, Lane>, stops: [Stop], source: Str, passing: [
     found[stop.mirror.name] = Lane { stop, passing, has_next_sibling }
     below: List<Int> = if has_next_sibling { passing + [stop.hop.ready] } else { copy passing }
     add_lanes(edit found, stops, stop.mirror.name, below)
+  }
+}
+
+// Where a copy that's dragged to `minute` lands. Within `reach` of the moment that its source is
+// ready, it lands on exactly that, and otherwise on a round five minutes.
+pub fn snap(minute: Int, ready: Int, interval: Interval, reach: Int) -> Int {
+  past_ready = (minute - ready).floor_mod(interval)
+  if min(past_ready, interval - past_ready) <= reach {
+    ready
+  } else {
+    (minute + 2).floor_div(5) * 5
   }
 }

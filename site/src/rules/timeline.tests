@@ -26,3 +26,8 @@ test "a line passes the lanes between a source and its later mirrors" {
     (name, lane) => "{name} {lane.has_next_sibling} {lane.passing.map(it => "{it}").join(",")}"
   ) == ["a true ", "a1 true 30", "x false 30,70", "a2 false 30", "b false ", "b1 false "]
 }
+
+test "a dragged copy lands on its source's finish if that's near, or else on a round time" {
+  (dropped, landed) = each((44, 41), (38, 41), (283, 41), (45, 45), (37, 35), (-3, -5))
+  expect snap(dropped, 41, 240, 3) == landed
+}

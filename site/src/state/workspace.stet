@@ -8,32 +8,48 @@ import ../rules/report
 
 var history = undo.History<Network>.new(max_steps: 200)
 
-// Undo would otherwise erase what another tab has done.
-live saved =
-  storage.slot("mirrors", Example.worldwide.network(), on.outside_change: @history.clear())
+// A change that shows but isn't saved yet, as in the middle of a drag.
+var trial: Network? = none
 
-pub live network = @saved.value
+live saved = storage.slot("mirrors", Example.worldwide.network(), on.outside_change: give_way())
+
+pub live network = @trial else @saved.value
 pub live standings = report.standings(@network)
 pub live overloads = connections.overloads(@network)
 pub live can_undo = @history.can_undo()
 pub live can_redo = @history.can_redo()
 
-pub fn change_to(next: Network) {
-  if next == @network { return }
-  @history.record(@network)
+// Undo, or keeping a trial, would erase what another tab has just done.
+fn give_way() {
+  @history.clear()
+  drop_trial()
+}
+
+pub fn change_to(take next: Network) {
+  drop_trial()
+  if next == @saved.value { return }
+  @history.record(@saved.value)
   @saved.set(next)
 }
+
+pub fn try_out(next: Network) { @trial = next }
+
+pub fn keep_trial() { change_to(@network) }
+
+pub fn drop_trial() { @trial = none }
 
 pub fn set_locked(mirror: Mirror, is_locked: Bool) {
   change_to(@network.replacing(mirror.name, Mirror { ..mirror, is_locked }))
 }
 
 pub fn step_back() {
+  drop_trial()
   var restored = copy @network
   if @history.undo(edit restored) { @saved.set(restored) }
 }
 
 pub fn step_forward() {
+  drop_trial()
   var restored = copy @network
   if @history.redo(edit restored) { @saved.set(restored) }
 }

@@ -7,7 +7,15 @@
   font-variant-numeric: tabular-nums;
 }
 
-.lane > span { position: absolute; top: 50%; translate: 0 -50%; white-space: nowrap }
+.lane[data-mirror] { cursor: ew-resize; touch-action: pan-y; user-select: none }
+
+.lane > span {
+  pointer-events: none;
+  position: absolute;
+  top: 50%;
+  translate: 0 -50%;
+  white-space: nowrap;
+}
 
 .copy, .carry { height: 14px; min-width: 2px; border-radius: 3px }
 .copy { background: var(--idle) }

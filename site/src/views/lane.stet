@@ -2,6 +2,7 @@
 import ../rules/clock
 import ../rules/timeline { Lane, Stretch }
 import ../state/focus
+import ../state/shift
 
 pub view OriginLane(window: Stretch, is_open: Bool) {
   <span class="lane">
@@ -17,7 +18,19 @@ pub view MirrorLane(lane: Lane, window: Stretch, is_open: Bool) {
   hop = lane.stop.hop
   missed_by = lane.stop.missed_by()
 
-  <span class="lane" data-mirror={lane.stop.mirror.name} class.missed={missed_by is not none}>
+  <span
+    class="lane"
+    data-mirror={lane.stop.mirror.name}
+    class.missed={missed_by is not none}
+    on.pointerdown={
+      // The tree would take this as the start of dragging the whole row.
+      event.stop_propagation()
+      if event.button == 0 { shift.grab(lane.stop, window, event) }
+    }
+    on.pointermove={shift.pull(event)}
+    on.pointerup={shift.let_go()}
+    on.pointercancel={shift.cancel()}
+  >
     for other in window.copies(lane.stop.mirror.schedule) key other.from {
       <Bar
         window={window}

@@ -70,6 +70,7 @@
 }
 
 .legend li { display: flex; align-items: center; gap: 0.375rem; margin: 0 }
+.legend .hint { flex-basis: 100% }
 .legend i { width: 1rem; height: 3px }
 .key-wait { background: var(--stale) }
 .key-miss { background: var(--missed) }

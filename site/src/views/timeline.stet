@@ -1,7 +1,10 @@
 // The tree of mirrors, with one release traced down it from left to right.
 import icons { Icon }
 import extra/tree_view
+import extra/tree_view/movable
 import extra/viewers/trees
+import widgets/toasts
+import ../state/shift
 import ../rules/clock
 import ../rules/network { Network }
 import ../rules/report
@@ -18,9 +21,18 @@ fn outline_of(network: Network) -> trees.Tree {
   )
 }
 
+fn nest(move: movable.Move) {
+  source = move.parent else return toasts.show(
+    "Every mirror has to be somewhere under {workspace.network.origin.name}."
+  )
+
+  mirror = workspace.network.mirror(move.id) else return
+  workspace.change_to(workspace.network.moving(mirror, source, move.before))
+}
+
 pub view Timeline() {
   live longest = report.stalest(workspace.standings)?.delays.worst.delay else 0
-  live window = timeline.window(focus.release, @longest)
+  live window = shift.held_window else timeline.window(focus.release, @longest)
   live stops = report.stops(workspace.network, focus.release)
   live lanes = timeline.lanes(workspace.network.origin.name, @stops)
   live outline = outline_of(workspace.network)
@@ -35,19 +47,17 @@ pub view Timeline() {
     <ReleasePicker/>
     <div class="chart">
       <Ruler window={@window}/>
-      <tree_view.Rows tree={@tree} label="Mirrors">
-        view row(it) {
-          <tree_view.TreeRow tree={@tree} row={it}>
-            <HostName name={it.id}/>
-            if @lanes.get(it.id) is some(found) {
-              <MirrorLane lane={found} window={@window} is_open={it.is_open == true}/>
-            } else {
-              <OriginLane window={@window} is_open={it.is_open == true}/>
-            }
-            <WorstDelay name={it.id}/>
-          </tree_view.TreeRow>
+      <movable.Movable tree={@tree} label="Mirrors" into_leaves on.move={nest(value)}>
+        view text(row) {
+          <HostName name={row.id}/>
+          if @lanes.get(row.id) is some(found) {
+            <MirrorLane lane={found} window={@window} is_open={row.is_open == true}/>
+          } else {
+            <OriginLane window={@window} is_open={row.is_open == true}/>
+          }
+          <WorstDelay name={row.id}/>
         }
-      </tree_view.Rows>
+      </movable.Movable>
     </div>
     <Legend/>
   </section>
@@ -133,5 +143,6 @@ view Legend() {
     <li><i class="key-miss"></i>"Waiting after a near miss"</li>
     <li><i class="key-carry"></i>"The copy that brings the release"</li>
     <li><i class="key-copy"></i>"Other copies"</li>
+    <li class="hint">"Drag a lane to shift its schedule, or a name to change its source."</li>
   </ul>
 }

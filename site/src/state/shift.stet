@@ -1,0 +1,65 @@
+// Dragging a mirror's lane sideways to shift its schedule.
+import ../rules/network { Mirror }
+import ../rules/report { Stop }
+import ../rules/timeline { Stretch }
+import ./focus
+import ./workspace
+
+// A shorter move is a click.
+const least_pixels = 4.0
+const snap_pixels = 4.0
+
+// The stop and the window are as they were when the lane was grabbed.
+data Drag {
+  stop: Stop,
+  window: Stretch,
+  from_x: F64,
+  minutes_per_pixel: F64,
+  has_moved: Bool = false,
+}
+
+var drag: Drag? = none
+
+// The timeline keeps its scale during a drag, though the delays change.
+pub live held_window: Stretch? = @drag?.window
+
+pub fn grab(stop: Stop, window: Stretch, pointer: PointerEvent) {
+  cancel()
+  minutes_per_pixel = F64(window.minutes()) / pointer.width
+  @drag = Drag { stop, window, from_x: pointer.client_x, minutes_per_pixel }
+}
+
+pub fn pull(pointer: PointerEvent) {
+  held = @drag else return
+  pixels = pointer.client_x - held.from_x
+  if not held.has_moved and pixels.abs() < least_pixels { return }
+  mirror = workspace.network.mirror(held.stop.mirror.name) else return cancel()
+
+  // The worst release would otherwise change, and take the whole picture with it.
+  focus.choose(:at(focus.release))
+  focus.select(mirror.name)
+  @drag = Drag { ..held, has_moved: true }
+
+  start = timeline.snap(
+    held.stop.hop.began + held.minutes_in(pixels),
+    held.stop.hop.ready,
+    mirror.schedule.interval,
+    held.minutes_in(snap_pixels),
+  )
+  shifted = Mirror { ..mirror, schedule: mirror.schedule.through(start) }
+  workspace.try_out(workspace.network.replacing(mirror.name, shifted))
+}
+
+pub fn let_go() {
+  @drag = none
+  workspace.keep_trial()
+}
+
+pub fn cancel() {
+  @drag = none
+  workspace.drop_trial()
+}
+
+fn Drag.minutes_in(self, pixels: F64) -> Int {
+  (pixels * @minutes_per_pixel).round().to_int() else 0
+}
