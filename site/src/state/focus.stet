@@ -10,7 +10,7 @@ var picked: Text? = none
 pub var choice = Choice.worst
 
 // Until a host is picked, or if that one has gone, it's the stalest mirror.
-pub live host: Text = if @picked is some(name) and workspace.network.hosts().has(name) {
+pub live host: Text = if @picked is some(name) and workspace.network.hosts().any(it => it == name) {
   name
 } else {
   report.stalest(workspace.standings)?.mirror.name else workspace.network.origin.name

@@ -1,0 +1,105 @@
+// What a suggestion may do. The search only proposes, and nothing is shown unless it's a Plan.
+import ./clock { TimeOfDay, day }
+import ./connections { is_over_limit, load }
+import ./network { Mirror, Network }
+import ./route
+
+pub type Plan { pub readonly before: Network, pub readonly after: Network }
+  claim changes_only_what_it_may(@before, @after)
+  claim finds_free_connections(@before, @after)
+  claim if keeps_limits(@before) { slows_no_mirror(@before, @after) }
+
+// A locked mirror stays just as it is. Of any other, only the source and the start may change.
+spec fn changes_only_what_it_may(before: Network, after: Network) -> Bool {
+  after.origin == before.origin
+    and after.mirrors.size == before.mirrors.size
+    and every i, was in before.mirrors {
+      now = after.mirrors[i]
+      if was.is_locked {
+        now == was
+      } else {
+        now.name == was.name
+          and now.volunteer == was.volunteer
+          and now.limit == was.limit
+          and not now.is_locked
+          and now.schedule.interval == was.schedule.interval
+          and now.schedule.duration == was.schedule.duration
+      }
+    }
+}
+
+// Whenever a mirror that was changed is copying, its source is within its limit.
+spec fn finds_free_connections(before: Network, after: Network) -> Bool {
+  every i, now in after.mirrors {
+    now == before.mirrors[i] or every minute in 0..day {
+      if now.schedule.is_copying(minute) { not is_over_limit(after, now.source, minute) }
+    }
+  }
+}
+
+spec fn keeps_limits(network: Network) -> Bool {
+  every host in network.hosts() {
+    every minute in 0..day { not is_over_limit(network, host, minute) }
+  }
+}
+
+spec fn slows_no_mirror(before: Network, after: Network) -> Bool {
+  every i, now in after.mirrors {
+    route.delays(after.route_to(now)).worst.delay
+      <= route.delays(before.route_to(before.mirrors[i])).worst.delay
+  }
+}
+
+pub fn Plan.checked(before: Network, after: Network) -> Plan? {
+  claim (result is not none)
+    == (changes_only_what_it_may(before, after)
+      and finds_free_connections(before, after)
+      and (not keeps_limits(before) or slows_no_mirror(before, after)))
+  claim if result is some(plan) { plan.before == before and plan.after == after }
+
+  if after.origin != before.origin or after.mirrors.size != before.mirrors.size { return none }
+  for i, was in before.mirrors {
+    now = after.mirrors[i]
+    if now != was and not (may_become(was, now) and has_connection(after, now)) { return none }
+  }
+
+  if connections.overloads(before).is_empty() and slows_a_mirror(before, after) { return none }
+  Plan { before, after }
+}
+
+fn may_become(was: Mirror, now: Mirror) -> Bool {
+  moved = Mirror { ..was, source: now.source, schedule: was.schedule.through(now.schedule.start) }
+  not was.is_locked and now == moved
+}
+
+fn has_connection(network: Network, mirror: Mirror) -> Bool {
+  claim result == every minute in 0..day {
+    if mirror.schedule.is_copying(minute) { not is_over_limit(network, mirror.source, minute) }
+  }
+
+  limit = network.limit_of(mirror.source) else return true
+  for minute, count in connections.daily_load(network, mirror.source) {
+    if count > limit and mirror.schedule.is_copying(minute) { return false }
+  }
+
+  true
+}
+
+fn slows_a_mirror(before: Network, after: Network) -> Bool {
+  require after.mirrors.size == before.mirrors.size
+  claim result == not slows_no_mirror(before, after)
+
+  for i, now in after.mirrors {
+    was = route.delays(before.route_to(before.mirrors[i]))
+    if route.delays(after.route_to(now)).worst.delay > was.worst.delay { return true }
+  }
+
+  false
+}
+
+// The harm to avoid is a refused connection. No plan takes a host over its limit, or further over.
+pub proof fn never_adds_to_an_overload(plan: Plan, host: Str, minute: TimeOfDay) {
+  claim if is_over_limit(plan.after, host, minute) {
+    load(plan.after, host, minute) <= load(plan.before, host, minute)
+  }
+}

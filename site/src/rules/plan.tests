@@ -1,0 +1,38 @@
+import ./network { Origin }
+import ./samples { mirror }
+
+const hub = Mirror { ..mirror("hub", "top"), is_locked: true }
+const leaf = mirror("leaf", "hub", start: 30)
+
+fn under_top(mirrors: List<Mirror>) -> Network {
+  Network(Origin { name: "top", limit: 1 }, mirrors)
+}
+
+fn is_accepted(before: List<Mirror>, after: List<Mirror>) -> Bool {
+  Plan.checked(under_top(before), under_top(after)) is not none
+}
+
+test "a better start or a better source is accepted, as is no change" {
+  better = each(leaf, mirror("leaf", "hub", start: 10), mirror("leaf", "top", start: 10))
+  expect is_accepted([hub, leaf], [hub, better])
+}
+
+test "a locked mirror can't be shifted, even for the better" {
+  expect not is_accepted([hub, leaf], [Mirror { ..hub, schedule: hub.schedule.through(20) }, leaf])
+}
+
+test "a plan can't take a busy connection, slow a mirror or change anything else" {
+  worse = each(
+    mirror("leaf", "top", start: 9),
+    mirror("leaf", "hub", start: 31),
+    mirror("leaf", "hub", start: 30, duration: 5),
+    mirror("leaf", "hub", interval: 30),
+    Mirror { ..leaf, limit: 3 },
+  )
+  expect not is_accepted([hub, leaf], [hub, worse])
+  expect not is_accepted([hub, leaf], [hub])
+}
+
+test "a mirror may be slowed to get a host back under its limit" {
+  expect is_accepted([hub, mirror("leaf", "top")], [hub, leaf])
+}
