@@ -1,0 +1,16 @@
+import ../rules/samples
+
+test "a schedule fits just when a connection is free at each minute of it" (seed: u16) {
+  schedules = samples.route(seed)
+  (newcomer, others, limit) = (schedules[0], schedules[1..], each(0, 1, 2))
+  var is_free = true
+  for minute in 0..day {
+    if newcomer.is_copying(minute) and others.count(it => it.is_copying(minute)) >= limit {
+      is_free = false
+    }
+  }
+
+  expect fits(newcomer, stretches(others, limit)) == is_free
+}
+
+expect stretches([Schedule { interval: 60, start: 0, duration: 60 }], none) == []

@@ -1,0 +1,110 @@
+// A network that the search is rearranging. Hosts are numbered, and the origin is 0. A mirror can
+// be lifted out, which cuts off those under it until it's put back somewhere.
+import ../rules/network { Network }
+import ../rules/schedule { Schedule }
+import ../rules/timeline { Stretch }
+import ./busy
+import ./waves { Wave }
+
+pub const origin = 0
+
+pub data Place { source: Int, schedule: Schedule }
+
+pub data Host {
+  limit: Int?,
+  // This is none for the origin, and for a mirror that's lifted out.
+  place: Place? = none,
+  fed: List<Int> = [],
+  busy: Frozen<List<Stretch>>,
+  // This is none while no release can reach the host.
+  waves: Frozen<List<Wave>>? = none,
+  worst: Int = 0,
+}
+
+pub type Draft { pub readonly hosts: List<Host> }
+
+pub fn Draft.new(network: Network) -> Draft {
+  names = network.hosts()
+  var draft = Draft {
+    hosts: names.map(name => {
+      limit: Int? = network.limit_of(name)
+      Host { limit, busy: Frozen.of(busy.stretches([], limit)) }
+    }),
+  }
+
+  draft.hosts[origin].waves = Frozen.of(waves.at_origin)
+  for at, mirror in network.mirrors {
+    source = names.find(mirror.source) else panic("a network has every source")
+    draft.put(at + 1, Place { source, schedule: mirror.schedule })
+  }
+
+  draft
+}
+
+pub fn Draft.place_of(self, mirror: Int) -> Place {
+  @hosts[mirror].place else panic("only a mirror that's in the tree has a place")
+}
+
+pub fn Draft.put(edit self, mirror: Int, place: Place) {
+  @hosts[mirror].place = place
+  @hosts[place.source].fed.push(mirror)
+  @count_connections(place.source)
+  @spread(mirror)
+}
+
+pub fn Draft.lift(edit self, mirror: Int) {
+  source = copy @place_of(mirror).source
+  @hosts[mirror].place = none
+  @hosts[source].fed.retain(it => it != mirror)
+  @count_connections(source)
+  if @hosts[mirror].waves is not none { @spread(mirror) }
+}
+
+// Whether the mirror's source is over its limit during any of its copies.
+pub fn Draft.is_crowded(self, mirror: Int) -> Bool {
+  place = @place_of(mirror)
+  source = @hosts[place.source]
+  others = source.fed.filter(it => it != mirror).map(it => @place_of(it).schedule)
+  not busy.fits(place.schedule, busy.stretches(others, source.limit))
+}
+
+// The mirrors under a host, nearest first.
+pub fn Draft.under(self, host: Int) -> List<Int> {
+  var found = @hosts[host].fed, done = 0
+  while done < found.size {
+    found.extend(@hosts[found[done]].fed)
+    done += 1
+  }
+
+  found
+}
+
+// The hosts that a release passes through on its way to a mirror, nearest first.
+pub fn Draft.above(self, mirror: Int) -> List<Int> {
+  var found = List<Int>(), host = mirror
+  while @hosts[host].place is some(place) {
+    found.push(place.source)
+    host = place.source
+  }
+
+  found
+}
+
+fn Draft.count_connections(edit self, host: Int) {
+  schedules = @hosts[host].fed.map(it => @place_of(it).schedule)
+  @hosts[host].busy = Frozen.of(busy.stretches(schedules, @hosts[host].limit))
+}
+
+// Works out again when releases reach a mirror and those under it.
+fn Draft.spread(edit self, top: Int) {
+  for mirror in [top] + @under(top) {
+    arriving = @arriving_at(mirror)
+    @hosts[mirror].worst = if arriving is some(found) { waves.worst_delay(found) } else { 0 }
+    @hosts[mirror].waves = arriving
+  }
+}
+
+fn Draft.arriving_at(self, mirror: Int) -> Frozen<List<Wave>>? {
+  place = try @hosts[mirror].place
+  Frozen.of(waves.pass_on(try @hosts[place.source].waves, place.schedule))
+}
