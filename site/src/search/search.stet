@@ -1,0 +1,92 @@
+// Looks for better starts and sources. It lifts a few mirrors out, puts each back in its best
+// place, and keeps the result if that's better. So it finds good plans, but not always the best.
+import ../rules/network { Mirror, Network }
+import ../rules/plan { Plan }
+import ./draft { Draft }
+import ./goal { Goal, Options }
+import ./placing
+
+const most_rounds = 6
+const most_rivals = 4
+const most_followers = 10
+
+// The work comes in small steps, so that the page can stay responsive.
+pub type Search {
+  network: Network,
+  goal: Goal,
+  draft: Draft,
+  // The mirrors that this round has yet to visit, with the next one last.
+  waiting: List<Int> = [],
+  pub readonly round: Int = 0,
+  has_improved: Bool = true,
+}
+
+pub fn Search.new(network: Network, options: Options) -> Search {
+  Search { network, goal: Goal(network, options), draft: Draft(network) }
+}
+
+// Tries to improve one mirror's place. Returns false once there's nothing more to try.
+pub fn Search.step(edit self) -> Bool {
+  if @waiting.is_empty() and @has_improved and @round < most_rounds {
+    @waiting = @draft.under(draft.origin).filter(it => @goal.may_move(it)).reversed()
+    @round += 1
+    @has_improved = false
+  }
+
+  mirror = @waiting.pop() else return false
+  @try_moving([mirror])
+  if not @draft.hosts[mirror].fed.is_empty() { @try_moving(@with_followers([mirror])) }
+  for rival in @rivals(mirror) { @try_moving(@with_followers([mirror, rival])) }
+  true
+}
+
+pub fn Search.plan(self) -> Plan {
+  names = @network.hosts()
+  mirrors = List.filled_by(@network.mirrors.size, at => {
+    place = @draft.place_of(at + 1)
+    Mirror { ..@network.mirrors[at], source: names[place.source], schedule: place.schedule }
+  })
+
+  after = Network(@network.origin, mirrors) catch _ { panic("the search made a loop") }
+  Plan.checked(@network, after) else panic("the search broke a rule")
+}
+
+// A mirror is only ever put where there's a free connection. So if one of these was crowded, the
+// move eases an overload, which matters more than any delay.
+fn Search.try_moving(edit self, mirrors: [Int]) {
+  var trial = copy @draft
+  for mirror in mirrors { trial.lift(mirror) }
+  for at, mirror in mirrors {
+    weight = 1 + mirrors[at + 1..].count(it => @draft.above(it).has(mirror))
+    trial.put(mirror, placing.best_place(@goal, trial, mirror, weight) else return)
+  }
+
+  if @goal.total_cost(trial) < @goal.total_cost(@draft)
+      or mirrors.any(it => @draft.is_crowded(it)) {
+    @draft = trial
+    @has_improved = true
+  }
+}
+
+// Moving a mirror may only pay if those under it move too. A crowded one is left out, since it may
+// have nowhere to go, which would spoil the whole move.
+fn Search.with_followers(self, leaders: [Int]) -> List<Int> {
+  var group: List<Int> = copy leaders
+  for leader in leaders {
+    free = @draft.under(leader).filter(it => @goal.may_move(it) and not group.has(it))
+    group.extend(free[..min(free.size, most_followers)].filter(it => not @draft.is_crowded(it)))
+  }
+
+  group
+}
+
+// A few mirrors that hold connections which this one could use. Each round takes different ones.
+fn Search.rivals(self, mirror: Int) -> List<Int> {
+  above = @draft.above(mirror)
+  sources = if @goal.options.may_change_sources { above[..] } else { above[..1] }
+  limited = sources.filter(it => @draft.hosts[it].limit is not none)
+  all = limited
+    .flat_map(it => @draft.hosts[it].fed)
+    .filter(it => it != mirror and @goal.may_move(it))
+  List.filled_by(min(all.size, most_rivals), i => all[((@round - 1) * most_rivals + i) % all.size])
+}

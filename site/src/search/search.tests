@@ -1,0 +1,102 @@
+import ./busy
+import ../examples { Example }
+import ../rules/connections
+import ../rules/network { Origin }
+import ../rules/report
+import ../rules/samples { mirror }
+
+fn suggest(network: Network, options: Options = Options {}) -> Network {
+  var search = Search(network, options)
+  while search.step() {}
+  search.plan().after
+}
+
+fn total(network: Network) -> Int { report.standings(network).sum(it => it.delays.worst.delay) }
+
+fn places(network: Network) -> List<Text> {
+  network.mirrors.map(it => "{it.source} {it.schedule.start}")
+}
+
+fn locked(unlocked: Mirror) -> Mirror { Mirror { ..unlocked, is_locked: true } }
+
+fn under_top(limit: Int?, mirrors: List<Mirror>) -> Network {
+  Network(Origin { name: "top", limit }, mirrors)
+}
+
+const same_sources = Options { may_change_sources: false }
+
+test "a mirror is shifted to begin as its source finishes" {
+  network = under_top(1, [locked(mirror("hub", "top")), mirror("leaf", "hub", start: 5)])
+  expect places(suggest(network, options: same_sources)) == ["top 0", "hub 10"]
+}
+
+test "if that mirror is locked, its source is shifted to finish in time" {
+  network = under_top(1, [mirror("hub", "top"), locked(mirror("leaf", "hub", start: 5))])
+  expect places(suggest(network)) == ["top 55", "hub 5"]
+}
+
+test "mirrors take turns at one connection, and the quicker goes first" {
+  network = under_top(1, [
+    Mirror { ..locked(mirror("hub", "top", interval: 240)), limit: 1 },
+    mirror("slow", "hub", interval: 240, start: 100, duration: 40),
+    mirror("quick", "hub", interval: 240, start: 200),
+  ])
+  expect places(suggest(network, options: same_sources)) == ["top 0", "hub 20", "hub 10"]
+}
+
+test "a mirror leaves a slow source, but not for one that feeds none" {
+  daily = locked(mirror("daily", "top", interval: 1440, start: 1400))
+  full = locked(mirror("hourly", "top", duration: 55))
+  leaf = mirror("leaf", "daily", start: 30)
+  expect places(suggest(under_top(1, [daily, full, leaf])))[2] == "hourly 55"
+  expect suggest(under_top(1, [daily, Mirror { ..full, limit: 0 }, leaf])).mirrors[2].source
+    == "daily"
+}
+
+test "a small gain is only asked for when every minute counts" {
+  network = under_top(1, [locked(mirror("hub", "top")), mirror("leaf", "hub", start: 11)])
+  expect suggest(network, options: same_sources) == network
+  expect places(suggest(network, options: Options { ..same_sources, effort: :all_out }))[1]
+    == "hub 10"
+}
+
+test "overloads are cleared, unless the locks or the limits rule that out" {
+  expect connections.overloads(suggest(Example.rush_hour.network())).is_empty()
+  stuck = under_top(1, [locked(mirror("a", "top")), locked(mirror("b", "top"))])
+  expect suggest(stuck) == stuck
+  expect suggest(under_top(0, [mirror("a", "top")])) == under_top(0, [mirror("a", "top")])
+  expect suggest(under_top(1, [])).mirrors.is_empty()
+}
+
+// `plan` panics if the search breaks a rule, so this shows that the search keeps them by itself.
+test "any network gets a plan" (seed: u16, options: Options) {
+  before = samples.network(seed)
+  after = suggest(before, options: options)
+  if not options.may_change_sources {
+    expect after.mirrors.map(it => it.source) == before.mirrors.map(it => it.source)
+  }
+
+  if connections.overloads(before).is_empty() and after != before {
+    expect total(after) < total(before)
+  }
+}
+
+// The search only tries a few starts at each source. This tries them all.
+test "no one move would improve a small plan" {
+  var search = Search(samples.network(u16(each(0..25)), most_mirrors: 4), Options {})
+  while search.step() {}
+  found = search.goal.total_cost(search.draft)
+  for moved in search.draft.under(draft.origin).filter(it => search.goal.may_move(it)) {
+    var lifted = copy search.draft
+    lifted.lift(moved)
+    usual = search.draft.place_of(moved).schedule
+    for source, host in lifted.hosts {
+      for start in 0..usual.interval {
+        if host.waves is none or not busy.fits(usual.through(start), host.busy) { continue }
+        var trial = copy lifted
+        trial.put(moved, draft.Place { source, schedule: usual.through(start) })
+        expect search.goal.total_cost(trial) >= found
+      }
+    }
+  }
+}
