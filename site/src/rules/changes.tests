@@ -1,0 +1,53 @@
+import ./network { Network, Origin }
+import ./samples { mirror }
+
+fn run_by(volunteer: Text, host: Mirror) -> Mirror { Mirror { ..host, volunteer } }
+
+fn messages(before: List<Mirror>, after: List<Mirror>) -> List<Text> {
+  top = Origin { name: "top", limit: 1 }
+  plan = Plan.checked(Network(top, before), Network(top, after)) else panic("the plan is refused")
+  by_volunteer(outcomes(plan)).map(it => it.message())
+}
+
+const hub = run_by("Ada", mirror("hub", "top"))
+
+test "a volunteer gets one list for all their mirrors, and a new source hears of it" {
+  before = [
+    hub,
+    run_by("Bo", mirror("a", "hub", start: 5)),
+    run_by("bo", mirror("b", "a", start: 10)),
+  ]
+  after = [
+    hub,
+    run_by("Bo", mirror("a", "hub", start: 10)),
+    run_by("bo", mirror("b", "hub", start: 10)),
+  ]
+  expect messages(before, after) == [
+    """
+      Changes for Bo
+
+      a
+      - Start every 1 h from 00:10 UTC instead of 00:05.
+        In cron (UTC): 10 * * * *
+      Its worst delay falls from 2 h 14 min to 1 h 19 min.
+
+      b
+      - Copy from hub instead of a.
+      Its worst delay falls from 3 h 19 min to 1 h 19 min.
+
+      """,
+    "Changes for Ada\n\n- Let b copy from hub, every 1 h from 00:10 UTC.\n",
+  ]
+}
+
+test "a change that doesn't help its own mirror says why it's asked" {
+  crowded = [hub, mirror("a", "top")]
+  expect messages(crowded, [hub, mirror("a", "top", start: 10)])[0].lines().last()
+    == "Its worst delay stays at 1 h 9 min, and the change helps other mirrors."
+  moved = messages(crowded, [hub, mirror("a", "hub", start: 10)])[0].lines().map(it => Text(it))
+  expect moved[0] == "Changes for a's volunteer"
+  expect moved.last()
+    == "Its worst delay rises from 1 h 9 min to 1 h 19 min, to keep a connection limit."
+}
+
+expect messages([hub], [hub]) == []
