@@ -31,6 +31,17 @@ html, body { background: light-dark(#f4f6f3, #0d1312) }
 
 main { display: grid; grid-template-columns: minmax(0, 1fr); gap: 1rem }
 
+.overview-row {
+  display: flex;
+  flex-wrap: wrap;
+  align-items: end;
+  justify-content: space-between;
+  gap: 0.75rem 2rem;
+}
+
+.overview-row [role="tablist"] { margin: 0 }
+[role="tabpanel"] { margin: 0; padding: 0 }
+
 .trace { display: grid; grid-template-columns: minmax(0, 1fr) 22rem; align-items: start; gap: 1rem }
 
 @media (width < 68rem) {

@@ -1,7 +1,10 @@
 import icons { Icon }
 import widgets/shortcuts
+import widgets/tabs
 import widgets/toasts
 import widgets/tooltips
+import ./state/focus { Tab }
+import ./views/suggestions { Suggestions }
 import ./state/editor
 import ./state/shift
 import ./state/workspace
@@ -39,8 +42,32 @@ view Page() {
       <Toolbar/>
     </header>
     <main>
-      <Summary/>
-      <div class="trace"><Timeline/><Inspector/></div>
+      <div class="overview-row">
+        <Summary/>
+        <tabs.Tabs
+          id="views"
+          aria-label="Views"
+          items={Tab.all}
+          selected={focus.tab}
+          on.select={focus.open(value)}
+        >
+          view label(tab) {
+            <Icon
+              name={match tab {
+                :trace => icons.git_branch
+                :suggestions => icons.sparkles
+              }}
+            />
+            {tab.label}
+          }
+        </tabs.Tabs>
+      </div>
+      <tabs.Panel id="views">
+        match focus.tab {
+          :trace => <div class="trace"><Timeline/><Inspector/></div>
+          :suggestions => <Suggestions/>
+        }
+      </tabs.Panel>
     </main>
     if editor.form is some(opened) { <HostForm opened={opened}/> }
     <toasts.ToastList/>

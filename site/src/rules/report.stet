@@ -30,6 +30,8 @@ pub fn stalest(all: [Standing]) -> Standing? {
   all.max_by(it => it.delays.worst.delay)
 }
 
+pub fn longest(all: [Standing]) -> Int { stalest(all)?.delays.worst.delay else 0 }
+
 // The mean of the mirrors' worst delays, to the nearest minute.
 pub fn average_worst(all: [Standing]) -> Int {
   if all.is_empty() { return 0 }

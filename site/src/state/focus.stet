@@ -1,4 +1,4 @@
-// Which host is being looked at, and which release is being traced.
+// Which tab is open, which host is being looked at, and which release is being traced.
 import ../rules/clock { TimeOfDay }
 import ../rules/report { Standing }
 import ./workspace
@@ -6,6 +6,12 @@ import ./workspace
 // The worst and the best follow the selected mirror, and a time stays where it's put.
 pub type Choice = worst | best | at(TimeOfDay)
 
+pub table Tab | label: Str {
+  trace       | "Trace a release"
+  suggestions | "Suggestions"
+}
+
+pub var tab = Tab.trace
 var picked: Text? = none
 pub var choice = Choice.worst
 
@@ -32,4 +38,7 @@ pub fn choose(next: Choice) { @choice = next }
 pub fn show_worst(name: Str) {
   select(name)
   choose(:worst)
+  open(:trace)
 }
+
+pub fn open(next: Tab) { @tab = next }

@@ -29,7 +29,7 @@ pub view Summary() {
       if workspace.overloads.first() is some(first) {
         <dd class="figure danger">"{workspace.overloads.size} exceeded"</dd>
         <dd>
-          <button class="link" on.click={focus.select(first.host)}>{first.host}</button>
+          <button class="link" on.click={focus.show_worst(first.host)}>{first.host}</button>
           " allows {first.limit}, and has {first.peak} at {clock.face(first.at)}"
         </dd>
       } else {

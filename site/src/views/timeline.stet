@@ -31,7 +31,7 @@ fn nest(move: movable.Move) {
 }
 
 pub view Timeline() {
-  live longest = report.stalest(workspace.standings)?.delays.worst.delay else 0
+  live longest = report.longest(workspace.standings)
   live window = shift.held_window else timeline.window(focus.release, @longest)
   live stops = report.stops(workspace.network, focus.release)
   live lanes = timeline.lanes(workspace.network.origin.name, @stops)

@@ -1,0 +1,51 @@
+// The suggested plan. The search runs while its tab is open, and starts again after any change.
+import ../rules/changes
+import ../rules/plan { Plan }
+import ../search/goal { Effort, Options }
+import ../search/search { Search }
+import ./focus
+import ./workspace
+
+// The search lets the page draw and take clicks this often.
+const time_slice = 25ms
+
+pub var options = Options {}
+
+// The last plan that was found, with the options that it was found for.
+var found: (Plan, Options)? = none
+
+pub live plan: Plan? = @found.map(it => it.0)
+pub live outcomes = if @plan is some(shown) { changes.outcomes(shown) } else { [] }
+
+// A plan stays on show once it's applied, since its change lists may still have to be sent.
+pub type Stage = searching | ready | applied
+
+pub live stage: Stage = match @found {
+  some((last, used)) if used == @options and last.before == workspace.network => :ready
+  some((last, used)) if used == @options and last.after == workspace.network => :applied
+  else => :searching
+}
+
+task find_plan {
+  run while focus.tab == :suggestions and @stage == :searching
+  restart on workspace.network, @options
+
+  var searcher = Search(workspace.network, @options), pause_at = Clock.monotonic() + time_slice
+  while searcher.step() {
+    if Clock.monotonic() < pause_at { continue }
+    await sleep(1ms)
+    pause_at = Clock.monotonic() + time_slice
+  }
+
+  @found = (searcher.plan(), @options)
+}
+
+pub fn set_effort(effort: Effort) { @options.effort = effort }
+
+pub fn allow_new_sources(is_allowed: Bool) { @options.may_change_sources = is_allowed }
+
+pub fn apply() {
+  if @stage == :ready and @plan is some(current) { workspace.change_to(current.after) }
+}
+
+pub fn search_again() { @found = none }

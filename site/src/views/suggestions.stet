@@ -1,0 +1,120 @@
+// The tab that suggests new starting times and sources.
+import icons { Icon }
+import ../rules/clock
+import ../rules/connections
+import ../rules/plan { Plan }
+import ../rules/report
+import ../search/goal { Effort }
+import ../state/advice
+import ./change_lists { ChangeLists }
+import ./comparison { Comparison }
+
+pub view Suggestions() {
+  <div class="suggestions">
+    <section class="overview card">
+      <Settings/>
+      if advice.stage == :searching {
+        <p class="searching muted" role="status">
+          <span class="spinner"></span>"Looking for better schedules…"
+        </p>
+      }
+      if advice.plan is some(shown) {
+        // The last plan stays in place during a search, so that the page doesn't jump.
+        <div class="result" inert={advice.stage == :searching}>
+          <Verdict plan={shown}/>
+          if shown.after != shown.before { <Comparison outcomes={advice.outcomes}/> }
+        </div>
+      }
+    </section>
+    if advice.outcomes.any(it => it.is_changed()) {
+      <div inert={advice.stage == :searching}><ChangeLists outcomes={advice.outcomes}/></div>
+    }
+  </div>
+}
+
+view Settings() {
+  <div class="settings">
+    <div class="segmented" role="group" aria-label="How much to ask of volunteers">
+      for effort in Effort.all {
+        <button aria-pressed={advice.options.effort == effort} on.click={advice.set_effort(effort)}>
+          {effort.label}
+        </button>
+      }
+    </div>
+    <label>
+      <input
+        type="checkbox"
+        role="switch"
+        checked={advice.options.may_change_sources}
+        on.change={advice.allow_new_sources(checked)}
+      />
+      "Allow new sources"
+    </label>
+  </div>
+}
+
+view Verdict(plan: Plan) {
+  live changed = advice.outcomes.count(it => it.is_changed())
+  live before = advice.outcomes.map(it => it.was)
+  live after = advice.outcomes.map(it => it.now)
+
+  <div class="verdict">
+    if @changed == 0 {
+      <h2>"No change to suggest"</h2>
+      <p class="muted">
+        if plan.before.mirrors.is_empty() {
+          "Add some mirrors first."
+        } else {
+          "The search found nothing that's worth asking for with these settings. Unlocking a mirror or raising a limit gives it more room."
+        }
+      </p>
+    } else {
+      <header>
+        if advice.stage == :applied {
+          <h2>"Applied to {@changed.with_noun("mirror", "mirrors")}"</h2>
+          <button on.click={advice.search_again()}>"Search again"</button>
+        } else {
+          <h2>"Change {@changed.with_noun("mirror", "mirrors")}"</h2>
+          <button class="primary" on.click={advice.apply()}>
+            <Icon name={icons.check}/>"Apply to my tree"
+          </button>
+        }
+      </header>
+      <dl>
+        <Gain
+          label="Longest delay"
+          before={report.longest(@before)}
+          after={report.longest(@after)}
+        />
+        <Gain
+          label="Average worst delay"
+          before={report.average_worst(@before)}
+          after={report.average_worst(@after)}
+        />
+      </dl>
+    }
+    <Limits plan={plan}/>
+  </div>
+}
+
+view Gain(label: Str, before: Int, after: Int) {
+  <div>
+    <dt>{label}</dt>
+    <dd>
+      "{clock.span(before)} → " <strong class.better={after < before}>{clock.span(after)}</strong>
+    </dd>
+  </div>
+}
+
+view Limits(plan: Plan) {
+  live left = connections.overloads(plan.after)
+
+  for overload in @left {
+    <p class="limits alert warning">
+      "{overload.host} is still over its limit of {overload.limit}, with {overload.peak} at {clock.face(overload.at)}. No free connection was found for a mirror that may be moved."
+    </p>
+  }
+  if @left.is_empty() and not connections.overloads(plan.before).is_empty() {
+    <p class="limits alert success">"This brings every server back within its connection limit."</p>
+  }
+}

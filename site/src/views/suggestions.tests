@@ -1,0 +1,90 @@
+import test_tabs { BrowserTab, becomes_true, css, open_tab }
+import ../helpers { open_with, rows, small }
+
+with test_tabs
+
+fn settle(tab: BrowserTab) {
+  expect becomes_true(30s, () => tab.count(css(".searching")) == 0)
+}
+
+fn open_suggestions(sheet: Str) -> BrowserTab {
+  tab = open_with(sheet)
+  tab.click("Suggestions")
+  settle(tab)
+  tab
+}
+
+// With this, the only connection at the top is taken for too long to fit the leaf in.
+const tight = small.replace("00:45,10", "00:45,20").replace("00:35,20", "00:35,45")
+
+test "it shows what a plan saves, and what to ask of whom" {
+  tab = open_suggestions(tight)
+  expect tab.texts(css(".verdict h2, .verdict dd"))
+    == ["Change 1 mirror", "9 h 9 min → 5 h 14 min", "4 h 59 min → 3 h 41 min"]
+  expect tab.texts(css(".comparison :is(.mirror, .number)")) == [
+    "leaf", "5 h 14 min", "−3 h 55 min", "hub", "4 h 29 min", "same", "side", "1 h 19 min", "same",
+  ]
+  bars = tab.bounding_boxes(css(".comparison li:first-child .bars span"))
+  expect (bars[0].width / bars[1].width - 314.0 / 235.0).abs() < 0.01
+  expect tab.texts(css(".volunteer :is(h3, h4, p:not(.cron), code)")) == [
+    "Bo",
+    "leaf",
+    "Start every 4 h from 00:40 UTC instead of 00:35.",
+    "40 0,4,8,12,16,20 * * *",
+    "Its worst delay falls from 9 h 9 min to 5 h 14 min.",
+  ]
+}
+
+test "a list can be copied or downloaded, even after the plan is applied" {
+  tab = open_suggestions(tight)
+  tab.double_click("Apply to my tree")
+  expect rows(tab)[2] == "leaf,hub,240,00:40,45,,Bo,"
+  expect tab.is_visible("Applied to 1 mirror")
+  tab.click("Copy the changes for Bo")
+  tab.click("Download all")
+  expect tab.copied() is some(text)
+    and text.starts_with("Changes for Bo\n\nleaf\n- Start every 4 h from 00:40")
+  expect tab.copied() == tab.downloads()[0].text()
+  tab.click("Undo")
+  expect tab.is_visible("Change 1 mirror") and tab.is_disabled("Undo")
+  tab.click("Apply to my tree")
+  tab.click("Search again")
+  settle(tab)
+  expect tab.is_visible("No change to suggest")
+}
+
+test "locking a mirror takes it out of the plan" {
+  tab = open_suggestions(tight)
+  tab.click("Lock leaf")
+  settle(tab)
+  expect rows(tab)[2] == "leaf,hub,240,00:35,45,,Bo,yes"
+  expect tab.is_visible("No change to suggest") and tab.count(css(".volunteer")) == 0
+}
+
+test "the settings decide what's asked" {
+  tab = open_suggestions(small.replace("00:35", "00:41"))
+  expect tab.is_visible("Copy from top instead of hub.")
+  tab.click("Allow new sources")
+  settle(tab)
+  expect tab.is_visible("No change to suggest")
+  tab.click("Every minute")
+  settle(tab)
+  expect tab.is_visible("Start every 4 h from 00:40 UTC instead of 00:41.")
+}
+
+test "it says whether an overload is cleared" {
+  tab = open_suggestions(small.replace("00:45", "00:39"))
+  expect tab.texts(css(".limits")) == ["This brings every server back within its connection limit."]
+  tab.click("Lock side")
+  settle(tab)
+  expect tab.texts(css(".limits")) == [
+    "top is still over its limit of 1, with 2 at 00:39. No free connection was found for a mirror that may be moved.",
+  ]
+}
+
+test "a plan follows what another tab does" {
+  first = open_suggestions(tight)
+  open_tab("/").click("Remove leaf")
+  settle(first)
+  expect first.is_visible("No change to suggest")
+}
