@@ -41,7 +41,7 @@ pub fn Outcome.instructions(self) -> List<Text> {
 }
 
 pub fn Outcome.effect(self) -> Text {
-  (was, now) = (clock.span(@was.delays.worst.delay), clock.span(@now.delays.worst.delay))
+  (was, now) = (@was.delays.worst.in_words(), @now.delays.worst.in_words())
   if @minutes_saved() > 0 { return "Its worst delay falls from {was} to {now}." }
   if @minutes_saved() < 0 {
     return "Its worst delay rises from {was} to {now}, to keep a connection limit."

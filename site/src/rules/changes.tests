@@ -29,11 +29,11 @@ test "a volunteer gets one list for all their mirrors, and a new source hears of
       a
       - Start every 1 h from 00:10 UTC instead of 00:05.
         In cron (UTC): 10 * * * *
-      Its worst delay falls from 2 h 14 min to 1 h 19 min.
+      Its worst delay falls from 2 h 14 min (release at 00:01) to 1 h 19 min (release at 00:01).
 
       b
       - Copy from hub instead of a.
-      Its worst delay falls from 3 h 19 min to 1 h 19 min.
+      Its worst delay falls from 3 h 19 min (release at 00:01) to 1 h 19 min (release at 00:01).
 
       """,
     "Changes for Ada\n\n- Let b copy from hub, every 1 h from 00:10 UTC.\n",
@@ -43,11 +43,11 @@ test "a volunteer gets one list for all their mirrors, and a new source hears of
 test "a change that doesn't help its own mirror says why it's asked" {
   crowded = [hub, mirror("a", "top")]
   expect messages(crowded, [hub, mirror("a", "top", start: 10)])[0].lines().last()
-    == "Its worst delay stays at 1 h 9 min, and the change helps other mirrors."
+    == "Its worst delay stays at 1 h 9 min (release at 00:11), and the change helps other mirrors."
   moved = messages(crowded, [hub, mirror("a", "hub", start: 10)])[0].lines().map(it => Text(it))
   expect moved[0] == "Changes for a's volunteer"
   expect moved.last()
-    == "Its worst delay rises from 1 h 9 min to 1 h 19 min, to keep a connection limit."
+    == "Its worst delay rises from 1 h 9 min (release at 00:01) to 1 h 19 min (release at 00:01), to keep a connection limit."
 }
 
 expect messages([hub], [hub]) == []

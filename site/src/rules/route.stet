@@ -92,6 +92,10 @@ pub fn delay(route: [Schedule], release: Int) -> Int {
 
 // A delay, and a release time that produces it.
 pub data Case { delay: Int, release: TimeOfDay }
+
+// Such as "4 h 29 min (release at 00:11)".
+pub fn Case.in_words(self) -> Text { "{clock.span(@delay)} (release at {clock.face(@release)})" }
+
 pub data Delays { best: Case, worst: Case, average: Int }
 
 // Both cases really happen, and no release on any day does better or worse.

@@ -18,8 +18,11 @@ pub view ChangeLists(outcomes: [Outcome]) {
     <header>
       <hgroup>
         <h2>"What to ask of {@lists.size.with_noun("volunteer", "volunteers")}"</h2>
-        <p>"The changes work as a set, so agree on a time to make them all."
-          if outcomes.any(it => it.has_new_source()) { " They assume that a copy takes as long from a new source." }
+        <p>
+          "The changes work as a set, so agree on a time to make them all."
+          if outcomes.any(it => it.has_new_source()) {
+            " They assume that a copy takes as long from a new source."
+          }
         </p>
       </hgroup>
       <button on.click={download()}><Icon name={icons.download}/>"Download all"</button>

@@ -9,7 +9,7 @@ figcaption {
 
 .comparison {
   display: grid;
-  grid-template-columns: fit-content(30%) 1fr auto auto;
+  grid-template-columns: fit-content(30%) 1fr auto auto auto;
   gap: 0.5rem 0.75rem;
   margin: 0;
   padding: 0;
@@ -26,7 +26,8 @@ li {
 
 .mirror { overflow: hidden; text-overflow: ellipsis; white-space: nowrap }
 .number { text-align: end; white-space: nowrap }
-.saved { color: var(--muted-foreground) }
+.release { color: var(--muted-foreground); font-size: 0.6875rem }
+.saved { color: var(--fresh-text) }
 .slower .saved { color: var(--missed) }
 
 .bars { display: flex; height: 12px; border-radius: 3px; overflow: hidden }

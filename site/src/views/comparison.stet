@@ -22,6 +22,9 @@ pub view Comparison(outcomes: [Outcome]) {
             <span class="difference" style.width="{percent((was - now).abs())}%"></span>
           </span>
           <span class="now number">{clock.span(now)}</span>
+          <span class="release number">
+            "release at {clock.face(outcome.now.delays.worst.release)}"
+          </span>
           <span class="saved number">
             if now < was {
               "−{clock.span(was - now)}"

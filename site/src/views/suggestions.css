@@ -34,7 +34,7 @@ header {
 h2 { margin: 0; font-size: 1.125rem }
 dl { display: flex; flex-wrap: wrap; gap: 0.5rem 2.5rem }
 dt, dd { margin: 0; color: var(--muted-foreground); font-weight: normal }
-dt { font-size: 0.8125rem }
+dt, .note { font-size: 0.8125rem }
 dd strong { color: var(--foreground); font-size: 1.25rem }
 dd .better { color: var(--fresh-text) }
 

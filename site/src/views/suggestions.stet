@@ -85,6 +85,13 @@ view Verdict(plan: Plan) {
           label="Longest delay"
           before={report.longest(@before)}
           after={report.longest(@after)}
+          note={
+            if report.stalest(@after) is some(it) {
+              "to {it.mirror.name}, for a release at {clock.face(it.delays.worst.release)}"
+            } else {
+              ""
+            }
+          }
         />
         <Gain
           label="Average worst delay"
@@ -97,12 +104,13 @@ view Verdict(plan: Plan) {
   </div>
 }
 
-view Gain(label: Str, before: Int, after: Int) {
+view Gain(label: Str, before: Int, after: Int, note: Str = "") {
   <div>
     <dt>{label}</dt>
     <dd>
       "{clock.span(before)} → " <strong class.better={after < before}>{clock.span(after)}</strong>
     </dd>
+    if not note.is_empty() { <dd class="note">{note}</dd> }
   </div>
 }
 

@@ -19,11 +19,17 @@ const tight = small.replace("00:45,10", "00:45,20").replace("00:35,20", "00:35,4
 
 test "it shows what a plan saves, and what to ask of whom" {
   tab = open_suggestions(tight)
-  expect tab.texts(css(".verdict h2, .verdict dd"))
-    == ["Change 1 mirror", "9 h 9 min → 5 h 14 min", "4 h 59 min → 3 h 41 min"]
-  expect tab.texts(css(".comparison :is(.mirror, .number)")) == [
+  expect tab.texts(css(".verdict h2, .verdict dd")) == [
+    "Change 1 mirror",
+    "9 h 9 min → 5 h 14 min",
+    "to leaf, for a release at 00:11",
+    "4 h 59 min → 3 h 41 min",
+  ]
+  expect tab.texts(css(".comparison :is(.mirror, .now, .saved)")) == [
     "leaf", "5 h 14 min", "−3 h 55 min", "hub", "4 h 29 min", "same", "side", "1 h 19 min", "same",
   ]
+  expect tab.texts(css(".comparison .release"))
+    == ["release at 00:11", "release at 00:11", "release at 00:46"]
   bars = tab.bounding_boxes(css(".comparison li:first-child .bars span"))
   expect (bars[0].width / bars[1].width - 314.0 / 235.0).abs() < 0.01
   expect tab.texts(css(".volunteer :is(h3, h4, p:not(.cron), code)")) == [
@@ -31,7 +37,7 @@ test "it shows what a plan saves, and what to ask of whom" {
     "leaf",
     "Start every 4 h from 00:40 UTC instead of 00:35.",
     "40 0,4,8,12,16,20 * * *",
-    "Its worst delay falls from 9 h 9 min to 5 h 14 min.",
+    "Its worst delay falls from 9 h 9 min (release at 00:11) to 5 h 14 min (release at 00:11).",
   ]
 }
 

@@ -55,7 +55,18 @@
 .name { overflow: hidden; text-overflow: ellipsis; white-space: nowrap }
 .mark { display: flex; font-size: 0.8em }
 .mark:not(.danger) { color: var(--muted-foreground) }
-.worst { position: absolute; right: 1rem; top: 50%; translate: 0 -50%; font-size: 0.8125rem }
+.figures small { color: var(--muted-foreground); font-size: 0.6875rem }
+
+.figures {
+  display: grid;
+  text-align: end;
+  line-height: 1.2;
+  position: absolute;
+  right: 1rem;
+  top: 50%;
+  translate: 0 -50%;
+  font-size: 0.8125rem;
+}
 
 .legend {
   display: flex;

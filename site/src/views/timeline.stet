@@ -133,7 +133,10 @@ view HostName(name: Str) {
 
 view WorstDelay(name: Str) {
   if workspace.standings.first_where(it => it.mirror.name == name) is some(standing) {
-    <span class="worst number">{clock.span(standing.delays.worst.delay)}</span>
+    <span class="figures number">
+      <span class="worst">{clock.span(standing.delays.worst.delay)}</span>
+      <small>"release at {clock.face(standing.delays.worst.release)}"</small>
+    </span>
   }
 }
 

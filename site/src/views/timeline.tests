@@ -10,6 +10,8 @@ fn arrivals(tab: BrowserTab) -> List<Text> {
 test "it begins with the stalest mirror's worst release" {
   tab = open_with(small)
   expect tab.texts(css(".worst")) == ["4 h 29 min", "8 h 44 min", "1 h 9 min"]
+  expect tab.texts(css(".figures small"))
+    == ["release at 00:11", "release at 00:11", "release at 00:46"]
   expect tab.texts(css("[aria-selected=true] .name")) == ["leaf"]
   expect arrivals(tab) == ["00:11", "04:40", "08:55", "00:55"]
   expect tab.count(css(".lane.missed")) == 2
