@@ -8,6 +8,7 @@ import ./views/suggestions { Suggestions }
 import ./state/editor
 import ./state/shift
 import ./state/workspace
+import ./views/delay_table { DelayTable }
 import ./views/host_form { HostForm }
 import ./views/toolbar { Toolbar }
 import ./views/inspector { Inspector }
@@ -55,6 +56,7 @@ view Page() {
             <Icon
               name={match tab {
                 :trace => icons.git_branch
+                :delays => icons.table_2
                 :suggestions => icons.sparkles
               }}
             />
@@ -65,6 +67,7 @@ view Page() {
       <tabs.Panel id="views">
         match focus.tab {
           :trace => <div class="trace"><Timeline/><Inspector/></div>
+          :delays => <DelayTable/>
           :suggestions => <Suggestions/>
         }
       </tabs.Panel>

@@ -8,6 +8,7 @@ pub type Choice = worst | best | at(TimeOfDay)
 
 pub table Tab | label: Str {
   trace       | "Trace a release"
+  delays | "All delays"
   suggestions | "Suggestions"
 }
 

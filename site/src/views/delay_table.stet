@@ -1,0 +1,89 @@
+// Every mirror's delays, to sort and search.
+import fields
+import extra/data_table { DataTable, column }
+import ../rules/clock
+import ../rules/report { Standing }
+import ../state/focus
+import ../state/workspace
+
+data Row {
+  name: Text,
+  volunteer: Text,
+  source: Text,
+  interval: Int,
+  best: Int,
+  average: Int,
+  worst: Int,
+  rhythm: Text,
+  best_release: Int,
+  worst_release: Int,
+}
+
+Row is fields.Fields
+
+fn row_of(standing: Standing) -> Row {
+  (mirror, delays) = (standing.mirror, standing.delays)
+  Row {
+    name: mirror.name,
+    volunteer: mirror.volunteer,
+    source: mirror.source,
+    interval: mirror.schedule.interval,
+    best: delays.best.delay,
+    average: delays.average,
+    worst: delays.worst.delay,
+    rhythm: mirror.schedule.rhythm(),
+    best_release: delays.best.release,
+    worst_release: delays.worst.release,
+  }
+}
+
+pub view DelayTable() {
+  live columns = [
+    column("name", "Mirror"),
+    column("volunteer", "Volunteer"),
+    column("source", "Source"),
+    column("interval", "Schedule", searchable: false),
+    column("best", "Best delay", numeric: true, searchable: false),
+    column("average", "Average", numeric: true, searchable: false),
+    column("worst", "Worst delay", numeric: true, searchable: false),
+    column("range", "Best to worst", has_data: false),
+  ]
+  live rows = workspace.standings.map(row_of)
+  live table = data_table.table(@rows, row => row.name, @columns, default_sort: "-worst")
+  live longest = report.longest(workspace.standings)
+
+  fn percent(minutes: Int) -> F64 { F64(minutes) * 100.0 / F64(max(@longest, 1)) }
+
+  <div class="delay-table card">
+    <DataTable table={@table} label="Delays" empty="There are no mirrors yet.">
+      view cell(row, field) {
+        match field {
+          "name" => <button
+            class="link"
+            aria-label="Trace the worst case for {row.name}"
+            on.click={focus.show_worst(row.name)}
+          >
+            {row.name}
+          </button>
+          "interval" => "{row.rhythm}"
+          "best" => <Delay minutes={row.best} release={row.best_release}/>
+          "average" => "{clock.span(row.average)}"
+          "worst" => <Delay minutes={row.worst} release={row.worst_release}/>
+          "range" => <span class="range">
+            <span
+              style.left="{percent(row.best)}%"
+              style.width="{percent(row.worst - row.best)}%"
+            ></span>
+          </span>
+          else => "{@table.cell_text(row, field)}"
+        }
+      }
+    </DataTable>
+  </div>
+}
+
+view Delay(minutes: Int, release: Int) {
+  <span class="delay">
+    "{clock.span(minutes)} " <small>"release at {clock.face(release)}"</small>
+  </span>
+}

@@ -1,0 +1,29 @@
+import test_tabs { css }
+import ../helpers { open_with, small }
+
+with test_tabs
+
+test "the table lists the stalest first" {
+  tab = open_with(small)
+  tab.click("All delays")
+  expect tab.texts(css("tbody tr:first-child td"))[..7] == [
+    "leaf",
+    "Bo",
+    "hub",
+    "every 4 h from 00:35",
+    "4 h 45 min release at 00:10",
+    "6 h 45 min",
+    "8 h 44 min release at 00:11",
+  ]
+  expect tab.texts(css("tbody button")) == ["leaf", "hub", "side"]
+  (track, bar) = (tab.bounding_boxes(css(".range"))[0], tab.bounding_boxes(css(".range span"))[0])
+  expect ((bar.x - track.x) / track.width - 285.0 / 524.0).abs() < 0.01
+  expect (bar.width / track.width - 239.0 / 524.0).abs() < 0.01
+}
+
+test "a name leads to its worst case" {
+  tab = open_with(small)
+  tab.click("All delays")
+  tab.click("Trace the worst case for side")
+  expect tab.is_visible("The 00:46 release takes 1 h 9 min")
+}
