@@ -27,6 +27,7 @@ html, body { background: light-dark(#f4f6f3, #0d1312) }
 }
 
 .masthead h1 { display: flex; align-items: center; gap: 0.5rem; font-size: 1.5rem }
+.toolbar { --gap: 0.125rem }
 .masthead h1 svg { color: var(--fresh) }
 
 main { display: grid; grid-template-columns: minmax(0, 1fr); gap: 1rem }

@@ -1,19 +1,20 @@
 import icons { Icon }
+import widgets/dialog
 import widgets/shortcuts
 import widgets/tabs
 import widgets/toasts
 import widgets/tooltips
-import ./state/focus { Tab }
-import ./views/suggestions { Suggestions }
 import ./state/editor
+import ./state/focus { Tab }
 import ./state/shift
 import ./state/workspace
 import ./views/delay_table { DelayTable }
 import ./views/host_form { HostForm }
-import ./views/toolbar { Toolbar }
 import ./views/inspector { Inspector }
+import ./views/suggestions { Suggestions }
 import ./views/summary { Summary }
 import ./views/timeline { Timeline }
+import ./views/toolbar { Toolbar }
 
 type Action = undo | redo | cancel_drag
 
@@ -73,6 +74,7 @@ view Page() {
       </tabs.Panel>
     </main>
     if editor.form is some(opened) { <HostForm opened={opened}/> }
+    <dialog.ConfirmDialog/>
     <toasts.ToastList/>
     <tooltips.Tooltips/>
   </div>

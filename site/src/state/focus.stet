@@ -8,7 +8,7 @@ pub type Choice = worst | best | at(TimeOfDay)
 
 pub table Tab | label: Str {
   trace       | "Trace a release"
-  delays | "All delays"
+  delays      | "All delays"
   suggestions | "Suggestions"
 }
 
@@ -43,3 +43,5 @@ pub fn show_worst(name: Str) {
 }
 
 pub fn open(next: Tab) { @tab = next }
+
+pub fn start_over() { (@tab, @picked, @choice) = (:trace, none, :worst) }

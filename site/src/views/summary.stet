@@ -32,6 +32,7 @@ pub view Summary() {
           <button class="link" on.click={focus.show_worst(first.host)}>{first.host}</button>
           " allows {first.limit}, and has {first.peak} at {clock.face(first.at)}"
         </dd>
+        <dd>"The delays assume that no copy is turned away."</dd>
       } else {
         <dd class="figure">"All kept"</dd>
         <dd>"at every minute of the day"</dd>

@@ -21,5 +21,9 @@ test "the headline figures" {
 
 test "an exceeded limit is named" {
   tab = open_with(small.replace("00:45", "00:39"))
-  expect tab.texts(css(".summary dd"))[4..] == ["1 exceeded", "top allows 1, and has 2 at 00:39"]
+  expect tab.texts(css(".summary dd"))[4..] == [
+    "1 exceeded",
+    "top allows 1, and has 2 at 00:39",
+    "The delays assume that no copy is turned away.",
+  ]
 }

@@ -9,6 +9,7 @@ import ../rules/clock
 import ../rules/network { Network }
 import ../rules/report
 import ../rules/timeline { Stretch }
+import ../state/editor
 import ../state/focus
 import ../state/workspace
 import ./lane { MirrorLane, OriginLane }
@@ -59,7 +60,16 @@ pub view Timeline() {
         }
       </movable.Movable>
     </div>
-    <Legend/>
+    if workspace.network.mirrors.is_empty() {
+      <div class="empty">
+        <p>"Nothing copies from {workspace.network.origin.name} yet."</p>
+        <button class="primary" on.click={editor.add_under(workspace.network.origin.name)}>
+          "Add the first mirror"
+        </button>
+      </div>
+    } else {
+      <Legend/>
+    }
   </section>
 }
 

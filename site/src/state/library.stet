@@ -1,0 +1,45 @@
+// Replacing the whole network with an example or a file, and downloading it.
+import browser
+import widgets/dialog
+import widgets/toasts
+import ../examples { Example }
+import ../rules/network { Network }
+import ../rules/sheet
+import ./focus
+import ./workspace
+
+// A full network takes a small part of this.
+const largest_file = 1_000_000
+
+pub action start_from(next: Network) {
+  skip if running
+
+  if has_own_work() {
+    detail = "Undo can bring it back until you close or reload this page. To keep it for good, download it first."
+    if not await dialog.confirm("Replace your tree?", detail: detail, accept: "Replace") { return }
+  }
+
+  workspace.change_to(next)
+  focus.start_over()
+}
+
+fn has_own_work() -> Bool {
+  not workspace.network.mirrors.is_empty()
+    and Example.all.all(it => it.network() != workspace.network)
+}
+
+pub action open_file(file: File) {
+  skip if running
+
+  if Files.size(file) > largest_file { return refuse("It's too large to be a list of mirrors.") }
+  text = await Files.read_text(file) else return refuse("It isn't UTF-8 text.")
+  start_from(sheet.read(text) catch problem { return refuse(problem.reason) })
+}
+
+fn refuse(reason: Str) {
+  toasts.show("That file wasn't opened. {reason}", kind: :error, duration: 20s)
+}
+
+pub fn download() {
+  Files.download(File([sheet.write(workspace.network)], "mirrors.csv"))
+}

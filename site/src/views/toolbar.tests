@@ -1,0 +1,69 @@
+import test_tabs { BrowserTab, css, open_tab }
+import ../helpers { open_with, rows, small }
+
+with test_tabs
+
+fn names(tab: BrowserTab) -> List<Text> { tab.texts(css(".host .name")) }
+
+fn open_file(tab: BrowserTab, contents: [u8]) {
+  tab.add_file("tree.csv", "text/csv", contents)
+  tab.type("Open CSV", "tree.csv")
+}
+
+test "a tree is built from nothing" {
+  tab = open_tab("/")
+  tab.click("New")
+  tab.click("An empty tree")
+  expect names(tab) == ["origin"]
+  tab.click("All delays")
+  expect tab.is_visible("There are no mirrors yet.")
+  tab.click("Suggestions")
+  expect tab.is_visible("Add some mirrors first.")
+  tab.click("Trace a release")
+  tab.click("Add the first mirror")
+  tab.type("Name", "first")
+  tab.press("enter")
+  expect tab.texts(css(".worst")) == ["4 h 19 min"]
+}
+
+test "someone's own tree is only replaced if they agree, and Undo brings it back" {
+  tab = open_with(small)
+  for answer in ["Cancel", "Replace"] {
+    expect names(tab) == ["top", "hub", "leaf", "side"]
+    tab.click("New")
+    tab.click("The five-minute miss")
+    tab.click(answer)
+  }
+
+  expect names(tab) == ["origin", "national", "campus"]
+  tab.click("Undo")
+  expect names(tab) == ["top", "hub", "leaf", "side"]
+}
+
+test "a downloaded file opens in another browser" {
+  first = open_with(small)
+  first.click("Download CSV")
+  second = open_tab("/", browser: "other")
+  open_file(second, first.downloads()[0].body)
+  expect names(second) == ["top", "hub", "leaf", "side"]
+  expect rows(second) == small.lines()[1..].map(it => Text(it))
+}
+
+test "a wrong file is explained, and changes nothing" {
+  tab = open_with(small)
+  open_file(tab, small.replace("00:35", "0035").bytes)
+  expect tab.is_visible(
+    "That file wasn't opened. Line 4: The starting time has to be a time of day, such as 04:35."
+  )
+  open_file(tab, [255, 254, 0])
+  expect tab.is_visible("That file wasn't opened. It isn't UTF-8 text.")
+  expect tab.is_disabled("Undo")
+}
+
+test "the help opens and closes" {
+  tab = open_with(small)
+  tab.click("How it works")
+  expect tab.count(css("dialog li")) == 4
+  tab.click("Close")
+  expect tab.count(css("dialog")) == 0
+}
