@@ -18,5 +18,8 @@ pub fn lines(schedule: Schedule) -> List<Text> {
 }
 
 fn field(values: [Int], possible: Int) -> Text {
-  if values.size == possible { "*" } else { values.map(it => "{it}").join(",") }
+  if values.size == possible { return "*" }
+  step = possible / values.size
+  is_even = values.size > 3 and values == List.filled_by(possible / step, i => values[0] + i * step)
+  if is_even { "{values[0]}-{possible - 1}/{step}" } else { values.map(it => "{it}").join(",") }
 }

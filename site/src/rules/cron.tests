@@ -5,10 +5,16 @@ fn cron_for(interval: Int, start: Int) -> List<Text> {
 }
 
 expect cron_for(20, 5) == ["5,25,45 * * * *"]
-expect cron_for(360, 95) == ["35 1,7,13,19 * * *"]
-expect cron_for(90, 0) == ["0 0,3,6,9,12,15,18,21 * * *", "30 1,4,7,10,13,16,19,22 * * *"]
+expect cron_for(360, 95) == ["35 1-23/6 * * *"]
+expect cron_for(90, 0) == ["0 0-23/3 * * *", "30 1-23/3 * * *"]
+
+fn number(text: Str) -> Int { text.to_int() else panic("cron needs a number") }
 
 fn matches(pattern: Str, value: Int) -> Bool {
+  if pattern.cut('/') is (range, some(step)) and range.cut('-') is (from, some(to)) {
+    return number(from) <= value <= number(to) and (value - number(from)) % number(step) == 0
+  }
+
   pattern == "*" or pattern.split(',').any(it => it == "{value}")
 }
 

@@ -36,7 +36,7 @@ test "it shows what a plan saves, and what to ask of whom" {
     "Bo",
     "leaf",
     "Start every 4 h from 00:40 UTC instead of 00:35.",
-    "40 0,4,8,12,16,20 * * *",
+    "40 0-23/4 * * *",
     "Its worst delay falls from 9 h 9 min (release at 00:11) to 5 h 14 min (release at 00:11).",
   ]
 }
