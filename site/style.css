@@ -41,6 +41,8 @@ main { display: grid; grid-template-columns: minmax(0, 1fr); gap: 1rem }
 }
 
 .overview-row [role="tablist"] { margin: 0 }
+.overview-row [role="tab"] { font-weight: 600 }
+.overview-row [role="tab"] svg { color: var(--fresh) }
 [role="tabpanel"] { margin: 0; padding: 0 }
 
 .trace { display: grid; grid-template-columns: minmax(0, 1fr) 22rem; align-items: start; gap: 1rem }

@@ -6,6 +6,7 @@ import widgets/toasts
 import widgets/tooltips
 import ./state/editor
 import ./state/focus { Tab }
+import ./state/library
 import ./state/shift
 import ./state/workspace
 import ./views/delay_table { DelayTable }
@@ -39,7 +40,10 @@ view Page() {
     <header class="masthead">
       <hgroup>
         <h1><Icon name={icons.timer_reset}/>"How Stale Is That Mirror"</h1>
-        <p>"Find the longest that a release can take to reach each mirror, then shorten it."</p>
+        <p>
+          "Find the longest that a release can take to reach each mirror, then shorten it."
+          if library.is_example { " " <span class="badge">"Example tree"</span> }
+        </p>
       </hgroup>
       <Toolbar/>
     </header>

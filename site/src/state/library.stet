@@ -11,21 +11,18 @@ import ./workspace
 // A full network takes a small part of this.
 const largest_file = 1_000_000
 
+pub live is_example = Example.all.any(it => it.network() == workspace.network)
+
 pub action start_from(next: Network) {
   skip if running
 
-  if has_own_work() {
+  if not @is_example and not workspace.network.mirrors.is_empty() {
     detail = "Undo can bring it back until you close or reload this page. To keep it for good, download it first."
     if not await dialog.confirm("Replace your tree?", detail: detail, accept: "Replace") { return }
   }
 
   workspace.change_to(next)
   focus.start_over()
-}
-
-fn has_own_work() -> Bool {
-  not workspace.network.mirrors.is_empty()
-    and Example.all.all(it => it.network() != workspace.network)
 }
 
 pub action open_file(file: File) {

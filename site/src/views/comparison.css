@@ -27,7 +27,8 @@ li {
 .mirror { overflow: hidden; text-overflow: ellipsis; white-space: nowrap }
 .number { text-align: end; white-space: nowrap }
 .release { color: var(--muted-foreground); font-size: 0.6875rem }
-.saved { color: var(--fresh-text) }
+.saved { color: var(--muted-foreground) }
+.faster .saved { color: var(--fresh-text) }
 .slower .saved { color: var(--missed) }
 
 .bars { display: flex; height: 12px; border-radius: 3px; overflow: hidden }
@@ -38,3 +39,10 @@ li {
 }
 
 .slower .difference { background: var(--missed) }
+
+/* On a phone, each bar has a line of its own. */
+@media (width < 42rem) {
+  .comparison { grid-template-columns: minmax(0, 1fr) auto auto auto; column-gap: 0.5rem }
+  li { row-gap: 0.125rem }
+  .bars { grid-area: 2 / 1 / auto / -1; height: 8px }
+}

@@ -15,7 +15,7 @@ pub view Comparison(outcomes: [Outcome]) {
           key outcome.now.mirror.name {
         (was, now) = (outcome.was.delays.worst.delay, outcome.now.delays.worst.delay)
 
-        <li class.slower={now > was}>
+        <li class.faster={now < was} class.slower={now > was}>
           <span class="mirror">{outcome.now.mirror.name}</span>
           <span class="bars">
             <span class="kept" style.width="{percent(min(was, now))}%"></span>

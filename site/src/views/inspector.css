@@ -55,3 +55,8 @@ h3 { margin-bottom: 0.625rem; font-size: 0.875rem }
 
 .actions { display: flex; flex-wrap: wrap; gap: 0.375rem; margin-top: 0.625rem }
 .actions .danger { margin-inline-start: auto }
+
+/* Beside a long tree, it stays in sight. */
+@media (width >= 68rem) {
+  .inspector { position: sticky; top: 0.5rem; max-height: calc(100dvh - 1rem); overflow-y: auto }
+}

@@ -56,4 +56,9 @@
 }
 
 .miss span { display: block; padding-left: 6px }
-@container (width < 84px) { .miss span { display: none } }
+@container (width < 66px) { .miss span { display: none } }
+
+/* On a phone, the last label may run into the margin. */
+@media (width < 42rem) {
+  .lane { overflow: visible; clip-path: inset(0 calc(-1 * var(--figures-width)) 0 0) }
+}

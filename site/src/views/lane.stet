@@ -53,7 +53,7 @@ pub view MirrorLane(lane: Lane, window: Stretch, is_open: Bool) {
         style.left="{window.percent(hop.ready)}%"
         style.right="{100.0 - window.percent(hop.began)}%"
       >
-        <span>"missed by {minutes} min"</span>
+        <span>"{minutes} min early"</span>
       </span>
     }
     <span class="arrival" style.left="{window.percent(hop.finished)}%">

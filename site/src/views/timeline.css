@@ -1,9 +1,12 @@
 .timeline {
-  --names-width: 13.5rem;
+  --names-width: 12.5rem;
   --figures-width: 6.75rem;
   padding: 0;
   min-width: 0;
+  overflow: clip;
 }
+
+.top { position: sticky; top: 0; z-index: 1; background: var(--card) }
 
 .release {
   display: flex;
@@ -20,9 +23,16 @@
 
 .chart { position: relative }
 .chart :global([role="tree"]) { border: 0; border-radius: 0; padding: 0; background: none }
-.chart :global([role="treeitem"]) { position: relative; height: 2.375rem; border-radius: 0 }
+
+.chart :global([role="treeitem"]) {
+  position: relative;
+  height: 2.375rem;
+  overflow: clip;
+  border-radius: 0;
+}
 
 .ruler {
+  position: relative;
   display: flex;
   justify-content: space-between;
   padding: 0.5rem 1rem;
@@ -36,14 +46,9 @@
   pointer-events: none;
 }
 
-.tick { position: absolute; top: 1.875rem; bottom: 0; border-left: 1px solid var(--grid) }
-
-.tick span {
-  position: absolute;
-  top: -1.375rem;
-  translate: -50%;
-  font-variant-numeric: tabular-nums;
-}
+.gridline { position: absolute; inset-block: 0; border-left: 1px solid var(--grid) }
+.tick { position: absolute; top: 0.5rem; bottom: 0; width: 1px }
+.tick span { position: absolute; translate: -50%; font-variant-numeric: tabular-nums }
 
 .host {
   display: inline-flex;
@@ -88,3 +93,10 @@
 .legend .key-carry, .legend .key-copy { height: 10px; border-radius: 3px }
 .key-carry { background: var(--fresh) }
 .key-copy { background: var(--idle) }
+
+@media (width < 42rem) {
+  .timeline { --names-width: 9.5rem; --figures-width: 1.25rem }
+  .top { position: static }
+  .name { font-size: 0.8125rem }
+  .figures, .figures-title, .tick:not(:nth-child(3n + 1)) { display: none }
+}

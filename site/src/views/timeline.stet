@@ -45,9 +45,16 @@ pub view Timeline() {
   )
 
   <section class="timeline card" aria-label="Timeline">
-    <ReleasePicker/>
-    <div class="chart">
+    <div class="top">
+      <ReleasePicker/>
       <Ruler window={@window}/>
+    </div>
+    <div class="chart">
+      <div class="ticks">
+        for tick in @window.ticks() {
+          <span class="gridline" style.left="{@window.percent(tick)}%"></span>
+        }
+      </div>
       <movable.Movable tree={@tree} label="Mirrors" into_leaves on.move={nest(value)}>
         view text(row) {
           <HostName name={row.id}/>
@@ -109,7 +116,7 @@ view ReleasePicker() {
 view Ruler(window: Stretch) {
   <div class="ruler" aria-hidden="true">
     <span>"Mirror"</span>
-    <span>"Worst delay"</span>
+    <span class="figures-title">"Worst delay"</span>
     <div class="ticks">
       for tick in window.ticks() {
         <span class="tick" style.left="{window.percent(tick)}%">

@@ -15,7 +15,7 @@ test "it begins with the stalest mirror's worst release" {
   expect tab.texts(css("[aria-selected=true] .name")) == ["leaf"]
   expect arrivals(tab) == ["00:11", "04:40", "08:55", "00:55"]
   expect tab.count(css(".lane.missed")) == 2
-  expect tab.texts(css("[data-mirror=leaf] .miss")) == ["missed by 5 min"]
+  expect tab.texts(css("[data-mirror=leaf] .miss")) == ["5 min early"]
 }
 
 test "the worst and best cases follow the selection, and a chosen time stays" {
