@@ -1,0 +1,159 @@
+#!/usr/bin/env python3
+"""Opens the largest tree in the built page, in Chromium with a real clock, and applies its plan.
+
+What the page shows and saves is compared with this script's own arithmetic.
+"""
+import fcntl
+import functools
+import http.server
+import json
+import os
+import random
+import shutil
+import subprocess
+import sys
+import tempfile
+import threading
+import time
+
+MIRRORS = int(os.environ.get("MIRRORS", 500))
+DAY = 1440
+
+
+def make_tree():
+    rng = random.Random(1)
+    mirrors = []
+    for number in range(1, MIRRORS + 1):
+        interval = rng.choice([60, 120, 240, 240, 360, 360, 720, 1440])
+        mirrors.append({
+            "name": f"m{number}",
+            "source": f"m{rng.randrange(number // 5 + 1)}",
+            "schedule": {"interval": interval, "start": rng.randrange(interval), "duration": rng.randint(5, 40)},
+            "limit": rng.choice([2, 3, 4]),
+            "volunteer": f"v{number // 2}",
+            "is_locked": rng.random() < 0.15,
+        })
+    return {"origin": {"name": "m0", "limit": 3}, "mirrors": mirrors}
+
+
+def longest_delay(tree):
+    arrivals = {"m0": range(DAY)}
+    waiting = list(tree["mirrors"])
+    while waiting:
+        mirror = waiting.pop(next(i for i, it in enumerate(waiting) if it["source"] in arrivals))
+        times = mirror["schedule"]
+        arrivals[mirror["name"]] = [
+            ready + (times["start"] - ready) % times["interval"] + times["duration"]
+            for ready in arrivals[mirror["source"]]
+        ]
+    return max(at - release for each in arrivals.values() for release, at in enumerate(each))
+
+
+def excess_connections(tree):
+    """For each host and minute, how many connections there are beyond the limit."""
+    hosts = [tree["origin"]] + tree["mirrors"]
+    excess = {host["name"]: [-host["limit"]] * DAY for host in hosts}
+    for mirror in tree["mirrors"]:
+        times = mirror["schedule"]
+        for start in range(times["start"], DAY, times["interval"]):
+            for minute in range(start, start + times["duration"]):
+                excess[mirror["source"]][minute % DAY] += 1
+    return [max(0, count) for host in hosts for count in excess[host["name"]]]
+
+
+class Page:
+    """A tab in headless Chromium, driven through the DevTools pipe."""
+
+    def __init__(self, chromium, profile):
+        commands, self.to_browser = os.pipe()
+        from_browser, replies = os.pipe()
+
+        def connect():
+            ends = [fcntl.fcntl(end, fcntl.F_DUPFD, 10) for end in (commands, replies)]
+            os.dup2(ends[0], 3)
+            os.dup2(ends[1], 4)
+
+        flags = ["--headless", "--no-sandbox", "--remote-debugging-pipe", "--window-size=1400,900"]
+        self.process = subprocess.Popen(
+            [chromium, *flags, f"--user-data-dir={profile}"],
+            preexec_fn=connect, close_fds=False, stderr=subprocess.DEVNULL,
+        )
+        os.close(replies)
+        self.from_browser, self.unread, self.session = from_browser, b"", {}
+        target = self.call("Target.createTarget", url="about:blank")
+        self.session = self.call("Target.attachToTarget", flatten=True, **target)
+
+    def call(self, method, **params):
+        request = {"id": 1, "method": method, "params": params, **self.session}
+        os.write(self.to_browser, json.dumps(request).encode() + b"\0")
+        while True:
+            while b"\0" not in self.unread:
+                self.unread += os.read(self.from_browser, 1 << 16) or sys.exit("Chromium quit")
+            text, self.unread = self.unread.split(b"\0", 1)
+            if "id" in (reply := json.loads(text)):
+                return reply.get("result", {})
+
+    def run(self, script):
+        return self.call("Runtime.evaluate", expression=script).get("result", {}).get("value")
+
+    def text(self, selector):
+        """Waits for an element, and returns its text."""
+        began = time.time()
+        while not (found := self.run(f"document.querySelector('{selector}')?.textContent")):
+            assert time.time() - began < 240, f"{selector} never appeared"
+            time.sleep(0.05)
+        print(f"{time.time() - began:5.1f} s until {found!r}")
+        return found
+
+    def close(self):
+        self.process.terminate()
+        self.process.wait()
+
+
+def minutes_in(span):
+    words = span.split()
+    return sum(int(n) * {"h": 60, "min": 1}[unit] for n, unit in zip(words[::2], words[1::2]))
+
+
+def check(page, address):
+    before = make_tree()
+    saving = f"localStorage.mirrors = {json.dumps(json.dumps(before))}"
+    page.call("Page.enable")
+    page.call("Page.addScriptToEvaluateOnNewDocument", source=saving)
+    page.call("Page.navigate", url=address)
+    assert minutes_in(page.text(".summary .figure")) == longest_delay(before)
+
+    page.run("document.querySelector('[role=tab]:last-of-type').click()")
+    promised = minutes_in(page.text(".verdict dd strong"))
+    page.run("document.querySelector('.verdict .primary').click()")
+    page.text(".verdict header button:not(.primary)")
+
+    after = json.loads(page.run("localStorage.mirrors"))
+    assert promised == longest_delay(after) < longest_delay(before)
+    assert all(now == was for was, now in zip(before["mirrors"], after["mirrors"]) if was["is_locked"])
+    assert all(now <= was for was, now in zip(excess_connections(before), excess_connections(after)))
+
+
+class QuietFiles(http.server.SimpleHTTPRequestHandler):
+    def log_message(self, *_):
+        pass
+
+
+def main():
+    chromium = os.environ.get("CHROME_PATH") or shutil.which("chromium")
+    if not chromium:
+        with open(os.environ["SKIP_FILE"], "w") as reason:
+            return reason.write("Chromium isn't installed.")
+
+    files = functools.partial(QuietFiles, directory=os.environ["SITE"])
+    server = http.server.ThreadingHTTPServer(("127.0.0.1", 0), files)
+    with tempfile.TemporaryDirectory(ignore_cleanup_errors=True) as profile:
+        page = Page(chromium, profile)
+        threading.Thread(target=server.serve_forever, daemon=True).start()
+        try:
+            check(page, f"http://127.0.0.1:{server.server_port}/")
+        finally:
+            page.close()
+
+
+main()
