@@ -42,6 +42,9 @@ pub fn show_worst(name: Str) {
   open(:trace)
 }
 
-pub fn open(next: Tab) { @tab = next }
+pub fn open(next: Tab) {
+  workspace.drop_trial()
+  @tab = next
+}
 
 pub fn start_over() { (@tab, @picked, @choice) = (:trace, none, :worst) }

@@ -13,6 +13,7 @@ const snap_pixels = 4.0
 data Drag {
   stop: Stop,
   window: Stretch,
+  pointer_id: Int,
   from_x: F64,
   minutes_per_pixel: F64,
   has_moved: Bool = false,
@@ -26,11 +27,15 @@ pub live held_window: Stretch? = @drag?.window
 pub fn grab(stop: Stop, window: Stretch, pointer: PointerEvent) {
   cancel()
   minutes_per_pixel = F64(window.minutes()) / pointer.width
-  @drag = Drag { stop, window, from_x: pointer.client_x, minutes_per_pixel }
+  @drag = Drag { stop, window, pointer_id: pointer.id, from_x: pointer.client_x, minutes_per_pixel }
 }
 
 pub fn pull(pointer: PointerEvent) {
   held = @drag else return
+  if pointer.id != held.pointer_id { return }
+
+  // If the lane went away in the middle of a drag, it never heard the button come up.
+  if pointer.pressure == 0.0 and not pointer.touch { return cancel() }
   pixels = pointer.client_x - held.from_x
   if not held.has_moved and pixels.abs() < least_pixels { return }
   mirror = workspace.network.mirror(held.stop.mirror.name) else return cancel()

@@ -49,6 +49,26 @@ test "a touch that the browser takes over abandons a drag" {
   expect tab.texts(css(".worst"))[1] == "8 h 44 min" and tab.is_disabled("Undo")
 }
 
+test "a drag whose lane has gone doesn't go on without the button" {
+  tab = open_with(small)
+  pull_leaf(tab, 60.0)
+  tab.press_in("Trace a release", "right")
+  tab.pointer_up()
+  expect tab.texts(css(".summary .figure"))[0] == "8 h 44 min"
+  tab.click("Trace a release")
+  tab.point_at(css(leaf_lane), 300.0, 15.0)
+  expect tab.texts(css(".worst"))[1] == "8 h 44 min" and tab.is_disabled("Undo")
+}
+
+test "a mirror that gets its mirrors back by Undo shows them" {
+  tab = open_with(small)
+  tab.click(css(".name", text: "leaf"))
+  tab.press("alt+shift+left")
+  tab.click(css(".name", text: "side"))
+  tab.click("Undo")
+  expect tab.texts(css(".host .name")) == ["top", "hub", "leaf", "side"]
+}
+
 test "a click on a lane only selects its mirror" {
   tab = open_with(small)
   tab.click(css("[data-mirror=side]"))

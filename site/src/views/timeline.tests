@@ -32,6 +32,13 @@ test "the worst and best cases follow the selection, and a chosen time stays" {
   expect arrivals(tab) == ["20:11", "00:40", "04:55", "20:55"]
 }
 
+test "a release time that can't be read is put back" {
+  tab = open_with(small)
+  tab.type("A release at", "25:00")
+  tab.press("tab")
+  expect tab.value("A release at") == "00:11"
+}
+
 // The minutes at which each of these begins and ends, measured against the ruler on the screen.
 fn drawn(tab: BrowserTab, selector: Str) -> List<(Int, Int)> {
   ticks = tab.bounding_boxes(css(".tick"))
