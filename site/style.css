@@ -13,6 +13,8 @@
   --grid: color-mix(in srgb, var(--foreground) 7%, transparent);
 }
 
+/* A row that's scrolled to has to clear the timeline's ruler. */
+html { scroll-padding-top: 6.5rem }
 html, body { background: light-dark(#f4f6f3, #0d1312) }
 
 .app { max-width: 92rem; margin: auto; padding: 1.25rem clamp(0.75rem, 2.5vw, 2rem) 3rem }

@@ -3,10 +3,10 @@ import ../rules/network { Network }
 import ./draft { Draft, Place }
 
 // Each change is a favor to ask, so it has a price, in seconds of delay that it has to save.
-pub table Effort | label: Str     | price: Int {
-  few            | "Few changes"  | 120 * 60
-  balanced       | "Balanced"     | 15 * 60
-  all_out        | "Every minute" | 1
+pub table Effort | label: Str     | hint: Str                            | price: Int {
+  few            | "Few changes"  | "Ask only for what saves hours"      | 120 * 60
+  balanced       | "Balanced"     | "Leave out changes that save little" | 15 * 60
+  all_out        | "Every minute" | "Ask for anything that helps"        | 1
 }
 
 pub data Options { effort: Effort = :balanced, may_change_sources: Bool = true }

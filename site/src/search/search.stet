@@ -17,7 +17,7 @@ pub type Search {
   draft: Draft,
   // The mirrors that this round has yet to visit, with the next one last.
   waiting: List<Int> = [],
-  pub readonly round: Int = 0,
+  round: Int = 0,
   has_improved: Bool = true,
 }
 

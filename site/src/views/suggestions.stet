@@ -36,7 +36,11 @@ view Settings() {
   <div class="settings">
     <div class="segmented" role="group" aria-label="How much to ask of volunteers">
       for effort in Effort.all {
-        <button aria-pressed={advice.options.effort == effort} on.click={advice.set_effort(effort)}>
+        <button
+          aria-pressed={advice.options.effort == effort}
+          data-tip={effort.hint}
+          on.click={advice.set_effort(effort)}
+        >
           {effort.label}
         </button>
       }

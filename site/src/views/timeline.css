@@ -1,5 +1,6 @@
 .timeline {
-  --names-width: 12.5rem;
+  container-type: inline-size;
+  --names-width: clamp(9rem, var(--names-wanted), 42cqw);
   --figures-width: 6.75rem;
   padding: 0;
   min-width: 0;
@@ -95,7 +96,7 @@
 .key-copy { background: var(--idle) }
 
 @media (width < 42rem) {
-  .timeline { --names-width: 9.5rem; --figures-width: 1.25rem }
+  .timeline { --figures-width: 1.25rem }
   .top { position: static }
   .name { font-size: 0.8125rem }
   .figures, .figures-title, .tick:not(:nth-child(3n + 1)) { display: none }

@@ -22,6 +22,12 @@ fn outline_of(network: Network) -> trees.Tree {
   )
 }
 
+// Roughly how many rems the longest name takes, with its indent and its marks.
+fn width_for_names(network: Network) -> Int {
+  widths = network.mirrors.map(it => network.line_to(it).size + it.name.char_count() / 2)
+  5 + max(widths.max() else 0, network.origin.name.char_count() / 2)
+}
+
 fn nest(move: movable.Move) {
   source = move.parent else return toasts.show(
     "Every mirror has to be somewhere under {workspace.network.origin.name}."
@@ -36,6 +42,7 @@ pub view Timeline() {
   live window = shift.held_window else timeline.window(focus.release, @longest)
   live stops = report.stops(workspace.network, focus.release)
   live lanes = timeline.lanes(workspace.network.origin.name, @stops)
+  live names_width = width_for_names(workspace.network)
   live outline = outline_of(workspace.network)
   live tree = tree_view.tree(
     @outline,
@@ -44,7 +51,7 @@ pub view Timeline() {
     on.select: focus.select(value),
   )
 
-  <section class="timeline card" aria-label="Timeline">
+  <section class="timeline card" aria-label="Timeline" style.--names-wanted="{@names_width}rem">
     <div class="top">
       <ReleasePicker/>
       <Ruler window={@window}/>
@@ -129,7 +136,7 @@ view Ruler(window: Stretch) {
 
 view HostName(name: Str) {
   <span class="host">
-    <span class="name">{name}</span>
+    <span class="name" title={name}>{name}</span>
     if workspace.network.mirror(name)?.is_locked == true {
       <span class="mark" role="img" aria-label="Locked" data-tip="Locked">
         <Icon name={icons.lock}/>
