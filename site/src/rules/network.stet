@@ -104,6 +104,9 @@ pub fn Network.line_to(self, mirror: Mirror) -> List<Mirror> {
 }
 
 pub fn Network.route_to(self, mirror: Mirror) -> List<Schedule> {
+  claim result.size == @line_to(mirror).size
+  claim every i, step in @line_to(mirror) { result[i] == step.schedule }
+
   @line_to(mirror).map(it => it.schedule)
 }
 
@@ -112,6 +115,11 @@ pub fn Network.mirror(self, name: Str) -> Mirror? { @mirrors.first_where(it => i
 pub fn Network.hosts(self) -> List<Name> { [@origin.name] + @mirrors.map(it => it.name) }
 
 pub fn Network.limit_of(self, host: Str) -> Limit? {
+  claim if host == @origin.name { result == @origin.limit }
+  claim every mirror in @mirrors {
+    if host == mirror.name { result == mirror.limit }
+  }
+
   if host == @origin.name { @origin.limit } else { (try @mirror(host)).limit }
 }
 
