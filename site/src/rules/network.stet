@@ -78,8 +78,9 @@ fn find_line(origin: Origin, mirrors: [Mirror], name: Str) -> List<Mirror>? {
 
   var line = List<Mirror>(), top: Text = name
   while top != origin.name {
-    invariant every mirror in line { mirrors.has(mirror) }
+    // What has been found so far is an unbroken line from `top` down to `name`.
     invariant every i in 1..line.size { line[i].source == line[i - 1].name }
+    invariant every mirror in line { mirrors.has(mirror) }
     invariant if line.is_empty() {
       top == name
     } else {

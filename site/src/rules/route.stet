@@ -46,10 +46,6 @@ proof fn repeats_daily(route: [Schedule], release: Int, days: Int) {
 
 proof fn ignores_whole_days(minutes: Int, interval: Interval, days: Int) {
   claim (minutes - days * day).floor_mod(interval) == minutes.floor_mod(interval)
-
-  cycles = days * (day / interval)
-  prove days * day == cycles * interval
-  prove (minutes - cycles * interval).floor_mod(interval) == minutes.floor_mod(interval)
 }
 
 // No release reaches a mirror sooner than all the copies on the way could be made back to back,
