@@ -37,6 +37,9 @@ test "the chart of delays has a tooth for each copy, and picks a release while i
   tab.point_at(plot, width / 2.0, 20.0)
   tab.pointer_down()
   expect tab.value("A release at") == "12:00"
+  marker = tab.bounding_box(css(".marker"))
+  expect (marker.x - tab.bounding_box(plot).x - width / 2.0).abs() < 2.0
+  expect (marker.height / tab.bounding_box(plot).height - 775.0 / 1484.0).abs() < 0.01
   tab.point_at(plot, width + 10.0, 20.0)
   tab.pointer_up()
   tab.point_at(plot, 5.0, 20.0)
@@ -50,4 +53,6 @@ test "a host shows its connections through the day" {
   expect tab.texts(css(".loads.over figcaption")) == ["Up to 2 copies at once, with a limit of 1."]
   expect tab.attribute(css(".loads polygon"), "points")
     == "0,0 10,0 10,1 39,1 39,2 40,2 40,1 49,1 49,0 759,0 759,1 769,1 769,0"
+  (plot, limit) = (tab.bounding_box(css(".loads .plot")), tab.bounding_box(css(".limit")))
+  expect (limit.y - plot.y - plot.height / 2.0).abs() < 2.0
 }
