@@ -14,3 +14,9 @@ test "a schedule fits just when a connection is free at each minute of it" (seed
 }
 
 expect stretches([Schedule { interval: 60, start: 0, duration: 60 }], none) == []
+
+test "a copy may touch a busy stretch, but not overlap it by a minute" {
+  taken = stretches([Schedule { interval: 60, start: 20, duration: 10 }], 1)
+  (start, is_free) = each((10, true), (11, false), (29, false), (30, true))
+  expect fits(Schedule { interval: 120, start, duration: 10 }, taken) == is_free
+}

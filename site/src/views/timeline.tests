@@ -55,7 +55,17 @@ test "bars are drawn at their times" {
   expect drawn(tab, ".wait") == [(11, 250), (280, 515), (11, 45)]
   expect drawn(tab, ".carry") == [(250, 280), (515, 535), (45, 55)]
   expect drawn(tab, "[data-mirror=leaf] .copy") == [(35, 55), (275, 295), (515, 535)]
-  expect drawn(tab, "[data-mirror=leaf] .branch").map(((from, to)) => (from + to) / 2) == [11, 280]
+}
+
+fn branches(tab: BrowserTab, part: Str) -> List<Int> {
+  drawn(tab, ".branch.{part}").map(((from, to)) => (from + to) / 2)
+}
+
+test "lines run from where each source has the release to the mirrors that it feeds" {
+  tab = open_with(small)
+  expect branches(tab, "lower") == [11, 280]
+  expect branches(tab, "whole") == [11, 11]
+  expect branches(tab, "upper") == [280, 11]
 }
 
 test "locked mirrors and hosts over their limits are marked" {
