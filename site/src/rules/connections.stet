@@ -1,6 +1,6 @@
 // How many mirrors copy from a host at once.
 import ./clock { TimeOfDay, day }
-import ./network { Network }
+import ./network { Limit, Network }
 
 pub fn load(network: Network, host: Str, minute: TimeOfDay) -> Int {
   network.mirrors.count(it => it.source == host and it.schedule.is_copying(minute))
@@ -22,9 +22,30 @@ pub fn daily_load(network: Network, host: Str) -> List<Int> {
 // A host that is asked for more connections than it allows. `at` is when it first has its `peak`.
 pub data Overload { key host: Text, limit: Int, peak: Int, at: TimeOfDay }
 
+pub spec fn is_accurate(network: Network, found: Overload) -> Bool {
+  network.limit_of(found.host) == found.limit
+    and load(network, found.host, found.at) == found.peak > found.limit
+    and (every minute in 0..day { load(network, found.host, minute) <= found.peak })
+    and (every minute in 0..found.at { load(network, found.host, minute) < found.peak })
+}
+
+// This goes by the origin's and the mirrors' own fields, and not by the functions that look them
+// up.
+pub spec fn keeps_limits(network: Network) -> Bool {
+  has_room(network, network.origin.name, network.origin.limit)
+    and every mirror in network.mirrors { has_room(network, mirror.name, mirror.limit) }
+}
+
+spec fn has_room(network: Network, host: Str, limit: Limit?) -> Bool {
+  allowed = limit else return true
+  every minute in 0..day {
+    network.mirrors.count(it => it.source == host and it.schedule.is_copying(minute)) <= allowed
+  }
+}
+
 pub fn overload(network: Network, host: Str) -> Overload? {
   claim (result is none) == every minute in 0..day { not is_over_limit(network, host, minute) }
-  claim if result is some(found) { load(network, host, found.at) == found.peak > found.limit }
+  claim if result is some(found) { found.host == host and is_accurate(network, found) }
 
   limit = try network.limit_of(host)
   loads = daily_load(network, host)
@@ -33,5 +54,28 @@ pub fn overload(network: Network, host: Str) -> Overload? {
 }
 
 pub fn overloads(network: Network) -> List<Overload> {
-  network.hosts().filter_map(host => overload(network, host))
+  claim result.is_empty() == keeps_limits(network)
+  claim every found in result { is_accurate(network, found) }
+  claim every host in network.hosts() {
+    every minute in 0..day {
+      if is_over_limit(network, host, minute) { result.any(it => it.host == host) }
+    }
+  }
+
+  // The page counts these, so no host is listed twice.
+  claim every later in 0..result.size {
+    every earlier in 0..later { result[earlier].host != result[later].host }
+  }
+
+  hosts = network.hosts()
+  var all = List<Overload>()
+  for at, host in hosts {
+    invariant every found in all { hosts[..at].has(found.host) }
+    invariant all.is_empty()
+      == every done in hosts[..at] { has_room(network, done, network.limit_of(done)) }
+
+    if overload(network, host) is some(found) { all.push(found) }
+  }
+
+  all
 }

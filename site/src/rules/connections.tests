@@ -26,3 +26,16 @@ test "only a host's own mirrors count, and only against a limit" {
   expect overloads(under_limit(1, [mirror("a", "top"), mirror("b", "a"), mirror("c", "a")])) == []
   expect overloads(under_limit(0, [mirror("a", "top")])).size == 1
 }
+
+test "each overloaded host is listed once, with the first minute of its peak" {
+  network = under_limit(1, [
+    Mirror { ..mirror("a", "top"), limit: 0 },
+    mirror("b", "top", start: 5),
+    mirror("c", "top", interval: 1440, start: 127),
+    mirror("d", "a", start: 30),
+  ])
+  expect overloads(network) == [
+    Overload { host: "top", limit: 1, peak: 3, at: 127 },
+    Overload { host: "a", limit: 0, peak: 1, at: 30 },
+  ]
+}

@@ -111,15 +111,32 @@ pub fn Network.route_to(self, mirror: Mirror) -> List<Schedule> {
   @line_to(mirror).map(it => it.schedule)
 }
 
-pub fn Network.mirror(self, name: Str) -> Mirror? { @mirrors.first_where(it => it.name == name) }
+pub fn Network.mirror(self, name: Str) -> Mirror? {
+  claim every mirror in @mirrors { (mirror.name == name) == (result == mirror) }
+  claim if result is some(found) { @mirrors.has(found) }
 
-pub fn Network.hosts(self) -> List<Name> { [@origin.name] + @mirrors.map(it => it.name) }
+  @mirrors.first_where(it => it.name == name)
+}
+
+// The origin comes first, and then the mirrors in their order.
+pub fn Network.hosts(self) -> List<Name> {
+  claim result.size == @mirrors.size + 1 and result[0] == @origin.name
+  claim every i, mirror in @mirrors { result[i + 1] == mirror.name }
+  claim every mirror in @mirrors { result.has(mirror.source) }
+  claim every later in 0..result.size {
+    every earlier in 0..later { result[earlier] != result[later] }
+  }
+
+  [@origin.name] + @mirrors.map(it => it.name)
+}
 
 pub fn Network.limit_of(self, host: Str) -> Limit? {
   claim if host == @origin.name { result == @origin.limit }
   claim every mirror in @mirrors {
     if host == mirror.name { result == mirror.limit }
   }
+
+  claim if result is not none { host == @origin.name or @mirrors.any(it => it.name == host) }
 
   if host == @origin.name { @origin.limit } else { (try @mirror(host)).limit }
 }

@@ -1,6 +1,6 @@
 // What a suggestion may do. The search only proposes, and nothing is shown unless it's a Plan.
 import ./clock { TimeOfDay, day }
-import ./connections { is_over_limit, load }
+import ./connections { is_over_limit, keeps_limits, load }
 import ./network { Mirror, Network }
 import ./route
 
@@ -34,12 +34,6 @@ spec fn finds_free_connections(before: Network, after: Network) -> Bool {
     now == before.mirrors[i] or every minute in 0..day {
       if now.schedule.is_copying(minute) { not is_over_limit(after, now.source, minute) }
     }
-  }
-}
-
-spec fn keeps_limits(network: Network) -> Bool {
-  every host in network.hosts() {
-    every minute in 0..day { not is_over_limit(network, host, minute) }
   }
 }
 
