@@ -100,6 +100,7 @@ fn find_line(origin: Origin, mirrors: [Mirror], name: Str) -> List<Mirror>? {
 // The mirrors that a release passes through to reach this one, which comes last.
 pub fn Network.line_to(self, mirror: Mirror) -> List<Mirror> {
   claim is_line(@origin, @mirrors, result, mirror.name)
+  claim if @mirrors.has(mirror) { result.last() == mirror }
 
   find_line(@origin, @mirrors, mirror.name) else panic("the mirror is from another network")
 }
@@ -109,6 +110,26 @@ pub fn Network.route_to(self, mirror: Mirror) -> List<Schedule> {
   claim every i, step in @line_to(mirror) { result[i] == step.schedule }
 
   @line_to(mirror).map(it => it.schedule)
+}
+
+// The route to a mirror on the way is the start of the whole route.
+pub proof fn Network.shares_the_route(self, mirror: Mirror, at: Int) {
+  require 0 <= at < @line_to(mirror).size
+  claim @line_to(@line_to(mirror)[at]) == @line_to(mirror)[..at + 1]
+  claim @route_to(@line_to(mirror)[at]) == @route_to(mirror)[..at + 1]
+
+  line = @line_to(mirror)
+  only_one_line(self, @line_to(line[at]), line[..at + 1], line[at].name)
+}
+
+proof fn only_one_line(network: Network, a: [Mirror], b: [Mirror], name: Str) {
+  require is_line(network.origin, network.mirrors, a, name)
+  require is_line(network.origin, network.mirrors, b, name)
+  claim a == b
+
+  last = a.last() else return
+  if b.is_empty() { return }
+  only_one_line(network, a[..a.size - 1], b[..b.size - 1], last.source)
 }
 
 pub fn Network.mirror(self, name: Str) -> Mirror? {

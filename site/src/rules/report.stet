@@ -39,25 +39,83 @@ pub fn average_worst(all: [Standing]) -> Int {
 }
 
 // Where one release meets one mirror.
-pub data Stop { mirror: Mirror, hop: Hop }
+pub type Stop { pub readonly mirror: Mirror, pub readonly hop: Hop }
+  claim @hop.follows(@mirror.schedule)
+
+pub spec fn Stop.is_arrival(self, network: Network, release: Int) -> Bool {
+  @hop.finished == route.arrival(network.route_to(@mirror), release)
+}
 
 // The stops on a release's way to this mirror, whose own comes last.
 pub fn journey(network: Network, mirror: Mirror, release: Int) -> List<Stop> {
+  claim result.size == network.line_to(mirror).size
+  claim every i, stop in result {
+    stop.mirror == network.line_to(mirror)[i]
+      and stop.hop.ready == if i == 0 { release } else { result[i - 1].hop.finished }
+  }
+
+  claim every stop in result { stop.is_arrival(network, release) }
+
   line = network.line_to(mirror)
   hops = route.trace(network.route_to(mirror), release)
+  prove every i in 0..line.size {
+    hops[i].finished == route.arrival(network.route_to(line[i]), release)
+  } by {
+    network.shares_the_route(mirror, i)
+  }
+
   List.filled_by(line.size, i => Stop { mirror: line[i], hop: hops[i] })
 }
 
 // Every mirror's stop, in the network's order.
 pub fn stops(network: Network, release: Int) -> List<Stop> {
+  claim result.size == network.mirrors.size
+  claim every i, stop in result {
+    stop.mirror == network.mirrors[i] and stop.is_arrival(network, release)
+  }
+
+  // No mirror gets a release from a source that doesn't have it yet, or waits on one that does.
+  claim every stop in result {
+    if stop.mirror.source == network.origin.name { stop.hop.ready == release }
+  }
+
+  claim every stop in result {
+    every source in result {
+      if stop.mirror.source == source.mirror.name { stop.hop.ready == source.hop.finished }
+    }
+  }
+
   network.mirrors.map(
     mirror => journey(network, mirror, release).last() else panic("a line ends at its mirror")
   )
 }
 
+// By the copying rule, a stop's mirror lacks the release until its hop ends, and has it from then
+// on.
+pub proof fn trace_follows_the_rule(network: Network, release: Int, stop: Stop, minute: Int) {
+  require stop.is_arrival(network, release)
+  claim route.has_release(network.route_to(stop.mirror), release, minute)
+    == (minute >= stop.hop.finished)
+
+  route.arrival_follows_the_rule(network.route_to(stop.mirror), release, minute)
+}
+
+// Tracing a mirror's worst release shows its worst delay, and no trace shows a longer one.
+pub proof fn trace_bears_out_the_worst(network: Network, release: Int, at: Int) {
+  require 0 <= at < network.mirrors.size
+
+  spec worst = standings(network)[at].delays.worst
+  claim stops(network, worst.release)[at].hop.finished == worst.release + worst.delay
+  claim stops(network, release)[at].hop.finished <= release + worst.delay
+}
+
 // How many minutes too early the mirror's previous copy began, if that was a near miss. A mirror
 // that copies often loses little by one, so it has to be small beside the interval too.
 pub fn Stop.missed_by(self) -> Int? {
+  claim if result is some(early) {
+    1 <= early <= near_miss_minutes and @mirror.schedule.begins_at(@hop.ready - early)
+  }
+
   interval = @mirror.schedule.interval
   early = @hop.ready - (@hop.began - interval)
   if early <= near_miss_minutes and early * 4 <= interval { early } else { none }

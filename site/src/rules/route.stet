@@ -58,14 +58,19 @@ pub proof fn delay_is_within_reason(route: [Schedule], release: Int) {
 // One mirror's part in a release's journey. `ready` is when its source had the release.
 pub data Hop { ready: Int, began: Int, finished: Int }
 
+// The hop is the first of the schedule's copies to begin once the source had the release.
+pub spec fn Hop.follows(self, schedule: Schedule) -> Bool {
+  @ready <= @began < @ready + schedule.interval
+    and schedule.begins_at(@began)
+    and @finished == @began + schedule.duration
+}
+
 pub fn trace(route: [Schedule], release: Int) -> List<Hop> {
   claim result.size == route.size
   claim every i, hop in result {
     hop.ready == arrival(route[..i], release)
       and hop.finished == arrival(route[..i + 1], release)
-      and hop.ready <= hop.began
-      and route[i].begins_at(hop.began)
-      and hop.finished == hop.began + route[i].duration
+      and hop.follows(route[i])
   }
 
   var hops = List<Hop>(), ready = release

@@ -63,12 +63,21 @@ pub data Lane {
 
 // A lane for each stop, by its mirror's name. Siblings are drawn in the order of their stops.
 pub fn lanes(origin: Str, stops: [Stop]) -> Map<Text, Lane> {
+  claim are_drawn_from(result, stops)
+
   var found = Map<Text, Lane>()
   add_lanes(edit found, stops, origin, [])
   found
 }
 
+// No mirror's lane shows another's stop.
+spec fn are_drawn_from(lanes: Map<Text, Lane>, stops: [Stop]) -> Bool {
+  every name, lane in lanes { lane.stop.mirror.name == name and stops.has(lane.stop) }
+}
+
 fn add_lanes(edit found: Map<Text, Lane>, stops: [Stop], source: Str, passing: [Int]) {
+  claim if are_drawn_from(old found, stops) { are_drawn_from(found, stops) }
+
   siblings = stops.filter(it => it.mirror.source == source)
   for at, stop in siblings {
     has_next_sibling = at + 1 < siblings.size

@@ -27,6 +27,13 @@ test "a line passes the lanes between a source and its later mirrors" {
   ) == ["a true ", "a1 true 30", "x false 30,70", "a2 false 30", "b false ", "b1 false "]
 }
 
+test "every mirror gets a lane, whatever the order of the list" (seed: u16) {
+  network = samples.network(seed)
+  stops = report.stops(network, 0)
+  found = lanes(network.origin.name, stops)
+  expect stops.all(it => found.get(it.mirror.name)?.stop == it)
+}
+
 test "a dragged copy lands on its source's finish if that's near, or else on a round time" {
   (dropped, landed) = each((44, 41), (38, 41), (283, 41), (45, 45), (37, 35), (-3, -5))
   expect snap(dropped, 41, 240, 3) == landed
