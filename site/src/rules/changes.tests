@@ -5,7 +5,8 @@ fn run_by(volunteer: Text, host: Mirror) -> Mirror { Mirror { ..host, volunteer 
 
 fn messages(before: List<Mirror>, after: List<Mirror>) -> List<Text> {
   top = Origin { name: "top", limit: 1 }
-  plan = Plan.checked(Network(top, before), Network(top, after)) else panic("the plan is refused")
+  plan =
+    Plan.checked(Network(top, before), Network(top, after), true) else panic("the plan is refused")
   by_volunteer(outcomes(plan)).map(it => it.message())
 }
 

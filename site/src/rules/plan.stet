@@ -4,8 +4,13 @@ import ./connections { is_over_limit, keeps_limits, load }
 import ./network { Mirror, Network }
 import ./route
 
-pub type Plan { pub readonly before: Network, pub readonly after: Network }
+pub type Plan {
+  pub readonly before: Network,
+  pub readonly after: Network,
+  pub readonly may_change_sources: Bool,
+}
   claim changes_only_what_it_may(@before, @after)
+  claim @may_change_sources or keeps_sources(@before, @after)
   claim finds_free_connections(@before, @after)
   claim if keeps_limits(@before) { slows_no_mirror(@before, @after) }
 
@@ -28,6 +33,10 @@ spec fn changes_only_what_it_may(before: Network, after: Network) -> Bool {
     }
 }
 
+spec fn keeps_sources(before: Network, after: Network) -> Bool {
+  every i, now in after.mirrors { now.source == before.mirrors[i].source }
+}
+
 // Whenever a mirror that was changed is copying, its source is within its limit.
 spec fn finds_free_connections(before: Network, after: Network) -> Bool {
   every i, now in after.mirrors {
@@ -44,21 +53,25 @@ spec fn slows_no_mirror(before: Network, after: Network) -> Bool {
   }
 }
 
-pub fn Plan.checked(before: Network, after: Network) -> Plan? {
+pub fn Plan.checked(before: Network, after: Network, may_change_sources: Bool) -> Plan? {
   claim (result is not none)
     == (changes_only_what_it_may(before, after)
+      and (may_change_sources or keeps_sources(before, after))
       and finds_free_connections(before, after)
       and (not keeps_limits(before) or slows_no_mirror(before, after)))
-  claim if result is some(plan) { plan.before == before and plan.after == after }
+  claim if result is some(plan) {
+    plan.before == before and plan.after == after and plan.may_change_sources == may_change_sources
+  }
 
   if after.origin != before.origin or after.mirrors.size != before.mirrors.size { return none }
   for i, was in before.mirrors {
     now = after.mirrors[i]
+    if now.source != was.source and not may_change_sources { return none }
     if now != was and not (may_become(was, now) and has_connection(after, now)) { return none }
   }
 
   if connections.overloads(before).is_empty() and slows_a_mirror(before, after) { return none }
-  Plan { before, after }
+  Plan { before, after, may_change_sources }
 }
 
 fn may_become(was: Mirror, now: Mirror) -> Bool {

@@ -8,13 +8,26 @@ fn under_top(mirrors: List<Mirror>) -> Network {
   Network(Origin { name: "top", limit: 1 }, mirrors)
 }
 
-fn is_accepted(before: List<Mirror>, after: List<Mirror>) -> Bool {
-  Plan.checked(under_top(before), under_top(after)) is not none
+fn is_accepted(before: List<Mirror>, after: List<Mirror>, may_change_sources: Bool = true) -> Bool {
+  Plan.checked(under_top(before), under_top(after), may_change_sources) is not none
 }
 
 test "a better start or a better source is accepted, as is no change" {
   better = each(leaf, mirror("leaf", "hub", start: 10), mirror("leaf", "top", start: 10))
   expect is_accepted([hub, leaf], [hub, better])
+}
+
+test "with new sources ruled out, only a better start is accepted" {
+  expect is_accepted(
+    [hub, leaf],
+    [hub, mirror("leaf", "hub", start: 10)],
+    may_change_sources: false,
+  )
+  expect not is_accepted(
+    [hub, leaf],
+    [hub, mirror("leaf", "top", start: 10)],
+    may_change_sources: false,
+  )
 }
 
 test "a locked mirror can't be shifted, even for the better" {

@@ -22,11 +22,15 @@ pub type Search {
 }
 
 pub fn Search.new(network: Network, options: Options) -> Search {
+  claim result.network == network and result.goal.options == options
+
   Search { network, goal: Goal(network, options), draft: Draft(network) }
 }
 
 // Tries to improve one mirror's place. Returns false once there's nothing more to try.
 pub fn Search.step(edit self) -> Bool {
+  claim @network == old @network and @goal.options == old @goal.options
+
   if @waiting.is_empty() and @has_improved and @round < most_rounds {
     @waiting = @draft.under(draft.origin).filter(it => @goal.may_move(it)).reversed()
     @round += 1
@@ -41,6 +45,9 @@ pub fn Search.step(edit self) -> Bool {
 }
 
 pub fn Search.plan(self) -> Plan {
+  claim result.before == @network
+  claim result.may_change_sources == @goal.options.may_change_sources
+
   names = @network.hosts()
   mirrors = List.filled_by(@network.mirrors.size, at => {
     place = @draft.place_of(at + 1)
@@ -48,7 +55,8 @@ pub fn Search.plan(self) -> Plan {
   })
 
   after = Network(@network.origin, mirrors) catch _ { panic("the search made a loop") }
-  Plan.checked(@network, after) else panic("the search broke a rule")
+  Plan.checked(@network, after, @goal.options.may_change_sources)
+    else panic("the search broke a rule")
 }
 
 // A mirror is only ever put where there's a free connection. So if one of these was crowded, the

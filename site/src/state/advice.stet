@@ -26,6 +26,13 @@ pub live stage: Stage = match @found {
   else => :searching
 }
 
+// A plan that can be applied starts from the tree on screen, and was checked for today's settings.
+tested claim if @stage == :ready {
+  @plan is some(shown)
+    and shown.before == workspace.network
+    and shown.may_change_sources == @options.may_change_sources
+}
+
 task find_plan {
   run while focus.tab == :suggestions and @stage == :searching
   restart on workspace.network, @options
