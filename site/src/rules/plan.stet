@@ -13,6 +13,7 @@ pub type Plan {
   claim @may_change_sources or keeps_sources(@before, @after)
   claim finds_free_connections(@before, @after)
   claim if keeps_limits(@before) { slows_no_mirror(@before, @after) }
+  claim slows_no_mirror(@before, @after) or eases_an_overload(@before, @after)
 
 // A locked mirror stays just as it is. Of any other, only the source and the start may change.
 spec fn changes_only_what_it_may(before: Network, after: Network) -> Bool {
@@ -53,12 +54,21 @@ spec fn slows_no_mirror(before: Network, after: Network) -> Bool {
   }
 }
 
+// At some minute when a host was over its limit, it now has fewer connections.
+pub spec fn eases_an_overload(before: Network, after: Network) -> Bool {
+  any host in before.hosts() {
+    any minute in 0..day {
+      is_over_limit(before, host, minute) and load(after, host, minute) < load(before, host, minute)
+    }
+  }
+}
+
 pub fn Plan.checked(before: Network, after: Network, may_change_sources: Bool) -> Plan? {
   claim (result is not none)
     == (changes_only_what_it_may(before, after)
       and (may_change_sources or keeps_sources(before, after))
       and finds_free_connections(before, after)
-      and (not keeps_limits(before) or slows_no_mirror(before, after)))
+      and (slows_no_mirror(before, after) or eases_an_overload(before, after)))
   claim if result is some(plan) {
     plan.before == before and plan.after == after and plan.may_change_sources == may_change_sources
   }
@@ -70,7 +80,10 @@ pub fn Plan.checked(before: Network, after: Network, may_change_sources: Bool) -
     if now != was and not (may_become(was, now) and has_connection(after, now)) { return none }
   }
 
-  if connections.overloads(before).is_empty() and slows_a_mirror(before, after) { return none }
+  if slows_a_mirror(before, after) and not before.hosts().any(it => is_eased(before, after, it)) {
+    return none
+  }
+
   Plan { before, after, may_change_sources }
 }
 
@@ -90,6 +103,20 @@ fn has_connection(network: Network, mirror: Mirror) -> Bool {
   }
 
   true
+}
+
+fn is_eased(before: Network, after: Network, host: Str) -> Bool {
+  claim result == any minute in 0..day {
+    is_over_limit(before, host, minute) and load(after, host, minute) < load(before, host, minute)
+  }
+
+  limit = before.limit_of(host) else return false
+  now = connections.daily_load(after, host)
+  for minute, was in connections.daily_load(before, host) {
+    if was > limit and now[minute] < was { return true }
+  }
+
+  false
 }
 
 fn slows_a_mirror(before: Network, after: Network) -> Bool {

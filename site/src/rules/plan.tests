@@ -49,3 +49,9 @@ test "a plan can't take a busy connection, slow a mirror or change anything else
 test "a mirror may be slowed to get a host back under its limit" {
   expect is_accepted([hub, mirror("leaf", "top")], [hub, leaf])
 }
+
+test "an overload that a plan leaves as it is doesn't excuse slowing a mirror" {
+  stuck = mirror("stuck", "top")
+  expect is_accepted([hub, stuck, leaf], [hub, stuck, mirror("leaf", "hub", start: 29)])
+  expect not is_accepted([hub, stuck, leaf], [hub, stuck, mirror("leaf", "hub", start: 31)])
+}
