@@ -14,6 +14,7 @@ pub type Plan {
   claim finds_free_connections(@before, @after)
   claim if keeps_limits(@before) { slows_no_mirror(@before, @after) }
   claim slows_no_mirror(@before, @after) or eases_an_overload(@before, @after)
+  claim slows_only_the_displaced(@before, @after)
 
 // A locked mirror stays just as it is. Of any other, only the source and the start may change.
 spec fn changes_only_what_it_may(before: Network, after: Network) -> Bool {
@@ -47,10 +48,34 @@ spec fn finds_free_connections(before: Network, after: Network) -> Bool {
   }
 }
 
+spec fn is_slowed(before: Network, after: Network, i: Int) -> Bool {
+  route.delays(after.route_to(after.mirrors[i])).worst.delay
+    > route.delays(before.route_to(before.mirrors[i])).worst.delay
+}
+
 spec fn slows_no_mirror(before: Network, after: Network) -> Bool {
-  every i, now in after.mirrors {
-    route.delays(after.route_to(now)).worst.delay
-      <= route.delays(before.route_to(before.mirrors[i])).worst.delay
+  every i in 0..after.mirrors.size { not is_slowed(before, after, i) }
+}
+
+spec fn slows_only_the_displaced(before: Network, after: Network) -> Bool {
+  every i in 0..after.mirrors.size {
+    if is_slowed(before, after, i) { is_displaced(before, after, before.mirrors[i]) }
+  }
+}
+
+// The mirror can't have its old route back, since it or one that was above it has lost its place.
+pub spec fn is_displaced(before: Network, after: Network, mirror: Mirror) -> Bool {
+  any was in before.line_to(mirror) { has_lost_its_place(after, was) }
+}
+
+// The mirror was changed, and other mirrors fill its old source during one of its old copies.
+pub spec fn has_lost_its_place(after: Network, was: Mirror) -> Bool {
+  limit = after.limit_of(was.source) else return false
+  not after.mirrors.has(was) and any minute in 0..day {
+    was.schedule.is_copying(minute)
+      and limit <= after.mirrors.count(
+        it => it.name != was.name and it.source == was.source and it.schedule.is_copying(minute)
+      )
   }
 }
 
@@ -68,7 +93,8 @@ pub fn Plan.checked(before: Network, after: Network, may_change_sources: Bool) -
     == (changes_only_what_it_may(before, after)
       and (may_change_sources or keeps_sources(before, after))
       and finds_free_connections(before, after)
-      and (slows_no_mirror(before, after) or eases_an_overload(before, after)))
+      and (slows_no_mirror(before, after) or eases_an_overload(before, after))
+      and slows_only_the_displaced(before, after))
   claim if result is some(plan) {
     plan.before == before and plan.after == after and plan.may_change_sources == may_change_sources
   }
@@ -80,10 +106,16 @@ pub fn Plan.checked(before: Network, after: Network, may_change_sources: Bool) -
     if now != was and not (may_become(was, now) and has_connection(after, now)) { return none }
   }
 
-  if slows_a_mirror(before, after) and not before.hosts().any(it => is_eased(before, after, it)) {
+  slowed = slowed_positions(before, after)
+  for i in slowed {
+    if not cannot_have_its_route_back(before, after, before.mirrors[i]) { return none }
+  }
+
+  if not slowed.is_empty() and not before.hosts().any(it => is_eased(before, after, it)) {
     return none
   }
 
+  prove if keeps_limits(before) { not eases_an_overload(before, after) }
   Plan { before, after, may_change_sources }
 }
 
@@ -119,16 +151,42 @@ fn is_eased(before: Network, after: Network, host: Str) -> Bool {
   false
 }
 
-fn slows_a_mirror(before: Network, after: Network) -> Bool {
-  require after.mirrors.size == before.mirrors.size
-  claim result == not slows_no_mirror(before, after)
+fn cannot_go_back(after: Network, was: Mirror) -> Bool {
+  claim result == has_lost_its_place(after, was)
 
-  for i, now in after.mirrors {
-    was = route.delays(before.route_to(before.mirrors[i]))
-    if route.delays(after.route_to(now)).worst.delay > was.worst.delay { return true }
+  limit = after.limit_of(was.source) else return false
+  if after.mirrors.has(was) { return false }
+  others = after.mirrors.filter(it => it.name != was.name and it.source == was.source)
+  for minute in 0..day {
+    if was.schedule.is_copying(minute)
+        and others.count(it => it.schedule.is_copying(minute)) >= limit {
+      return true
+    }
   }
 
   false
+}
+
+fn cannot_have_its_route_back(before: Network, after: Network, mirror: Mirror) -> Bool {
+  claim result == is_displaced(before, after, mirror)
+
+  before.line_to(mirror).any(it => cannot_go_back(after, it))
+}
+
+fn slowed_positions(before: Network, after: Network) -> List<Int> {
+  require after.mirrors.size == before.mirrors.size
+  claim every i in result { 0 <= i < after.mirrors.size and is_slowed(before, after, i) }
+  claim every i in 0..after.mirrors.size {
+    if is_slowed(before, after, i) { result.has(i) }
+  }
+
+  var slowed = List<Int>()
+  for i, now in after.mirrors {
+    was = route.delays(before.route_to(before.mirrors[i]))
+    if route.delays(after.route_to(now)).worst.delay > was.worst.delay { slowed.push(i) }
+  }
+
+  slowed
 }
 
 // The harm to avoid is a refused connection. No plan takes a host over its limit, or further over.

@@ -55,3 +55,27 @@ test "an overload that a plan leaves as it is doesn't excuse slowing a mirror" {
   expect is_accepted([hub, stuck, leaf], [hub, stuck, mirror("leaf", "hub", start: 29)])
   expect not is_accepted([hub, stuck, leaf], [hub, stuck, mirror("leaf", "hub", start: 31)])
 }
+
+test "easing an overload doesn't excuse slowing a mirror that could have stayed" {
+  before = [hub, mirror("crowded", "top"), leaf]
+  eased = mirror("crowded", "top", start: 10)
+  expect is_accepted(before, [hub, eased, leaf])
+  expect not is_accepted(before, [hub, eased, mirror("leaf", "hub", start: 31)])
+}
+
+test "a mirror may be slowed by one above it that had to move" {
+  below = mirror("below", "crowded", start: 10)
+  expect is_accepted(
+    [hub, mirror("crowded", "top"), below],
+    [hub, mirror("crowded", "top", start: 10), below],
+  )
+}
+
+test "a mirror can't be slowed just to give its connection to another" {
+  narrow = Mirror { ..hub, limit: 1 }
+  first = mirror("first", "hub", start: 10)
+  expect not is_accepted(
+    [narrow, first, leaf],
+    [narrow, mirror("first", "hub", start: 30), mirror("leaf", "hub", start: 10)],
+  )
+}

@@ -1,5 +1,6 @@
 // Inputs for the tests. The random ones are repeatable from a seed.
 import random
+import ./clock { day }
 import ./network { Limit, Mirror, Name, Network, Origin }
 import ./schedule { Interval, Schedule }
 
@@ -25,6 +26,25 @@ pub fn mirror(
   duration: Int = 10,
 ) -> Mirror {
   Mirror { name, source, schedule: Schedule { interval, start, duration } }
+}
+
+// Unlike `network`, this has every interval that's allowed, and hosts that may feed none.
+pub fn odd_network(seed: u16) -> Network {
+  var rng = random.new(seed)
+  usual = network(seed, most_mirrors: 5)
+  Network(usual.origin, usual.mirrors.map(it => {
+    interval = all_intervals()[rng.below(all_intervals().size)]
+    duration = 1 + rng.below(1 + rng.below(interval))
+    Mirror {
+      ..it,
+      schedule: Schedule { interval, start: rng.below(interval), duration },
+      limit: if rng.below(5) == 0 { 0 } else { it.limit },
+    }
+  }))
+}
+
+pub fn all_intervals() -> List<Interval> {
+  List.filled_by(day, i => i + 1).filter_map(it => Interval.of(it))
 }
 
 fn any_limit(edit rng: random.Rng) -> Limit? {

@@ -61,11 +61,14 @@ pub fn Draft.lift(edit self, mirror: Int) {
 }
 
 // Whether the mirror's source is over its limit during any of its copies.
-pub fn Draft.is_crowded(self, mirror: Int) -> Bool {
-  place = @place_of(mirror)
+pub fn Draft.is_crowded(self, mirror: Int) -> Bool { not @has_room(mirror, @place_of(mirror)) }
+
+// Whether the other mirrors leave a connection free for this one at that place.
+pub fn Draft.has_room(self, mirror: Int, place: Place) -> Bool {
   source = @hosts[place.source]
+  if not source.fed.has(mirror) { return busy.fits(place.schedule, source.busy) }
   others = source.fed.filter(it => it != mirror).map(it => @place_of(it).schedule)
-  not busy.fits(place.schedule, busy.stretches(others, source.limit))
+  busy.fits(place.schedule, busy.stretches(others, source.limit))
 }
 
 // The mirrors under a host, nearest first.

@@ -69,11 +69,37 @@ fn Search.try_moving(edit self, mirrors: [Int]) {
     trial.put(mirror, placing.best_place(@goal, trial, mirror, weight) else return)
   }
 
-  if @goal.total_cost(trial) < @goal.total_cost(@draft)
-      or mirrors.any(it => @draft.is_crowded(it)) {
+  cost = @goal.total_cost(@draft)
+  eases_overload = mirrors.any(it => @draft.is_crowded(it))
+  if not eases_overload and @goal.total_cost(trial) >= cost { return }
+  @give_routes_back(edit trial)
+  if eases_overload or @goal.total_cost(trial) < cost {
     @draft = trial
     @has_improved = true
   }
+}
+
+// A mirror may only be slowed if it can't have its old route back. Each pass leaves fewer mirrors
+// changed, so this ends.
+fn Search.give_routes_back(self, edit trial: Draft) {
+  while @route_to_give_back(trial) is some(moved) {
+    for mirror in moved { trial.lift(mirror) }
+    for mirror in moved { trial.put(mirror, @goal.today.place_of(mirror)) }
+  }
+}
+
+// The mirrors that have moved on a slowed mirror's old route, if there's room for them all to
+// return.
+fn Search.route_to_give_back(self, trial: Draft) -> List<Int>? {
+  today = @goal.today
+  for slowed, host in trial.hosts {
+    if host.worst <= today.hosts[slowed].worst { continue }
+    moved =
+      ([slowed] + today.above(slowed)).filter(it => trial.hosts[it].place != today.hosts[it].place)
+    if moved.all(it => trial.has_room(it, today.place_of(it))) { return moved }
+  }
+
+  none
 }
 
 // Moving a mirror may only pay if those under it move too. A crowded one is left out, since it may

@@ -13,6 +13,16 @@ fn suggest(network: Network, options: Options = Options {}) -> Network {
 
 fn total(network: Network) -> Int { report.standings(network).sum(it => it.delays.worst.delay) }
 
+fn slowed(before: Network, after: Network) -> List<Text> {
+  var names = List<Text>()
+  now = report.standings(after)
+  for i, was in report.standings(before) {
+    if now[i].delays.worst.delay > was.delays.worst.delay { names.push(was.mirror.name) }
+  }
+
+  names
+}
+
 fn places(network: Network) -> List<Text> {
   network.mirrors.map(it => "{it.source} {it.schedule.start}")
 }
@@ -70,7 +80,7 @@ test "overloads are cleared, unless the locks or the limits rule that out" {
 
 // `plan` panics if the search breaks a rule, so this shows that the search keeps them by itself.
 test "any network gets a plan" (seed: u16, options: Options) {
-  before = samples.network(seed)
+  before = if each(false, true) { samples.odd_network(seed) } else { samples.network(seed) }
   after = suggest(before, options: options)
   if not options.may_change_sources {
     expect after.mirrors.map(it => it.source) == before.mirrors.map(it => it.source)
@@ -99,4 +109,25 @@ test "no one move would improve a small plan" {
       }
     }
   }
+}
+
+// Starting the hub eight minutes sooner would spare the crowded mirror, at the bystander's cost.
+test "a mirror isn't slowed to soften the blow for one that has to move" {
+  before = under_top(none, [
+    Mirror { ..mirror("hub", "top", interval: 180, start: 67, duration: 22), limit: 1 },
+    mirror("crowded", "hub", interval: 90, start: 30, duration: 14),
+    locked(mirror("bystander", "hub", interval: 360, start: 109, duration: 62)),
+  ])
+  after = suggest(before, options: same_sources)
+  expect connections.overloads(after).is_empty()
+  expect slowed(before, after) == ["crowded"]
+}
+
+test "nor does the search break that rule in other trees where it once did" {
+  (before, options) = each(
+    (samples.network(11861), same_sources),
+    (samples.network(12955), same_sources),
+    (samples.odd_network(23136), Options {}),
+  )
+  expect suggest(before, options: options) != before
 }
