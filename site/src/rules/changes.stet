@@ -3,7 +3,7 @@ import unicode
 import ./clock
 import ./cron
 import ./network { Mirror }
-import ./plan { Plan }
+import ./plan { Plan, eases_an_overload, is_displaced, is_slowed }
 import ./report { Standing }
 
 // A mirror before and after a plan. Its delays may change even if it doesn't.
@@ -15,7 +15,26 @@ pub fn outcomes(plan: Plan) -> List<Outcome> {
     outcome.was.mirror == plan.before.mirrors[i] and outcome.now.mirror == plan.after.mirrors[i]
   }
 
+  claim every outcome in result {
+    outcome.was.is_exact(plan.before) and outcome.now.is_exact(plan.after)
+  }
+
+  // A list says that a delay rises "to keep a connection limit" only when that's so.
+  claim every outcome in result {
+    if outcome.minutes_saved() < 0 {
+      eases_an_overload(plan.before, plan.after)
+        and is_displaced(plan.before, plan.after, outcome.was.mirror)
+    }
+  }
+
   (before, after) = (report.standings(plan.before), report.standings(plan.after))
+  prove every i in 0..before.size {
+    if after[i].delays.worst.delay > before[i].delays.worst.delay {
+      is_slowed(plan.before, plan.after, i)
+        and is_displaced(plan.before, plan.after, before[i].mirror)
+    }
+  }
+
   List.filled_by(before.size, i => Outcome { was: before[i], now: after[i] })
 }
 

@@ -48,7 +48,7 @@ spec fn finds_free_connections(before: Network, after: Network) -> Bool {
   }
 }
 
-spec fn is_slowed(before: Network, after: Network, i: Int) -> Bool {
+pub spec fn is_slowed(before: Network, after: Network, i: Int) -> Bool {
   route.delays(after.route_to(after.mirrors[i])).worst.delay
     > route.delays(before.route_to(before.mirrors[i])).worst.delay
 }
@@ -65,6 +65,7 @@ spec fn slows_only_the_displaced(before: Network, after: Network) -> Bool {
 
 // The mirror can't have its old route back, since it or one that was above it has lost its place.
 pub spec fn is_displaced(before: Network, after: Network, mirror: Mirror) -> Bool {
+  opaque
   any was in before.line_to(mirror) { has_lost_its_place(after, was) }
 }
 

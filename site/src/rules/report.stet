@@ -7,15 +7,19 @@ const near_miss_minutes = 15
 
 pub data Standing { mirror: Mirror, delays: Delays }
 
+// In this network, both of its cases really happen, and no release does better or worse.
+pub spec fn Standing.is_exact(self, network: Network) -> Bool {
+  route.are_extremes(network.route_to(@mirror), @delays.best, @delays.worst)
+}
+
 pub fn standings(network: Network) -> List<Standing> {
   claim result.size == network.mirrors.size
   claim every i, standing in result {
-    standing.mirror == network.mirrors[i]
-      and route.are_extremes(
-        network.route_to(standing.mirror),
-        standing.delays.best,
-        standing.delays.worst,
-      )
+    standing.mirror == network.mirrors[i] and standing.is_exact(network)
+  }
+
+  claim every standing in result {
+    standing.delays == route.delays(network.route_to(standing.mirror))
   }
 
   network.mirrors.map(mirror => Standing { mirror, delays: route.delays(network.route_to(mirror)) })
@@ -30,10 +34,18 @@ pub fn stalest(all: [Standing]) -> Standing? {
   all.max_by(it => it.delays.worst.delay)
 }
 
-pub fn longest(all: [Standing]) -> Int { stalest(all)?.delays.worst.delay else 0 }
+pub fn longest(all: [Standing]) -> Int {
+  claim all.all(it => it.delays.worst.delay <= result)
+  claim if all.is_empty() { result == 0 } else { all.any(it => it.delays.worst.delay == result) }
+
+  stalest(all)?.delays.worst.delay else 0
+}
 
 // The mean of the mirrors' worst delays, to the nearest minute.
 pub fn average_worst(all: [Standing]) -> Int {
+  spec total = all.sum(it => it.delays.worst.delay)
+  claim if total >= 0 { 2 * (result * all.size - total).abs() <= all.size }
+
   if all.is_empty() { return 0 }
   (all.sum(it => it.delays.worst.delay) + all.size / 2) / all.size
 }

@@ -108,15 +108,23 @@ pub spec fn are_extremes(route: [Schedule], best: Case, worst: Case) -> Bool {
     })
 }
 
+spec fn total_delay(route: [Schedule], releases: Int) -> Int {
+  range_list(0, releases).sum(release => arrival(route, release) - release)
+}
+
 // Where several release times tie, this gives the earliest of the day.
 pub fn delays(route: [Schedule]) -> Delays {
   claim are_extremes(route, result.best, result.worst)
+
+  // The average is over the day's release times, to the nearest minute.
+  claim (result.average * day - total_delay(route, day)).abs() <= day / 2
 
   midnight = Case { delay: delay(route, 0), release: 0 }
   var best = midnight, worst = midnight, total = 0
   for release in 0..day {
     invariant arrival(route, best.release) == best.release + best.delay
     invariant arrival(route, worst.release) == worst.release + worst.delay
+    invariant total == total_delay(route, release) and total >= 0
     invariant every tried in 0..release {
       best.delay <= arrival(route, tried) - tried <= worst.delay
     }
