@@ -2,12 +2,19 @@
 import unicode
 import ./clock
 import ./cron
-import ./network { Mirror }
+import ./network { Mirror, Name }
 import ./plan { Plan, eases_an_overload, is_displaced, is_slowed }
 import ./report { Standing }
+import ./schedule { Schedule }
 
 // A mirror before and after a plan. Its delays may change even if it doesn't.
-pub data Outcome { was: Standing, now: Standing }
+pub type Outcome { pub readonly was: Standing, pub readonly now: Standing }
+  // Nothing differs that a step couldn't ask for.
+  claim @now.mirror == Mirror {
+    ..@was.mirror,
+    source: @now.mirror.source,
+    schedule: @was.mirror.schedule.through(@now.mirror.schedule.start),
+  }
 
 pub fn outcomes(plan: Plan) -> List<Outcome> {
   claim result.size == plan.before.mirrors.size
@@ -44,19 +51,38 @@ pub fn Outcome.has_new_source(self) -> Bool { @now.mirror.source != @was.mirror.
 
 pub fn Outcome.minutes_saved(self) -> Int { @was.delays.worst.delay - @now.delays.worst.delay }
 
-// What the volunteer has to do, in a sentence for each thing.
-pub fn Outcome.instructions(self) -> List<Text> {
-  (was, now) = (@was.mirror, @now.mirror)
-  var steps = List<Text>()
-  if @has_new_source() {
-    steps.push("Copy from {now.source} instead of {was.source}.")
-  }
+pub type Step = copy_from(Name) | start_on(Schedule)
 
-  if now.schedule != was.schedule {
-    steps.push("Start {now.schedule.rhythm()} UTC instead of {clock.face(was.schedule.start)}.")
+// A mirror once its volunteer has taken these steps, and done nothing else.
+pub spec fn after_steps(mirror: Mirror, steps: [Step]) -> Mirror {
+  last = steps.last() else return mirror
+  so_far = after_steps(mirror, steps[..steps.size - 1])
+  match last {
+    :copy_from(source) => Mirror { ..so_far, source }
+    :start_on(schedule) => Mirror { ..so_far, schedule: so_far.schedule.through(schedule.start) }
   }
+}
 
+pub fn Outcome.steps(self) -> List<Step> {
+  claim after_steps(@was.mirror, result) == @now.mirror
+
+  // Nobody is asked for what they already do.
+  claim every step in result { after_steps(@was.mirror, [step]) != @was.mirror }
+
+  var steps = List<Step>()
+  if @has_new_source() { steps.push(:copy_from(@now.mirror.source)) }
+  if @now.mirror.schedule != @was.mirror.schedule { steps.push(:start_on(@now.mirror.schedule)) }
   steps
+}
+
+// What the volunteer has to do, in a sentence for each step.
+pub fn Outcome.instructions(self) -> List<Text> {
+  was = @was.mirror
+  @steps().map(step => match step {
+    :copy_from(source) => "Copy from {source} instead of {was.source}."
+    :start_on(schedule) =>
+      "Start {schedule.rhythm()} UTC instead of {clock.face(was.schedule.start)}."
+  })
 }
 
 pub fn Outcome.effect(self) -> Text {
@@ -69,18 +95,62 @@ pub fn Outcome.effect(self) -> Text {
   "Its worst delay stays at {now}, and the change helps other mirrors."
 }
 
+// Who a list is for. A volunteer's name may be typed in any case, but hosts' names are exact.
+pub type Recipient = named(Text) | whoever_runs(Text)
+
+pub fn recipient_of(mirror: Mirror) -> Recipient {
+  if mirror.volunteer.is_empty() {
+    :whoever_runs(mirror.name)
+  } else {
+    :named(unicode.name_key(mirror.volunteer))
+  }
+}
+
 // `newcomers` are the mirrors that will begin to copy from one of this volunteer's.
-pub data ChangeList { volunteer: Text, changes: List<Outcome> = [], newcomers: List<Mirror> = [] }
+pub data ChangeList {
+  key recipient: Recipient,
+  volunteer: Text,
+  changes: List<Outcome> = [],
+  newcomers: List<Mirror> = [],
+}
 
 pub fn by_volunteer(all: [Outcome]) -> List<ChangeList> {
-  var lists = Map<Text, ChangeList>()
-  for outcome in all {
+  // Each volunteer has one list, with all of their changed mirrors and no others.
+  claim every later in 0..result.size {
+    every earlier in 0..later { result[earlier].recipient != result[later].recipient }
+  }
+
+  claim every list in result { list.changes == changes_for(all, list.recipient) }
+  claim every outcome in all {
+    if outcome.is_changed() {
+      result.any(it => it.recipient == recipient_of(outcome.now.mirror))
+    }
+  }
+
+  var lists = Map<Recipient, ChangeList>()
+  for at, outcome in all {
+    invariant every recipient, list in lists {
+      list.recipient == recipient and list.changes == changes_for(all[..at], recipient)
+    }
+
+    invariant every done in all[..at] {
+      if done.is_changed() { lists.has(recipient_of(done.now.mirror)) }
+    }
+
     if outcome.is_changed() {
       list_for(edit lists, outcome.now.mirror).changes.push(outcome)
     }
   }
 
   for outcome in all {
+    invariant every recipient, list in lists {
+      list.recipient == recipient and list.changes == changes_for(all, recipient)
+    }
+
+    invariant every done in all {
+      if done.is_changed() { lists.has(recipient_of(done.now.mirror)) }
+    }
+
     if not outcome.has_new_source() { continue }
     source = all.first_where(it => it.now.mirror.name == outcome.now.mirror.source) else continue
     list_for(edit lists, source.now.mirror).newcomers.push(outcome.now.mirror)
@@ -89,14 +159,19 @@ pub fn by_volunteer(all: [Outcome]) -> List<ChangeList> {
   lists.values()
 }
 
-fn list_for(edit lists: Map<Text, ChangeList>, mirror: Mirror) -> edit ChangeList {
+pub spec fn changes_for(all: [Outcome], recipient: Recipient) -> [Outcome] {
+  all.filter(it => it.is_changed() and recipient_of(it.now.mirror) == recipient)
+}
+
+fn list_for(edit lists: Map<Recipient, ChangeList>, mirror: Mirror) -> edit ChangeList {
   volunteer = if mirror.volunteer.is_empty() {
     "{mirror.name}'s volunteer"
   } else {
     mirror.volunteer
   }
 
-  lists.get_or_insert(unicode.name_key(volunteer), ChangeList { volunteer })
+  recipient = recipient_of(mirror)
+  lists.get_or_insert(recipient, ChangeList { recipient, volunteer })
 }
 
 pub fn welcome(newcomer: Mirror) -> Text {

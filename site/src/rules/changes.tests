@@ -52,3 +52,10 @@ test "a change that doesn't help its own mirror says why it's asked" {
 }
 
 expect messages([hub], [hub]) == []
+
+test "mirrors that name no volunteer get a list each, however alike their names are" {
+  before = [hub, mirror("a", "hub", start: 5), mirror("A", "hub", start: 5)]
+  after = [hub, mirror("a", "hub", start: 10), mirror("A", "hub", start: 10)]
+  expect messages(before, after).map(it => Text(it.lines()[0]))
+    == ["Changes for a's volunteer", "Changes for A's volunteer"]
+}

@@ -28,7 +28,7 @@ pub view ChangeLists(outcomes: [Outcome]) {
       <button on.click={download()}><Icon name={icons.download}/>"Download all"</button>
     </header>
     <div class="cards">
-      for list in @lists key list.volunteer { <VolunteerCard list={list}/> }
+      for list in @lists { <VolunteerCard list={list}/> }
     </div>
   </section>
 }
