@@ -174,6 +174,53 @@ fn list_for(edit lists: Map<Recipient, ChangeList>, mirror: Mirror) -> edit Chan
   lists.get_or_insert(recipient, ChangeList { recipient, volunteer })
 }
 
+// How many times the lists name a mirror among their changes.
+spec fn times_listed(lists: [ChangeList], name: Str) -> Int {
+  lists.sum(list => list.changes.count(it => it.was.mirror.name == name))
+}
+
+// A mirror is listed once if the plan changes it, and otherwise never. Taking the steps that are
+// listed for it gives the planned mirror. So doing just what the lists say gives the plan's tree.
+pub proof fn lists_give_the_plan(plan: Plan, at: Int) {
+  require 0 <= at < plan.before.mirrors.size
+
+  spec was = plan.before.mirrors[at]
+  spec now = plan.after.mirrors[at]
+  spec lists = by_volunteer(outcomes(plan))
+  claim times_listed(lists, was.name) == if now == was { 0 } else { 1 }
+  claim every list in lists {
+    every change in list.changes {
+      if change.was.mirror.name == was.name { after_steps(was, change.steps()) == now }
+    }
+  }
+
+  all = outcomes(plan)
+  owner = recipient_of(now)
+  prove every i, outcome in all { (outcome.was.mirror.name == was.name) == (i == at) }
+  prove every list in lists {
+    list.changes.count(it => it.was.mirror.name == was.name)
+      == if now != was and list.recipient == owner { 1 } else { 0 }
+  } by {
+    count_differs_at(
+      all,
+      at,
+      it => it.is_changed()
+        and recipient_of(it.now.mirror) == list.recipient
+        and it.was.mirror.name == was.name,
+      _ => false,
+    )
+  }
+
+  if lists.find_where(it => it.recipient == owner) is some(own) {
+    sum_differs_at(
+      lists,
+      own,
+      list => list.changes.count(it => it.was.mirror.name == was.name),
+      _ => 0,
+    )
+  }
+}
+
 pub fn welcome(newcomer: Mirror) -> Text {
   "Let {newcomer.name} copy from {newcomer.source}, {newcomer.schedule.rhythm()} UTC."
 }

@@ -1,3 +1,5 @@
+import ../search/goal { Options }
+import ../search/search { Search }
 import ./network { Network, Origin }
 import ./samples { mirror }
 
@@ -58,4 +60,61 @@ test "mirrors that name no volunteer get a list each, however alike their names 
   after = [hub, mirror("a", "hub", start: 10), mirror("A", "hub", start: 10)]
   expect messages(before, after).map(it => Text(it.lines()[0]))
     == ["Changes for a's volunteer", "Changes for A's volunteer"]
+}
+
+fn between(text: Str, opening: Str, closing: Str) -> Str? {
+  rest = try text.cut_text(opening).1
+  rest.cut_text(closing).0
+}
+
+// Does what a message says in words, as its volunteer would, to the mirrors that they run.
+fn obey(edit mirrors: List<Mirror>, message: Str) {
+  volunteer = between(message, "Changes for ", "\n") else panic("a message says who it's for")
+  var at = -1
+  for line in message.lines() {
+    if mirrors.find_where(it => it.name == line and it.volunteer == volunteer) is some(own) {
+      at = own
+    }
+
+    if between(line, "- Copy from ", " instead") is some(source) { mirrors[at].source = source }
+    if line.starts_with("- Start ") {
+      time = line.cut_text(" UTC").0.cut_last(' ').1 else ""
+      start = clock.read(time) else panic("a start is a time of day")
+      mirrors[at].schedule = Schedule { ..mirrors[at].schedule, start }
+    }
+  }
+}
+
+fn any_plan(seed: u16) -> Plan {
+  var search = Search(samples.network(seed), Options { effort: :all_out })
+  while search.step() {}
+  search.plan()
+}
+
+test "doing what the messages say in words gives the plan's tree" (seed: u16) {
+  plan = any_plan(seed)
+  var mirrors = copy plan.before.mirrors
+  for list in by_volunteer(outcomes(plan)) { obey(edit mirrors, list.message()) }
+  expect mirrors == plan.after.mirrors
+}
+
+test "whoever runs a new source hears of each newcomer once, and no list is empty" (seed: u16) {
+  plan = any_plan(seed)
+  var expected = List<Text>()
+  for i, now in plan.after.mirrors {
+    if now.source != plan.before.mirrors[i].source
+        and plan.after.mirror(now.source) is some(source) {
+      expected.push("{source.volunteer}: Let {now.name} copy from {source.name}")
+    }
+  }
+
+  lists = by_volunteer(outcomes(plan))
+  told = lists.flat_map(
+    list => list.message()
+      .lines()
+      .filter_map(line => between(line, "- Let ", ","))
+      .map(it => "{list.volunteer}: Let {it}")
+  )
+  expect told.sorted() == expected.sorted()
+  expect lists.all(it => it.changes.size + it.newcomers.size > 0)
 }
