@@ -122,6 +122,16 @@ pub proof fn Network.shares_the_route(self, mirror: Mirror, at: Int) {
   only_one_line(self, @line_to(line[at]), line[..at + 1], line[at].name)
 }
 
+proof fn never_feeds_itself(network: Network, mirror: Mirror) {
+  require network.mirrors.has(mirror)
+  claim mirror.source != mirror.name
+
+  line = find_line(network.origin, network.mirrors, mirror.name) else return
+  if mirror.source == mirror.name {
+    only_one_line(network, line, line[..line.size - 1], mirror.name)
+  }
+}
+
 proof fn only_one_line(network: Network, a: [Mirror], b: [Mirror], name: Str) {
   require is_line(network.origin, network.mirrors, a, name)
   require is_line(network.origin, network.mirrors, b, name)
@@ -170,20 +180,63 @@ pub fn Network.possible_sources(self, name: Str) -> List<Name> {
   [@origin.name] + outside.map(it => it.name)
 }
 
-pub fn Network.adding(self, mirror: Mirror) -> Network { Network(@origin, @mirrors + [mirror]) }
+pub fn Network.adding(self, mirror: Mirror) -> Network {
+  claim if succeeds {
+    result.origin == @origin and result.mirrors == @mirrors + [mirror]
+  }
+
+  Network(@origin, @mirrors + [mirror])
+}
+
+// An edit to another host leaves this mirror its name, schedule, limit, volunteer and lock. It
+// keeps its source too, unless that was `from`.
+pub spec fn is_kept(was: Mirror, now: Mirror, from: Str, to: Str) -> Bool {
+  Mirror { ..now, source: was.source } == was
+    and if was.source == from { now.source == to } else { now.source == was.source }
+}
 
 // If the name changes, the mirrors that copied from the old one follow it.
 pub fn Network.replacing(self, name: Str, replacement: Mirror) -> Network {
+  claim if succeeds {
+    result.origin == @origin and result.mirrors.size == @mirrors.size
+  }
+
+  claim if succeeds {
+    every i, was in @mirrors {
+      now = result.mirrors[i]
+      if was.name == name { now == replacement } else { is_kept(was, now, name, replacement.name) }
+    }
+  }
+
   mirrors = @mirrors.map(it => if it.name == name { replacement } else { it })
-  Network(@origin, redirect(mirrors, name, replacement.name))
+  edited = Network(@origin, redirect(mirrors, name, replacement.name))
+  prove every mirror in edited.mirrors { mirror.source != mirror.name } by {
+    never_feeds_itself(edited, mirror)
+  }
+
+  edited
 }
 
 pub fn Network.with_origin(self, origin: Origin) -> Network {
+  claim if succeeds {
+    result.origin == origin and result.mirrors.size == @mirrors.size
+  }
+
+  claim if succeeds {
+    every i, was in @mirrors { is_kept(was, result.mirrors[i], @origin.name, origin.name) }
+  }
+
   Network(origin, redirect(@mirrors, @origin.name, origin.name))
 }
 
 // The mirror is listed just before the one called `before`, or else last.
 pub fn Network.moving(self, moved: Mirror, source: Name, before: Str?) -> Network {
+  claim if succeeds {
+    result.origin == @origin and result.mirrors.has(Mirror { ..moved, source })
+  }
+
+  claim if succeeds { result.all_but(moved.name) == @all_but(moved.name) }
+
   var others = @mirrors.filter(it => it.name != moved.name)
   position = others.find_where(it => before == it.name) else others.size
   others.insert(position, Mirror { ..moved, source })
@@ -192,9 +245,21 @@ pub fn Network.moving(self, moved: Mirror, source: Name, before: Str?) -> Networ
 
 // The mirrors that copied from the removed one move up to its source.
 pub fn Network.without(self, removed: Mirror) -> Network {
+  claim if succeeds {
+    result.origin == @origin and result.mirrors.size == @all_but(removed.name).size
+  }
+
+  claim if succeeds {
+    every i, was in @all_but(removed.name) {
+      is_kept(was, result.mirrors[i], removed.name, removed.source)
+    }
+  }
+
   others = @mirrors.filter(it => it.name != removed.name)
   Network(@origin, redirect(others, removed.name, removed.source))
 }
+
+pub spec fn Network.all_but(self, name: Str) -> [Mirror] { @mirrors.filter(it => it.name != name) }
 
 fn redirect(mirrors: [Mirror], from: Str, to: Name) -> List<Mirror> {
   mirrors.map(it => if it.source == from { Mirror { ..it, source: to } } else { it })

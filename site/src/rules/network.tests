@@ -61,3 +61,40 @@ test "saved text that has a loop isn't read" {
   expect json.try_decode<Network>(saved) == family()
   expect json.try_decode<Network>(saved.replace(`"source":"hub"`, `"source":"leaf"`)) is none
 }
+
+// The claims say what an edit does if it's accepted. The rest of these tests say when it is.
+
+fn is_under(network: Network, host: Str, name: Str) -> Bool {
+  host == name or (network.mirror(host) is some(found) and is_under(network, found.source, name))
+}
+
+test "a mirror can be put under any host that isn't under it, and those are offered" (seed: u16) {
+  network = samples.network(seed)
+  for moved in network.mirrors {
+    allowed = network.hosts().filter(it => not is_under(network, it, moved.name))
+    expect network.possible_sources(moved.name) == allowed
+    for source in network.hosts() {
+      if allowed.has(source) {
+        expect network.moving(moved, source, none) succeeds
+        expect network.replacing(moved.name, Mirror { ..moved, source }) succeeds
+      } else {
+        expect network.moving(moved, source, none) fails Flaw.cut_off(_)
+        expect network.replacing(moved.name, Mirror { ..moved, source }) fails Flaw.cut_off(_)
+      }
+    }
+  }
+}
+
+test "any host can be renamed or given a new mirror, and any mirror removed" (seed: u16) {
+  network = samples.network(seed)
+  expect network.with_origin(Origin { name: "new" }) succeeds
+  for host in network.hosts() { expect network.adding(mirror("new", host)) succeeds }
+  for old_mirror in network.mirrors {
+    expect network.replacing(old_mirror.name, Mirror { ..old_mirror, name: "new" }) succeeds
+    expect network.without(old_mirror) succeeds
+  }
+}
+
+test "a renamed mirror can't copy from its own old name" {
+  expect family().replacing("other", mirror("renamed", "other")) fails Flaw.cut_off("renamed")
+}
