@@ -10,6 +10,17 @@ expect read(" 4:05 ") == 245
 
 test "every time of day reads back" (time: TimeOfDay) { expect read(face(time)) == time }
 
+test "no time of day or delay is shown a minute out" {
+  var minutes = 0
+  for hours in 0..100 {
+    for rest in 0..60 {
+      if hours < 24 { expect read(face(minutes)) == minutes }
+      if hours > 0 and rest > 0 { expect span(minutes) == "{hours} h {rest} min" }
+      minutes += 1
+    }
+  }
+}
+
 test "what isn't a time is refused" {
   expect read(each("", "4", "24:00", "04:60", "4:5", "-1:00", "04:05:00", ":30", "ab:cd")) is none
 }

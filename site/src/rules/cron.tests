@@ -18,6 +18,29 @@ fn matches(pattern: Str, value: Int) -> Bool {
   pattern == "*" or pattern.split(',').any(it => it == "{value}")
 }
 
+// The minutes of the day at which cron would run these lines.
+fn firings(crontab: [Text]) -> List<Int> {
+  var found = List<Int>()
+  for line in crontab {
+    [minutes, hours, "*", "*", "*"] = line.words().list() else panic("a line runs every day")
+    in_each_hour = List.filled_by(60, i => Int(i)).filter(it => matches(minutes, it))
+    for h in 0..24 {
+      if matches(hours, h) { found.extend(in_each_hour.map(it => h * 60 + it)) }
+    }
+  }
+
+  found.sorted()
+}
+
+test "cron is right for every interval and every start" {
+  for interval in samples.all_intervals() {
+    for start in 0..interval {
+      expect firings(cron_for(interval, start))
+        == List.filled_by(day / interval, i => start + i * interval)
+    }
+  }
+}
+
 test "cron would start each copy once, and no others" (seed: u16) {
   schedule = samples.route(seed)[0]
   fields = lines(schedule).map(line => line.words().list().map(it => Text(it)))

@@ -44,6 +44,11 @@ pub fn Schedule.through(self, minute: Int) -> Schedule {
 
 // When each copy begins, from `from` until just before `to`.
 pub fn Schedule.starts(self, from: Int, to: Int) -> List<Int> {
+  claim every minute in result { from <= minute < to and @begins_at(minute) }
+  claim every minute in from..to {
+    if @begins_at(minute) { result.has(minute) }
+  }
+
   var starts = List<Int>()
   for minute in from + @wait(from)..to by @interval { starts.push(minute) }
   starts

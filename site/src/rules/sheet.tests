@@ -10,6 +10,7 @@ fn refusal(text: Str) -> Text {
 
 test "what is written reads back" (seed: u16) {
   expect read(write(samples.network(seed))) == samples.network(seed)
+  expect read(write(samples.odd_network(seed))) == samples.odd_network(seed)
 }
 
 test "awkward names read back" {
@@ -54,6 +55,13 @@ test "a wrong file is refused with the reason" {
     == "Line 3: “locked” has to be yes, no or blank."
   expect refusal(heading + "a,b,60,00:00,10,,,")
     == "No release could reach a, since its sources don't lead to the origin."
+}
+
+test "a file with too many mirrors, or an origin with no name, is refused" {
+  rows = List.filled_by(501, i => "m{i},top,60,00:00,10,,,\n")
+  expect refusal(heading + rows[1..].join("")) == "accepted"
+  expect refusal(heading + rows.join("")) == "This page holds up to 500 mirrors."
+  expect refusal(heading.replace("top,", " ,")) == "Line 2: Give it a name."
 }
 
 test "no text makes the reader panic" (text: Text) {
