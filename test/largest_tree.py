@@ -3,12 +3,14 @@
 
 What the page shows and saves is compared with this script's own arithmetic.
 """
+import copy
 import fcntl
 import functools
 import http.server
 import json
 import os
 import random
+import re
 import shutil
 import subprocess
 import sys
@@ -36,7 +38,8 @@ def make_tree():
     return {"origin": {"name": "m0", "limit": 3}, "mirrors": mirrors}
 
 
-def longest_delay(tree):
+def worst_cases(tree):
+    """For each host, its worst delay and the first release time that produces it."""
     arrivals = {"m0": range(DAY)}
     waiting = list(tree["mirrors"])
     while waiting:
@@ -46,7 +49,12 @@ def longest_delay(tree):
             ready + (times["start"] - ready) % times["interval"] + times["duration"]
             for ready in arrivals[mirror["source"]]
         ]
-    return max(at - release for each in arrivals.values() for release, at in enumerate(each))
+    delays = {name: [at - release for release, at in enumerate(each)] for name, each in arrivals.items()}
+    return {name: (max(each), each.index(max(each))) for name, each in delays.items()}
+
+
+def longest_delay(tree):
+    return max(delay for delay, _ in worst_cases(tree).values())
 
 
 def excess_connections(tree):
@@ -105,6 +113,13 @@ class Page:
         print(f"{time.time() - began:5.1f} s until {found!r}")
         return found
 
+    def texts(self, rows, parts):
+        """For each of the rows, the texts of its parts."""
+        return json.loads(self.run(
+            f"JSON.stringify([...document.querySelectorAll('{rows}')]"
+            f".map(row => [...row.querySelectorAll('{parts}')].map(part => part.textContent)))"
+        ))
+
     def close(self):
         self.process.terminate()
         self.process.wait()
@@ -113,6 +128,26 @@ class Page:
 def minutes_in(span):
     words = span.split()
     return sum(int(n) * {"h": 60, "min": 1}[unit] for n, unit in zip(words[::2], words[1::2]))
+
+
+def time_in(sentence):
+    hours, minutes = re.search(r"(\d\d):(\d\d)", sentence).groups()
+    return int(hours) * 60 + int(minutes)
+
+
+def obey(tree, cards):
+    """The tree once each volunteer has done what their card says, to the mirrors that they run."""
+    changed = copy.deepcopy(tree)
+    for volunteer, *lines in cards:
+        own = {it["name"]: it for it in changed["mirrors"] if it["volunteer"] == volunteer}
+        for line in lines:
+            if line.startswith("Copy from "):
+                mirror["source"] = line.split()[2]
+            elif line.startswith("Start "):
+                mirror["schedule"]["start"] = time_in(line)
+            else:
+                mirror = own.pop(line)
+    return changed
 
 
 def check(page, address):
@@ -125,11 +160,16 @@ def check(page, address):
 
     page.run("document.querySelector('[role=tab]:last-of-type').click()")
     promised = minutes_in(page.text(".verdict dd strong"))
+    figures = page.texts(".comparison li", ".mirror, .now, .release")
+    cards = page.texts(".volunteer", "h3, h4, .change p:not([class])")
     page.run("document.querySelector('.verdict .primary').click()")
     page.text(".verdict header button:not(.primary)")
 
     after = json.loads(page.run("localStorage.mirrors"))
     assert promised == longest_delay(after) < longest_delay(before)
+    assert obey(before, cards) == after
+    shown = {name: (minutes_in(delay), time_in(release)) for name, delay, release in figures}
+    assert {"m0": (0, 0), **shown} == worst_cases(after)
     assert all(now == was for was, now in zip(before["mirrors"], after["mirrors"]) if was["is_locked"])
     assert all(now <= was for was, now in zip(excess_connections(before), excess_connections(after)))
 

@@ -78,6 +78,17 @@ test "the settings decide what's asked" {
   expect tab.is_visible("Start every 4 h from 00:40 UTC instead of 00:41.")
 }
 
+test "with new sources ruled out, applying a plan changes none" {
+  tab = open_suggestions(small)
+  expect tab.is_visible("Copy from top instead of hub.")
+  tab.click("Allow new sources")
+  settle(tab)
+  tab.click("Apply to my tree")
+  expect rows(tab)[1..] == [
+    "hub,top,240,00:10,30,1,Ada,yes", "leaf,hub,240,00:40,20,,Bo,", "side,top,60,00:45,10,0,Cy,",
+  ]
+}
+
 test "it says whether an overload is cleared" {
   tab = open_suggestions(small.replace("00:45", "00:39"))
   expect tab.texts(css(".limits")) == ["This brings every server back within its connection limit."]
@@ -95,6 +106,14 @@ test "a mirror that is slowed to keep a limit is shown as slower" {
   expect tab.texts(css(".slower :is(.mirror, .now, .saved)"))
     == ["side", "7 h 59 min", "+6 h 50 min"]
   expect tab.is_visible("Let side copy from hub, every 1 h from 00:00 UTC.")
+}
+
+test "a lock that's set in another tab is kept by the plan on show" {
+  first = open_suggestions(tight)
+  open_tab("/").click("Lock")
+  settle(first)
+  expect rows(first)[2] == "leaf,hub,240,00:35,45,,Bo,yes"
+  expect first.is_visible("No change to suggest") and not first.is_visible("Apply to my tree")
 }
 
 test "a plan follows what another tab does" {
