@@ -194,6 +194,7 @@ pub proof fn lists_give_the_plan(plan: Plan, at: Int) {
     }
   }
 
+  // Only one outcome has the mirror's name, and only one list is its volunteer's.
   all = outcomes(plan)
   owner = recipient_of(now)
   prove every i, outcome in all { (outcome.was.mirror.name == was.name) == (i == at) }

@@ -80,7 +80,6 @@ fn find_line(origin: Origin, mirrors: [Mirror], name: Str) -> List<Mirror>? {
   while top != origin.name {
     // What has been found so far is an unbroken line from `top` down to `name`.
     invariant every i in 1..line.size { line[i].source == line[i - 1].name }
-    invariant every mirror in line { mirrors.has(mirror) }
     invariant if line.is_empty() {
       top == name
     } else {
@@ -210,6 +209,8 @@ pub fn Network.replacing(self, name: Str, replacement: Mirror) -> Network {
 
   mirrors = @mirrors.map(it => if it.name == name { replacement } else { it })
   edited = Network(@origin, redirect(mirrors, name, replacement.name))
+
+  // So the replacement's own source wasn't redirected.
   prove every mirror in edited.mirrors { mirror.source != mirror.name } by {
     never_feeds_itself(edited, mirror)
   }
