@@ -36,39 +36,64 @@ The brief left these open.
   is flagged, and its delays are worked out as if no copy were turned away.
 - A lock keeps suggestions away from a mirror's starting time and source. You can still change it by
   hand, and its delay can change when a mirror above it does.
+- Easing an overload comes before any delay, so it may slow the mirrors that have to make way, and
+  those under them. A mirror that could have kept its route is never slowed to spare them.
+- Volunteers whose names differ only in case are one person. A mirror that names none gets a change
+  list of its own.
 - A plan's changes work as a set. Making only some of them can slow a mirror or exceed a limit.
 - A tree has one origin and up to 500 mirrors. At that size a search takes several seconds.
 
 ## The rules, and how they're checked
 
-**Proved,** for every tree and every call that returns:
+**Proved,** for every tree and every call that returns. The files are in site/src/rules.
 
 - A mirror has a release just when it has finished a copy that began once its source had it. The
-  arrival times that are worked out along a line of mirrors are exactly those (`rules/route.stet`).
+  times that are worked out for a traced release are exactly those, for every mirror in the tree
+  (`route.stet`, `report.stet`). No lane is given another mirror's times (`timeline.stet`), though
+  it's only tested that each mirror gets one.
 - Each mirror's worst delay comes with a release time that produces it, to the minute, and no
-  release on any day takes longer. The same goes for its best (`rules/route.stet`,
-  `rules/report.stet`).
-- Every mirror is fed from the origin, with no loops and no name used twice (`rules/network.stet`).
-- A server is found to be over its limit just when it is, at some minute of the day
-  (`rules/connections.stet`).
+  release on any day takes longer. The same goes for its best, and for the delays that a plan
+  promises. The longest delay and the averages are right too (`route.stet`, `report.stet`,
+  `changes.stet`).
+- Every mirror is fed from the origin, with no loops and no name used twice (`network.stet`). A tree
+  that's read from the browser's storage is checked for this as it's read.
+- Adding, editing, moving or removing a host leaves every other mirror its schedule, limit,
+  volunteer and lock. It keeps its source too, unless that was renamed or removed (`network.stet`).
+  Which edits are accepted is only tested.
+- The list of overloads is empty, which shows as "All kept", just when every server is within its
+  limit at every minute. Each server that isn't is listed once, with its peak and when that first
+  comes (`connections.stet`).
+- Each mirror that a plan changes is in exactly one change list, once, and no other mirror is asked
+  to change. Taking just the listed steps gives the plan's tree (`changes.stet`). The proof stops at
+  the steps. Their words, and matching mirrors to volunteers by name, are only tested.
 
 **Checked on every search, by a check that's proved** to accept just the plans that keep these rules
-(`rules/plan.stet`). A plan that broke one would give an error, and never be shown.
+(`plan.stet`). A plan that broke one would give an error, and never be shown.
 
-- A locked mirror is left as it is. Of the others, only starting times and sources change.
+- A locked mirror is left as it is. Of the others, only starting times and sources change, and with
+  "Allow new sources" off, only starting times.
 - A changed mirror has a free connection for every minute of every copy. So no server goes over its
-  limit, or further over. If an overload is left, the page says so.
-- No mirror's worst delay gets longer, unless the tree was over a limit to begin with.
+  limit, or further over.
+- No mirror's worst delay gets longer, unless the plan eases an overload and that mirror can't have
+  its old route back. That means that it, or one that was above it, was changed, and its old source
+  now has no free connection at one of its old times. The check doesn't limit how much longer, or
+  ask whether another plan would have slowed nobody.
 
 **Only tested:**
 
 - That the search keeps those rules by itself, and finds good plans. It first clears what overloads
   it can, and then lowers the sum of the worst delays, counting a price for each change. It's a
-  local search, so it can miss a better plan, or a way to clear an overload.
-- Averages, near misses, edits and Undo, CSV files, the change lists and their cron times.
-- Everything that's drawn. Page tests read back the figures, lists and charts, and compare them with
-  answers worked out by hand. `test/largest_tree.py` runs 500 mirrors through the built page, and
-  checks the longest delay, the locks and the limits with arithmetic of its own.
+  local search, so it can miss a better plan, or a way to clear an overload. If an overload is left,
+  the page says so.
+- That the plan which can be applied is for the tree and the settings on screen. A `tested claim` in
+  `state/advice.stet` checks that after every event of the page tests.
+- The change lists' words, which a test carries out for generated plans, and the notes to whoever
+  runs a new source. Cron times are tried for every interval and start.
+- Which near misses are pointed out, reading the form, Undo, CSV files and the limit of 500 mirrors.
+- Everything that's drawn, and which release and mirror it's drawn for. Page tests read back the
+  figures, lists and charts, and compare them with answers worked out by hand.
+  `test/largest_tree.py` runs 500 mirrors through the built page. It carries out the change lists,
+  and checks each promised delay, the locks and the limits with arithmetic of its own.
 
 ## The code
 
