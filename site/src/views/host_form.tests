@@ -106,3 +106,13 @@ test "two tabs at once don't undo or bring back each other's work" {
   expect first.is_disabled("Undo")
   expect first.texts(css(".host .name")) == ["top", "hub", "side"]
 }
+
+test "saving a form doesn't take off a lock that another tab put on meanwhile" {
+  first = open_with(small)
+  second = open_tab("/")
+  first.click("Edit")
+  first.type("Volunteer", "Di")
+  second.click("Lock")
+  first.click("Save")
+  expect rows(first)[2] == "leaf,hub,240,00:35,20,,Di,yes"
+}
