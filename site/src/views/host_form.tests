@@ -1,5 +1,7 @@
+import json
 import test_tabs { BrowserTab, css, open_tab }
 import ../helpers { open_with, pick, rows, small }
+import ../rules/sheet
 
 with test_tabs
 
@@ -115,4 +117,77 @@ test "saving a form doesn't take off a lock that another tab put on meanwhile" {
   second.click("Lock")
   first.click("Save")
   expect rows(first)[2] == "leaf,hub,240,00:35,20,,Di,yes"
+}
+
+// For each of the leaf's fields but its name, two new values.
+const edits: List<(Text, Text, Text)> = [
+  ("Copies from", "top", "side"),
+  ("Every", "2 h", "6 h"),
+  ("Starting at (UTC)", "00:50", "01:05"),
+  ("Minutes per copy", "7", "9"),
+  ("Connection limit", "3", "4"),
+  ("Volunteer", "Di", "Ed"),
+]
+
+const lock = "Locked, so suggestions leave it alone"
+
+fn fields(tab: BrowserTab) -> List<Text> {
+  edits.map(it => tab.value(it.0)) + [tab.value("Name"), "{tab.is_checked(lock)}"]
+}
+
+fn edit_leaf(tab: BrowserTab) {
+  pick(tab, "leaf")
+  tab.click("Edit")
+}
+
+test "a form takes another tab's changes to all but what was typed, and saves what it shows" {
+  set_time_limit(2m)
+  (label, typed, _) = edits[each(0..edits.size)]
+  first = open_with(small)
+  second = open_tab("/")
+  edit_leaf(first)
+  first.type(label, typed)
+
+  edit_leaf(second)
+  for (other, _, value) in edits { second.type(other, value) }
+  second.click(lock)
+  second.click("Save")
+
+  // The answer is the form as it would be if it had been opened only now.
+  edit_leaf(second)
+  second.type(label, typed)
+  expected = fields(second)
+  second.click("Cancel")
+
+  expect fields(first) == expected
+  first.click("Save")
+  edit_leaf(first)
+  expect fields(first) == expected
+}
+
+test "the origin's form does the same" {
+  first = open_with(small)
+  second = open_tab("/")
+  (own, other) = each(("Name", "Connection limit"), ("Connection limit", "Name"))
+  for tab in [first, second] {
+    pick(tab, "top")
+    tab.click("Edit")
+  }
+
+  first.type(own, "5")
+  second.type(other, "5")
+  second.click("Save")
+  first.click("Save")
+  expect rows(first)[0] == "5,,,,,5,,"
+}
+
+test "a form follows its source's new name, and an unusual interval" {
+  first = open_with(small)
+  first.click("Edit")
+  first.type("Name", "twig")
+  changed = sheet.read(small.replace("hub", "core").replace("240,00:35", "48,00:35"))
+  first.store(:local, "mirrors", json.encode(changed))
+  expect first.value("Every") == "48"
+  first.click("Save")
+  expect rows(first)[2] == "twig,core,48,00:35,20,,Bo,"
 }
