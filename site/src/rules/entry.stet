@@ -42,6 +42,26 @@ pub fn from_mirror(mirror: Mirror) -> Entry {
   }
 }
 
+// The host has gone from `was` to `now` while this was being typed. What was typed stays, and the
+// other fields follow the host.
+pub fn Entry.following(self, was: Entry, now: Entry) -> Entry {
+  claim if self == was { result == now }
+  claim if now == was { result == self }
+
+  Entry {
+    name: follow(@name, was.name, now.name),
+    source: follow(@source, was.source, now.source),
+    interval: follow(@interval, was.interval, now.interval),
+    start: follow(@start, was.start, now.start),
+    duration: follow(@duration, was.duration, now.duration),
+    limit: follow(@limit, was.limit, now.limit),
+    volunteer: follow(@volunteer, was.volunteer, now.volunteer),
+    is_locked: follow(@is_locked, was.is_locked, now.is_locked),
+  }
+}
+
+fn follow<T: Equal + Copy>(typed: T, was: T, now: T) -> T { if typed == was { now } else { typed } }
+
 pub fn Entry.to_origin(self) -> Origin {
   Origin { name: read_name(@name) else fail Mistake.name, limit: read_limit(@limit) }
 }

@@ -11,6 +11,13 @@ data Gone {}
 
 pub var form: Form? = none
 
+// The form's host as it is in the tree now. This is none for a new mirror, or one that has gone.
+pub live saved_entry: Entry? = match @form?.subject {
+  some(:mirror(name)) => workspace.network.mirror(name).map(entry.from_mirror)
+  some(:origin) => entry.from_origin(workspace.network.origin)
+  else => none
+}
+
 pub fn add_under(source: Str) {
   @form = Form {
     subject: :new_mirror,

@@ -1,18 +1,28 @@
 import widgets/dialog
 import ../rules/clock { day }
 import ../rules/entry { Entry }
-import ../state/editor { Form }
+import ../state/editor { Form, Subject }
 import ../state/workspace
 
 const usual_intervals: List<Int> = [5, 10, 15, 20, 30, 60, 90, 120, 180, 240, 360, 480, 720, 1440]
 
 pub view HostForm(opened: Form) {
   var typed = opened.entry
+  var untouched = opened.entry
   var problem: Text? = none
   live title = match opened.subject {
     :new_mirror => "Add a mirror"
     :mirror(name) => "Edit {name}"
     :origin => "Edit the origin"
+  }
+
+  // Save writes every field, so one that fell behind would undo another tab's change.
+  task follow_other_tabs {
+    restart on editor.saved_entry
+
+    now = editor.saved_entry else return
+    @typed = @typed.following(@untouched, now)
+    @untouched = now
   }
 
   // A click outside this kind of dialog doesn't throw away what was typed.
@@ -24,7 +34,9 @@ pub view HostForm(opened: Form) {
       <h2>{@title}</h2>
       <div class="fields">
         <label>"Name" <input autofocus autocomplete="off" value={edit @typed.name}/></label>
-        if opened.subject != :origin { <MirrorFields opened={opened} typed={edit @typed}/> }
+        if opened.subject != :origin {
+          <MirrorFields subject={opened.subject} untouched={@untouched} typed={edit @typed}/>
+        }
         <label>
           "Connection limit"
           <input
@@ -54,8 +66,8 @@ pub view HostForm(opened: Form) {
   </dialog.AlertDialog>
 }
 
-view MirrorFields(opened: Form, edit typed: Entry) {
-  live sources = match opened.subject {
+view MirrorFields(subject: Subject, untouched: Entry, edit typed: Entry) {
+  live sources = match subject {
     :mirror(name) => workspace.network.possible_sources(name)
     else => workspace.network.hosts()
   }
@@ -70,7 +82,7 @@ view MirrorFields(opened: Form, edit typed: Entry) {
   <label>
     "Every"
     <select value={edit @typed.interval}>
-      for minutes in intervals_with(opened.entry.interval) {
+      for minutes in intervals_with(untouched.interval) {
         <option value="{minutes}">{clock.span(minutes)}</option>
       }
     </select>
