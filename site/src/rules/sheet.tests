@@ -68,3 +68,9 @@ test "no text makes the reader panic" (text: Text) {
   _ = refusal(text)
   _ = refusal(heading + text)
 }
+
+test "a lock under a heading that isn't known is refused, and not dropped" {
+  text = heading.replace("locked", "lock") + "a,top,60,00:00,10,,,yes"
+  expect refusal(text)
+    == "The column “lock” isn't known, and there's none called “locked”. Rename it, or add an empty “locked” column."
+}
