@@ -74,3 +74,23 @@ test "a lock under a heading that isn't known is refused, and not dropped" {
   expect refusal(text)
     == "The column “lock” isn't known, and there's none called “locked”. Rename it, or add an empty “locked” column."
 }
+
+test "however its heading is spelled, a file opens with its limits and locks or not at all" (
+  seed: u16,
+  spelling: Text,
+) {
+  network = samples.network(seed)
+  column = each("limit", "locked")
+  respelled = each("{column}s", "", "{column}\u{a0}", spelling).replace(`"`, `""`)
+  opened = read(write(network).replace(",{column}", `,"` + respelled + `"`)) catch _ { return }
+  expect opened == network
+}
+
+test "columns that can't be hiding a limit or a lock are skipped" {
+  text = each(
+    "name,source,interval,start,duration,limit,locked,notes\ntop,,,,,,,ours\n",
+    "name,source,interval,start,duration,notes,\ntop,,,,, ,\n",
+    "name,source,interval,start,duration,LIMIT\u{a0},locked\ntop,,,,,,\n",
+  )
+  expect refusal(text) == "accepted"
+}
