@@ -1,10 +1,12 @@
 // A network as a CSV file, with a row for each host. The origin is the row that has no source.
 import csv
+import unicode
 import ./entry { Entry, Mistake }
 import ./network { Flaw, Mirror, Network, Origin }
 
 const needed_columns: List<Text> = ["name", "source", "interval", "start", "duration"]
 const columns: List<Text> = needed_columns + ["limit", "volunteer", "locked"]
+const binding_columns: List<Text> = ["limit", "locked"]
 
 pub data Unreadable { reason: Text }
 
@@ -41,7 +43,7 @@ pub fn read(text: Str) -> Network {
 
 fn read_rows(text: Str) -> Network {
   var reader = csv.named_reader(text, csv.guess_separator(text))
-  reader.rename_columns(name => name.trim().lower_ascii())
+  reader.rename_columns(name => unicode.name_key(name))
   if needed_columns.first_where(it => not reader.names.has(it)) is some(missing) {
     fail Unreadable { reason: "The first line has no column called “{missing}”." }
   }
@@ -49,6 +51,7 @@ fn read_rows(text: Str) -> Network {
   var origin: Origin? = none, mirrors = List<Mirror>()
   while reader.next() {
     if reader.row.all(it => it.is_blank()) { continue }
+    refuse_stray_cells(reader)
     row = read_entry(reader)
     {
       if origin is none and row.source.is_blank() {
@@ -63,6 +66,24 @@ fn read_rows(text: Str) -> Network {
 
   top = origin else fail Unreadable { reason: "One row has to be the origin, with a blank source." }
   Network(top, mirrors)
+}
+
+// If the limits or the locks have no column, one that isn't known may be theirs under another name.
+// Skipping it would let suggestions break them.
+fn refuse_stray_cells(reader: csv.Reader) {
+  missing = binding_columns.first_where(it => not reader.names.has(it)) else return
+  for at, name in reader.names {
+    if columns.has(name) or reader.row[at].is_blank() { continue }
+    stray = if name.is_empty() {
+      "Column {at + 1} has no heading"
+    } else {
+      "The column “{name}” isn't known"
+    }
+
+    fail Unreadable {
+      reason: "{stray}, and there's none called “{missing}”. Rename it, or add an empty “{missing}” column.",
+    }
+  }
 }
 
 fn read_entry(reader: csv.Reader) -> Entry {

@@ -73,6 +73,7 @@ test "a lock under a heading that isn't known is refused, and not dropped" {
   text = heading.replace("locked", "lock") + "a,top,60,00:00,10,,,yes"
   expect refusal(text)
     == "The column “lock” isn't known, and there's none called “locked”. Rename it, or add an empty “locked” column."
+  expect refusal(heading.replace("limit", "")).starts_with("Column 6 has no heading, and")
 }
 
 test "however its heading is spelled, a file opens with its limits and locks or not at all" (
