@@ -122,3 +122,25 @@ test "a plan follows what another tab does" {
   settle(first)
   expect first.is_visible("No change to suggest")
 }
+
+// What each of this tab's download buttons gives.
+fn downloads_on_offer(tab: BrowserTab) -> List<Text?> {
+  earlier = tab.downloads().size
+  for label in tab.texts(css(".suggestions button")) {
+    if label.starts_with("Download") { tab.click(label) }
+  }
+
+  tab.downloads()[earlier..].map(it => it.text())
+}
+
+test "an applied plan's lists are still there after a reload" {
+  tab = open_suggestions(tight)
+  lists = downloads_on_offer(tab)
+  expect lists.size == 1
+  tab.click("Apply to my tree")
+  expect downloads_on_offer(tab) == lists
+  tab.reload()
+  tab.click("Suggestions")
+  settle(tab)
+  expect downloads_on_offer(tab) == lists
+}
