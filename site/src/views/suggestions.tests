@@ -1,4 +1,4 @@
-import test_tabs { BrowserTab, becomes_true, css, open_tab }
+import test_tabs { BrowserTab, becomes_true, css, open_tab, wait }
 import ../helpers { open_with, rows, small }
 
 with test_tabs
@@ -143,4 +143,33 @@ test "an applied plan's lists are still there after a reload" {
   tab.click("Suggestions")
   settle(tab)
   expect downloads_on_offer(tab) == lists
+}
+
+type Sequel = search_again | other_effort | same_sources | edit_tree | new_tree | other_tab
+
+test "whatever is done next, the last applied plan's lists can be downloaded" {
+  set_time_limit(2m)
+  tab = open_suggestions(tight)
+  lists = downloads_on_offer(tab)[0]
+  tab.click("Apply to my tree")
+  wait(1s)
+  match Sequel.all[each(0..Sequel.all.size)] {
+    :search_again => tab.click("Search again")
+    :other_effort => tab.click("Every minute")
+    :same_sources => tab.click("Allow new sources")
+    :edit_tree => {
+      tab.click("Trace a release")
+      tab.click("Lock")
+    }
+    :new_tree => {
+      tab.click("New")
+      tab.click("The five-minute miss")
+      tab.click("Replace")
+    }
+    :other_tab => open_tab("/").click("Remove leaf")
+  }
+
+  tab.click("Suggestions")
+  settle(tab)
+  expect downloads_on_offer(tab).has(lists)
 }
