@@ -1,4 +1,6 @@
 // The suggested plan. The search runs while its tab is open, and starts again after any change.
+import browser
+import storage
 import ../rules/changes
 import ../rules/plan { Plan }
 import ../search/goal { Effort, Options }
@@ -16,6 +18,11 @@ var found: (Plan, Options)? = none
 
 pub live plan: Plan? = @found.map(it => it.0)
 pub live outcomes = if @plan is some(shown) { changes.outcomes(shown) } else { [] }
+
+// Applying a plan overwrites the schedules that its lists start from, so they can't be worked out
+// again. The last applied plan's are kept as text.
+live kept_lists = storage.slot<Text>("applied-changes", "")
+pub live has_kept_lists = not @kept_lists.value.is_empty()
 
 // A plan stays on show once it's applied, since its change lists may still have to be sent.
 pub type Stage = searching | ready | applied
@@ -52,7 +59,16 @@ pub fn set_effort(effort: Effort) { @options.effort = effort }
 pub fn allow_new_sources(is_allowed: Bool) { @options.may_change_sources = is_allowed }
 
 pub fn apply() {
-  if @stage == :ready and @plan is some(current) { workspace.change_to(current.after) }
+  if @stage == :ready and @plan is some(current) {
+    workspace.change_to(current.after)
+    @kept_lists.set(all_messages())
+  }
 }
+
+pub fn download_lists() { Files.download(File([all_messages()], "mirror-changes.txt")) }
+
+pub fn download_kept_lists() { Files.download(File([@kept_lists.value], "applied-changes.txt")) }
+
+fn all_messages() -> Text { changes.by_volunteer(@outcomes).map(it => it.message()).join("\n\n") }
 
 pub fn search_again() { @found = none }

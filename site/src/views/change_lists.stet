@@ -10,10 +10,6 @@ import ../state/workspace
 pub view ChangeLists(outcomes: [Outcome]) {
   live lists = changes.by_volunteer(outcomes)
 
-  fn download() {
-    Files.download(File([@lists.map(it => it.message()).join("\n\n")], "mirror-changes.txt"))
-  }
-
   <section class="lists">
     <header>
       <hgroup>
@@ -25,7 +21,7 @@ pub view ChangeLists(outcomes: [Outcome]) {
           }
         </p>
       </hgroup>
-      <button on.click={download()}><Icon name={icons.download}/>"Download all"</button>
+      <button on.click={advice.download_lists()}><Icon name={icons.download}/>"Download all"</button>
     </header>
     <div class="cards">
       for list in @lists { <VolunteerCard list={list}/> }

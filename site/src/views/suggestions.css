@@ -18,6 +18,9 @@
   border-bottom: 1px solid var(--border);
 }
 
+.kept-lists { margin: 0; padding: 0.5rem; border-bottom: 1px solid var(--border) }
+.kept-lists button { height: auto; white-space: normal; text-align: start }
+
 .searching { display: flex; align-items: center; gap: 0.5rem; margin: 0; padding: 1rem }
 
 .verdict { display: grid; gap: 0.75rem; padding: 1rem }

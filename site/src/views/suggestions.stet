@@ -13,6 +13,13 @@ pub view Suggestions() {
   <div class="suggestions">
     <section class="overview card">
       <Settings/>
+      if advice.has_kept_lists and advice.stage != :applied {
+        <p class="kept-lists">
+          <button class="small ghost" on.click={advice.download_kept_lists()}>
+            <Icon name={icons.download}/>"Download the lists of the last plan that you applied"
+          </button>
+        </p>
+      }
       if advice.stage == :searching {
         <p class="searching muted" role="status">
           <span class="spinner"></span>"Looking for better schedules…"
