@@ -118,3 +118,19 @@ test "whoever runs a new source hears of each newcomer once, and no list is empt
   expect told.sorted() == expected.sorted()
   expect lists.all(it => it.changes.size + it.newcomers.size > 0)
 }
+
+fn says_to_wait(message: Str) -> Bool { message.contains("wait for the agreed time") }
+
+// If Bo went first, a and b would copy from each other, and get no release until Cy followed.
+test "a message that would make a loop by itself says to wait for the others" {
+  daily = mirror("daily", "top", interval: 1440)
+  before = [daily, run_by("Bo", mirror("a", "daily")), run_by("Cy", mirror("b", "a"))]
+  after = [
+    daily,
+    run_by("Bo", mirror("a", "b", start: 20)),
+    run_by("Cy", mirror("b", "top", start: 10)),
+  ]
+  to_bo = messages(before, after)[0]
+  expect to_bo.contains("Copy from b instead of daily.")
+  expect says_to_wait(to_bo)
+}
