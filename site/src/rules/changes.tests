@@ -134,3 +134,20 @@ test "a message that would make a loop by itself says to wait for the others" {
   expect to_bo.contains("Copy from b instead of daily.")
   expect says_to_wait(to_bo)
 }
+
+// Whether one volunteer could go first, and get the promised delays with no harm to anyone.
+fn works_alone(plan: Plan, list: ChangeList) -> Bool {
+  var mirrors = copy plan.before.mirrors
+  obey(edit mirrors, list.message())
+  alone = Network(plan.before.origin, mirrors) catch _ { return false }
+  part = Plan.checked(plan.before, alone, true) else return false
+  reached = outcomes(part).map(it => it.now)
+  list.changes.all(it => reached.has(it.now))
+}
+
+test "a message that isn't safe and true by itself says to wait" (seed: u16) {
+  plan = any_plan(seed)
+  for list in by_volunteer(outcomes(plan)) {
+    expect works_alone(plan, list) or says_to_wait(list.message())
+  }
+}
