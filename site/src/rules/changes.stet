@@ -226,9 +226,12 @@ pub fn welcome(newcomer: Mirror) -> Text {
   "Let {newcomer.name} copy from {newcomer.source}, {newcomer.schedule.rhythm()} UTC."
 }
 
+const wait_for_the_others = "The changes work as a set, so wait for the agreed time. Making only some can slow a mirror or cut it off."
+
 // The list as plain text, to paste into a message.
 pub fn ChangeList.message(self) -> Text {
   var text = "Changes for {@volunteer}\n"
+  if not @changes.is_empty() { text.add("{wait_for_the_others}\n") }
   for change in @changes {
     text.add("\n{change.now.mirror.name}\n")
     for step in change.instructions() { text.add("- {step}\n") }

@@ -28,6 +28,7 @@ test "a volunteer gets one list for all their mirrors, and a new source hears of
   expect messages(before, after) == [
     """
       Changes for Bo
+      The changes work as a set, so wait for the agreed time. Making only some can slow a mirror or cut it off.
 
       a
       - Start every 1 h from 00:10 UTC instead of 00:05.

@@ -49,7 +49,9 @@ test "a list can be copied or downloaded, even after the plan is applied" {
   tab.click("Copy the changes for Bo")
   tab.click("Download all")
   expect tab.copied() is some(text)
-    and text.starts_with("Changes for Bo\n\nleaf\n- Start every 4 h from 00:40")
+    and text.starts_with(
+      "Changes for Bo\nThe changes work as a set, so wait for the agreed time. Making only some can slow a mirror or cut it off.\n\nleaf\n- Start every 4 h from 00:40"
+    )
   expect tab.copied() == tab.downloads()[0].text()
   tab.click("Undo")
   expect tab.is_visible("Change 1 mirror") and tab.is_disabled("Undo")
