@@ -67,3 +67,14 @@ test "the help opens and closes" {
   tab.click("Close")
   expect tab.count(css("dialog")) == 0
 }
+
+test "the question about replacing a tree warns that another tab's change ends Undo" {
+  tab = open_with(small)
+  tab.click("New")
+  tab.click("The five-minute miss")
+  question = tab.texts(css("dialog")).join("")
+  tab.click("Replace")
+  open_tab("/").click("Lock")
+  expect tab.is_disabled("Undo")
+  expect question.contains("another tab")
+}
