@@ -17,7 +17,7 @@ pub action start_from(next: Network) {
   skip if running
 
   if not @is_example and not workspace.network.mirrors.is_empty() {
-    detail = "Undo can bring it back until you close or reload this page. To keep it for good, download it first."
+    detail = "Undo can bring it back for a while, but not once you close or reload this page, or make a change in another tab. To keep it for good, download it first."
     if not await dialog.confirm("Replace your tree?", detail: detail, accept: "Replace") { return }
   }
 
