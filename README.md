@@ -16,12 +16,17 @@ It's written in Stet, whose pages are experimental. It has been tried only in Ch
 
 - **Enter a tree.** It opens on a made-up example. Choose New for an empty one, then select a server
   and add mirrors under it. For many mirrors, download the CSV, fill it in and open it again.
+  Other columns are skipped, but only if the file has both `limit` and `locked`, so that a
+  misspelled heading can't lose those.
 - **Trace a release.** Select a mirror to see its worst release travel down the tree, or pick any
   other minute. Drag a lane to shift its schedule, or a name to change its source. The Edit form
-  does both without dragging, and Undo takes back any change.
+  does both without dragging, and Undo takes back any change, until a reload or a change in
+  another tab. An open form follows other tabs, except in the fields that you've changed.
 - **All delays** lists each mirror's best, average and worst.
 - **Suggestions** gives new starting times and sources, with a change list and cron times for each
-  volunteer. If someone can't change theirs, lock it, and the page plans around it.
+  volunteer. If someone can't change theirs, lock it, and the page plans around it. The lists of the
+  last plan that you applied stay in the browser to download, even if you undo it. Applying another
+  replaces them, so send one plan's lists before you apply the next.
 
 ## What the page takes for granted
 
@@ -37,11 +42,16 @@ The brief left these open.
 - A lock keeps suggestions away from a mirror's starting time and source. You can still change it by
   hand, and its delay can change when a mirror above it does.
 - Easing an overload comes before any delay, so it may slow the mirrors that have to make way, and
-  those under them. A mirror that could have kept its route is never slowed to spare them.
+  those under them. One that was never crowded can be among them, if the plan gives its connection
+  to another. A mirror whose old route is still free is never slowed.
 - Volunteers whose names differ only in case are one person. A mirror that names none gets a change
   list of its own.
-- A plan's changes work as a set. Making only some of them can slow a mirror or exceed a limit.
-- A tree has one origin and up to 500 mirrors. At that size a search takes several seconds.
+- A plan's changes work as a set. Making only some of them can slow a mirror, exceed a limit, or
+  make a loop that no release reaches. So each message says to wait for an agreed time.
+- Whoever uses the page runs the origin, which gets no list of its new mirrors. A mirror that's only
+  slowed by one above it gets no list either, and shows as slower in the comparison.
+- A tree has one origin and up to 500 mirrors. At that size a search takes several seconds, or
+  most of a minute if many mirrors copy every minute.
 
 ## The rules, and how they're checked
 
@@ -76,20 +86,22 @@ The brief left these open.
   limit, or further over.
 - No mirror's worst delay gets longer, unless the plan eases an overload and that mirror can't have
   its old route back. That means that it, or one that was above it, was changed, and its old source
-  now has no free connection at one of its old times. The check doesn't limit how much longer, or
-  ask whether another plan would have slowed nobody.
+  now has no free connection at one of its old times. The check doesn't limit how much longer, ask
+  whether another plan would have slowed nobody, or tie the slowed mirror to the overload that's
+  eased.
 
 **Only tested:**
 
 - That the search keeps those rules by itself, and finds good plans. It first clears what overloads
   it can, and then lowers the sum of the worst delays, counting a price for each change. It's a
-  local search, so it can miss a better plan, or a way to clear an overload. If an overload is left,
-  the page says so.
+  local search, so it can miss a better plan, a way to clear an overload, or a way to clear one
+  without slowing a mirror. If an overload is left, the page says so.
 - That the plan which can be applied is for the tree and the settings on screen. A `tested claim` in
   `state/advice.stet` checks that after every event of the page tests.
 - The change lists' words, which a test carries out for generated plans, and the notes to whoever
   runs a new source. Cron times are tried for every interval and start.
-- Which near misses are pointed out, reading the form, Undo, CSV files and the limit of 500 mirrors.
+- Which near misses are pointed out, reading the form, what two tabs do to each other, Undo, the
+  kept lists, CSV files and the limit of 500 mirrors.
 - Everything that's drawn, and which release and mirror it's drawn for. Page tests read back the
   figures, lists and charts, and compare them with answers worked out by hand.
   `test/largest_tree.py` runs 500 mirrors through the built page. It carries out the change lists,
