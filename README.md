@@ -47,7 +47,8 @@ The brief left these open.
 - Volunteers whose names differ only in case are one person. A mirror that names none gets a change
   list of its own.
 - A plan's changes work as a set. Making only some of them can slow a mirror, exceed a limit, or
-  make a loop that no release reaches. So each message says to wait for an agreed time.
+  make a loop that no release reaches. So each message that asks for a change says to wait for an
+  agreed time.
 - Whoever uses the page runs the origin, which gets no list of its new mirrors. A mirror that's only
   slowed by one above it gets no list either, and shows as slower in the comparison.
 - A tree has one origin and up to 500 mirrors. At that size a search takes several seconds, or

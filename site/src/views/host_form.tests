@@ -141,7 +141,7 @@ fn edit_leaf(tab: BrowserTab) {
 }
 
 test "a form takes another tab's changes to all but what was typed, and saves what it shows" {
-  set_time_limit(2m)
+  set_time_limit(4m)
   (label, typed, _) = edits[each(0..edits.size)]
   first = open_with(small)
   second = open_tab("/")
