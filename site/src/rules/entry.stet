@@ -60,7 +60,9 @@ pub fn Entry.following(self, was: Entry, now: Entry) -> Entry {
   }
 }
 
-fn follow<T: Equal + Copy>(typed: T, was: T, now: T) -> T { if typed == was { now } else { typed } }
+fn follow<T: Equal + Copy>(typed: T, was: T, now: T) -> T {
+  if typed == was { now } else { typed }
+}
 
 pub fn Entry.to_origin(self) -> Origin {
   Origin { name: read_name(@name) else fail Mistake.name, limit: read_limit(@limit) }

@@ -67,8 +67,12 @@ pub fn apply() {
 
 pub fn download_lists() { Files.download(File([all_messages()], "mirror-changes.txt")) }
 
-pub fn download_kept_lists() { Files.download(File([@kept_lists.value], "applied-changes.txt")) }
+pub fn download_kept_lists() {
+  Files.download(File([@kept_lists.value], "applied-changes.txt"))
+}
 
-fn all_messages() -> Text { changes.by_volunteer(@outcomes).map(it => it.message()).join("\n\n") }
+fn all_messages() -> Text {
+  changes.by_volunteer(@outcomes).map(it => it.message()).join("\n\n")
+}
 
 pub fn search_again() { @found = none }

@@ -21,7 +21,9 @@ pub view ChangeLists(outcomes: [Outcome]) {
           }
         </p>
       </hgroup>
-      <button on.click={advice.download_lists()}><Icon name={icons.download}/>"Download all"</button>
+      <button on.click={advice.download_lists()}>
+        <Icon name={icons.download}/>"Download all"
+      </button>
     </header>
     <div class="cards">
       for list in @lists { <VolunteerCard list={list}/> }
