@@ -28,12 +28,33 @@ It's written in Stet, whose pages are experimental. It has been tried only in Ch
   last plan that you applied stay in the browser to download, even if you undo it. Applying another
   replaces them, so send one plan's lists before you apply the next.
 
+## Copies that run late
+
+- **Allowances.** The tree's allowance is how many minutes a copy may run late, from 0 to 1440. A
+  mirror may have its own, which is refused if a copy could then outlast its interval. One that
+  leaves it blank gets the tree's, cut short to fit its interval. Each copy starts on schedule, and
+  takes anything from its duration to its duration plus its allowance, whatever other copies do.
+- **Delays.** "Worst" always means the worst with late copies. Best and average are with every copy
+  on time. Once any copy can be late, All delays and the side panel give the worst on time too.
+- **The trace** shows every copy on time, or every copy at its longest. Choosing the worst case picks
+  late, and the best case or the worst on time picks on time. Switching keeps the release time.
+- **At risk.** A mirror is at risk if one of its copies begins once a copy of its source's would have
+  finished on time, but before that would finish at its longest. Its minutes to spare are the
+  shortest gap from such an on-time finish to its own start.
+- **Limits** are judged with every copy at its longest. A server is over "only because of late
+  copies" if, with every copy on time, it's within its limit all day.
+- **Suggestions** shorten the worst with late copies, so the worst on time may grow. They never change
+  an allowance. When no copy can be late, a plan leaves no slack, and the page says so.
+- **In a CSV file,** the optional column `late` has the allowances. The origin's row has the tree's,
+  where blank means 0. When a file opens, the page names the columns that it skipped, apart from any
+  with neither a heading nor a value.
+
 ## What the page takes for granted
 
 The brief left these open.
 
 - Times are whole minutes in UTC. A copy that begins at the very minute that its source finishes
-  gets the release. Suggestions leave no slack, so enter the longest that a copy takes.
+  gets the release.
 - An interval divides the day, so every day is alike. Every 90 minutes is allowed, but every five
   hours and weekly aren't. The form offers the usual intervals, and a CSV file can give any other.
 - A copy takes the same time from any source, and no longer than its interval.
