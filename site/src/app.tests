@@ -1,5 +1,8 @@
+import json
 import test_tabs { css, open_tab, wait }
+import ./examples { Example }
 import ./helpers { open_with, pick, small }
+import ./rules/network { Network }
 
 with test_tabs
 
@@ -20,6 +23,35 @@ test "every tab fits a phone" {
     wait(2s)
     expect not tab.overflows_horizontally(css("html"))
   }
+}
+
+// The example, as the page saved it before there were allowances.
+const saved_earlier = """
+  \{"origin":\{"name":"heron-releases","limit":1},"mirrors":[
+  \{"name":"frankfurt","source":"heron-releases","schedule":\{"interval":120,"start":10,"duration":25},"limit":2,"volunteer":"Annika","is_locked":true},
+  \{"name":"warsaw","source":"frankfurt","schedule":\{"interval":120,"start":30,"duration":20},"limit":1,"volunteer":"Piotr","is_locked":false},
+  \{"name":"tallinn","source":"warsaw","schedule":\{"interval":240,"start":45,"duration":15},"limit":0,"volunteer":"Kadri","is_locked":false},
+  \{"name":"nairobi","source":"frankfurt","schedule":\{"interval":240,"start":75,"duration":50},"limit":1,"volunteer":"Wanjiru","is_locked":false},
+  \{"name":"cape-town","source":"nairobi","schedule":\{"interval":360,"start":120,"duration":45},"limit":0,"volunteer":"Wanjiru","is_locked":false},
+  \{"name":"montreal","source":"heron-releases","schedule":\{"interval":120,"start":40,"duration":30},"limit":1,"volunteer":"Luc","is_locked":false},
+  \{"name":"denver","source":"montreal","schedule":\{"interval":120,"start":20,"duration":20},"limit":1,"volunteer":"Sam","is_locked":false},
+  \{"name":"vancouver","source":"denver","schedule":\{"interval":240,"start":60,"duration":20},"limit":0,"volunteer":"Sam","is_locked":false},
+  \{"name":"sao-paulo","source":"montreal","schedule":\{"interval":240,"start":90,"duration":40},"limit":1,"volunteer":"Beatriz","is_locked":true},
+  \{"name":"santiago","source":"sao-paulo","schedule":\{"interval":240,"start":120,"duration":25},"limit":0,"volunteer":"Beatriz","is_locked":false},
+  \{"name":"singapore","source":"heron-releases","schedule":\{"interval":240,"start":75,"duration":45},"limit":2,"volunteer":"Mei","is_locked":false},
+  \{"name":"osaka","source":"singapore","schedule":\{"interval":240,"start":150,"duration":20},"limit":1,"volunteer":"Haruto","is_locked":false},
+  \{"name":"sydney","source":"singapore","schedule":\{"interval":360,"start":0,"duration":40},"limit":1,"volunteer":"Tess","is_locked":false}]}
+  """
+
+test "a tree that was saved before there were allowances opens as it was" {
+  tab = open_tab("/")
+
+  // A tree that couldn't be read would show as the example too, so this one has another name.
+  tab.store(:local, "mirrors", saved_earlier.replace("heron-releases", "egret"))
+  tab.reload()
+  expect tab.texts(css(".host .name"))[0] == "egret"
+  expect tab.texts(css(".summary .figure")) == ["12 h 34 min", "6 h 20 min", "All kept"]
+  expect json.decode<Network>(saved_earlier) == Example.worldwide.network()
 }
 
 test "damaged storage gives the example" {

@@ -7,11 +7,26 @@ import ./rules/sheet
 // Small enough to work out by hand. The hub finishes at 00:40, 04:40 and so on, five minutes after
 // the leaf has begun.
 pub const small = """
-  name,source,interval,start,duration,limit,volunteer,locked
-  top,,,,,1,,
-  hub,top,240,00:10,30,1,Ada,yes
-  leaf,hub,240,00:35,20,,Bo,
-  side,top,60,00:45,10,0,Cy,
+  name,source,interval,start,duration,limit,volunteer,locked,late
+  top,,,,,1,,,0
+  hub,top,240,00:10,30,1,Ada,yes,
+  leaf,hub,240,00:35,20,,Bo,,
+  side,top,60,00:45,10,0,Cy,,
+  """
+
+// On time, a finishes just as b begins. Any copy may run three minutes late.
+pub const pair = """
+  name,source,interval,start,duration,limit,volunteer,locked,late
+  o,,,,,,,,3
+  a,o,60,00:00,10,,,yes,
+  b,a,60,00:10,5,,,,
+  """
+
+// The interval has room for only one minute of the tree's allowance.
+pub const brisk = """
+  name,source,interval,start,duration,limit,volunteer,locked,late
+  o,,,,,,,,10
+  d,o,5,00:00,4,,,,
   """
 
 pub fn open_with(rows: Str) -> BrowserTab {

@@ -2,7 +2,7 @@
 import unicode
 import ./clock
 import ./network { Limit, Mirror, Name, Origin }
-import ./schedule { Interval, Schedule }
+import ./schedule { Allowance, Interval, Schedule }
 
 pub data Entry {
   name: Text = "",
@@ -13,6 +13,7 @@ pub data Entry {
   limit: Text = "",
   volunteer: Text = "",
   is_locked: Bool = false,
+  allowance: Text = "",
 }
 
 pub table Mistake | message: Str {
@@ -23,10 +24,12 @@ pub table Mistake | message: Str {
   duration        | "A copy has to take a whole number of minutes, from 1 up."
   overlap         | "A copy can't take longer than the interval, or the next would begin before it ends."
   limit           | "The connection limit has to be a whole number from 0 up, or blank for no limit."
+  allowance       | "The allowance for late copies has to be a whole number of minutes, from 0 to 1440."
+  late_overlap    | "With that allowance, a late copy could outlast the interval. Shorten the copy or the allowance."
 }
 
 pub fn from_origin(origin: Origin) -> Entry {
-  Entry { name: origin.name, limit: limit_text(origin.limit) }
+  Entry { name: origin.name, limit: number_or_blank(origin.limit), allowance: "{origin.allowance}" }
 }
 
 pub fn from_mirror(mirror: Mirror) -> Entry {
@@ -36,9 +39,10 @@ pub fn from_mirror(mirror: Mirror) -> Entry {
     interval: "{mirror.schedule.interval}",
     start: clock.face(mirror.schedule.start),
     duration: "{mirror.schedule.duration}",
-    limit: limit_text(mirror.limit),
+    limit: number_or_blank(mirror.limit),
     volunteer: mirror.volunteer,
     is_locked: mirror.is_locked,
+    allowance: number_or_blank(mirror.allowance),
   }
 }
 
@@ -57,6 +61,7 @@ pub fn Entry.following(self, was: Entry, now: Entry) -> Entry {
     limit: follow(@limit, was.limit, now.limit),
     volunteer: follow(@volunteer, was.volunteer, now.volunteer),
     is_locked: follow(@is_locked, was.is_locked, now.is_locked),
+    allowance: follow(@allowance, was.allowance, now.allowance),
   }
 }
 
@@ -65,17 +70,30 @@ fn follow<T: Equal + Copy>(typed: T, was: T, now: T) -> T {
 }
 
 pub fn Entry.to_origin(self) -> Origin {
-  Origin { name: read_name(@name) else fail Mistake.name, limit: read_limit(@limit) }
+  Origin {
+    name: read_name(@name) else fail Mistake.name,
+    limit: read_limit(@limit),
+    allowance: read_tree_allowance(@allowance),
+  }
 }
 
 pub fn Entry.to_mirror(self) -> Mirror {
+  name = read_name(@name) else fail Mistake.name
+  source = read_name(@source) else fail Mistake.source
+  schedule = @to_schedule()
+  allowance = read_allowance(@allowance)
+  if allowance is some(own) and schedule.duration + own > schedule.interval {
+    fail Mistake.late_overlap
+  }
+
   Mirror {
-    name: read_name(@name) else fail Mistake.name,
-    source: read_name(@source) else fail Mistake.source,
-    schedule: @to_schedule(),
+    name,
+    source,
+    schedule,
     limit: read_limit(@limit),
     volunteer: one_line(@volunteer),
     is_locked: @is_locked,
+    allowance,
   }
 }
 
@@ -98,6 +116,13 @@ fn read_limit(text: Str) -> Limit? {
   Limit.of(text.trim().to_int() else fail Mistake.limit) else fail Mistake.limit
 }
 
-fn limit_text(limit: Limit?) -> Text {
-  if limit is some(number) { "{number}" } else { "" }
+pub fn read_tree_allowance(text: Str) -> Allowance { read_allowance(text) else 0 }
+
+fn read_allowance(text: Str) -> Allowance? {
+  if text.is_blank() { return none }
+  Allowance.of(text.trim().to_int() else fail Mistake.allowance) else fail Mistake.allowance
+}
+
+fn number_or_blank(optional: Int?) -> Text {
+  if optional is some(number) { "{number}" } else { "" }
 }

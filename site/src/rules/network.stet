@@ -1,6 +1,6 @@
 // The tree of mirrors. A host is the origin or a mirror, and is known by its name.
 import json { Json }
-import ./schedule { Schedule }
+import ./schedule { Allowance, Schedule }
 
 // Beyond this, the page would be too slow to use.
 pub const max_mirrors = 500
@@ -10,7 +10,8 @@ pub type Name = Text where not it.is_empty()
 // How many mirrors may copy from a host at the same time.
 pub type Limit = Int where it >= 0
 
-pub data Origin { name: Name, limit: Limit? = none }
+// The origin makes no copies, so its allowance is the tree's.
+pub data Origin { name: Name, limit: Limit? = none, allowance: Allowance = 0 }
 
 pub data Mirror {
   key name: Name,
@@ -19,7 +20,9 @@ pub data Mirror {
   limit: Limit? = none,
   volunteer: Text = "",
   is_locked: Bool = false,
-}
+  // With none, it has the tree's.
+  allowance: Allowance? = none,
+} where (allowance else 0) <= schedule.interval - schedule.duration
 
 pub type Network { pub readonly origin: Origin, pub readonly mirrors: List<Mirror> }
   claim every mirror in @mirrors { mirror.name != @origin.name }

@@ -2,7 +2,7 @@
 import random
 import ./clock { day }
 import ./network { Limit, Mirror, Name, Network, Origin }
-import ./schedule { Interval, Schedule }
+import ./schedule { Allowance, Interval, Schedule }
 
 const intervals: List<Interval> = [15, 45, 60, 90, 120, 180, 240, 360, 480, 720, 1440]
 
@@ -67,4 +67,18 @@ pub fn network(seed: u16, most_mirrors: Int = 7) -> Network {
 
   rng.shuffle(edit mirrors)
   Network(Origin { name: "m0", limit: any_limit(edit rng) }, mirrors)
+}
+
+// The same tree with allowances. Some mirrors have their own, and some cut the tree's short.
+pub fn with_allowances(punctual: Network, seed: u16) -> Network {
+  var rng = random.new(seed)
+  allowance: Allowance = rng.below(if rng.below(8) == 0 { day + 1 } else { 20 })
+  Network(Origin { ..punctual.origin, allowance }, punctual.mirrors.map(it => {
+    room = it.schedule.interval - it.schedule.duration
+    if rng.below(3) == 0 { Mirror { ..it, allowance: rng.below(1 + min(room, 30)) } } else { it }
+  }))
+}
+
+pub fn late_network(seed: u16) -> Network {
+  with_allowances(if seed % 4 == 0 { odd_network(seed) } else { network(seed) }, seed)
 }

@@ -5,6 +5,9 @@ import ./clock { TimeOfDay, day }
 // An interval divides the day, so that a mirror copies at the same times every day.
 pub type Interval = Int where 1 <= it <= day and day % it == 0
 
+// How many minutes a copy may run late.
+pub type Allowance = Int where 0 <= it <= day
+
 // `start` is the first copy of the day. A copy ends by the time that the next one begins.
 pub data Schedule { interval: Interval, start: Int, duration: Int }
   where 0 <= start < interval and 1 <= duration <= interval

@@ -5,7 +5,7 @@ import ./entry { Entry, Mistake }
 import ./network { Flaw, Mirror, Network, Origin }
 
 const needed_columns: List<Text> = ["name", "source", "interval", "start", "duration"]
-const columns: List<Text> = needed_columns + ["limit", "volunteer", "locked"]
+const columns: List<Text> = needed_columns + ["limit", "volunteer", "locked", "late"]
 const binding_columns: List<Text> = ["limit", "locked"]
 
 pub data Unreadable { reason: Text }
@@ -24,6 +24,7 @@ pub fn write(network: Network) -> Text {
       row.limit,
       row.volunteer,
       locked,
+      row.allowance,
     ])
   }
 
@@ -96,6 +97,7 @@ fn read_entry(reader: csv.Reader) -> Entry {
     limit: cell(reader, "limit"),
     volunteer: cell(reader, "volunteer"),
     is_locked: read_lock(reader),
+    allowance: cell(reader, "late"),
   }
 }
 

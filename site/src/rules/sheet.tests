@@ -11,6 +11,7 @@ fn refusal(text: Str) -> Text {
 test "what is written reads back" (seed: u16) {
   expect read(write(samples.network(seed))) == samples.network(seed)
   expect read(write(samples.odd_network(seed))) == samples.odd_network(seed)
+  expect read(write(samples.late_network(seed))) == samples.late_network(seed)
 }
 
 test "awkward names read back" {
@@ -94,4 +95,24 @@ test "columns that can't be hiding a limit or a lock are skipped" {
     "name,source,interval,start,duration,LIMIT\u{a0},locked\ntop,,,,,,\n",
   )
   expect refusal(text) == "accepted"
+}
+
+const late_heading = "name,source,interval,start,duration,limit,volunteer,locked,late\n"
+
+test "the origin's row has the tree's allowance, where blank means 0" {
+  (typed, allowance) = each(("", 0), (" 7 ", 7), ("1440", 1440))
+  expect read(late_heading + "top,,,,,,,,{typed}").origin.allowance == allowance
+}
+
+test "a bad allowance is named by its line" {
+  typed = each("-1", "1.5", "1441", "yes")
+  message = Mistake.allowance.message
+  expect refusal(late_heading + "top,,,,,,,,{typed}") == "Line 2: {message}"
+  expect refusal(late_heading + "top,,,,,,,,\na,top,60,00:00,5,,,,{typed}") == "Line 3: {message}"
+}
+
+test "a mirror's own allowance may fill its interval, but no more" {
+  text = late_heading + "top,,,,,,,,\nb,top,60,00:10,5,,,,"
+  expect read(text + "55").mirrors[0].allowance == 55
+  expect refusal(text + "56") == "Line 3: {Mistake.late_overlap.message}"
 }

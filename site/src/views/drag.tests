@@ -19,16 +19,16 @@ test "dragging a lane shows the new delay at once, and saves it as one step" {
   expect tab.texts(css(".worst"))[1] == "5 h 44 min"
   expect tab.is_disabled("Undo")
   tab.pointer_up()
-  expect rows(tab)[2] == "leaf,hub,240,01:35,20,,Bo,"
+  expect rows(tab)[2] == "leaf,hub,240,01:35,20,,Bo,,"
   tab.click("Undo")
-  expect rows(tab)[2] == "leaf,hub,240,00:35,20,,Bo," and tab.is_disabled("Undo")
+  expect rows(tab)[2] == "leaf,hub,240,00:35,20,,Bo,," and tab.is_disabled("Undo")
 }
 
 test "a lane snaps to its source's finish" {
   tab = open_with(small.replace("00:10,30", "00:10,57"))
   pull_leaf(tab, 30.0)
   tab.pointer_up()
-  expect rows(tab)[2] == "leaf,hub,240,01:07,20,,Bo,"
+  expect rows(tab)[2] == "leaf,hub,240,01:07,20,,Bo,,"
 }
 
 test "Escape abandons a drag" {
@@ -78,7 +78,7 @@ test "a click on a lane only selects its mirror" {
 test "dragging a name onto another changes its source" {
   tab = open_with(small)
   tab.drag(css(".name", text: "hub"), css(".name", text: "side"))
-  expect rows(tab).has("hub,side,240,00:10,30,1,Ada,yes")
+  expect rows(tab).has("hub,side,240,00:10,30,1,Ada,yes,")
   expect tab.texts(css(".host .name")) == ["top", "side", "hub", "leaf"]
   expect tab.texts(css(".worst")) == ["1 h 9 min", "4 h 54 min", "9 h 9 min"]
 }
@@ -87,8 +87,8 @@ test "the keys move a mirror too, but never out from under the origin" {
   tab = open_with(small)
   tab.click(css(".name", text: "leaf"))
   tab.press("alt+shift+left")
-  expect rows(tab)[2] == "leaf,top,240,00:35,20,,Bo,"
+  expect rows(tab)[2] == "leaf,top,240,00:35,20,,Bo,,"
   tab.press("alt+shift+left")
-  expect rows(tab)[2] == "leaf,top,240,00:35,20,,Bo,"
+  expect rows(tab)[2] == "leaf,top,240,00:35,20,,Bo,,"
   expect tab.is_visible("Every mirror has to be somewhere under top.")
 }

@@ -106,7 +106,20 @@ view MirrorFields(subject: Subject, untouched: Entry, edit typed: Entry) {
       aria-describedby="duration-hint"
       value={edit @typed.duration}
     />
-    <small id="duration-hint">"How long one copy takes."</small>
+    <small id="duration-hint">"How long one copy takes on time."</small>
+  </label>
+  <label>
+    "Its own allowance"
+    <input
+      inputmode="numeric"
+      placeholder="The tree's ({workspace.network.origin.allowance} min)"
+      aria-label="Its own allowance"
+      aria-describedby="allowance-hint"
+      value={edit @typed.allowance}
+    />
+    <small id="allowance-hint">
+      "How many minutes a copy may run late. Blank means the tree's."
+    </small>
   </label>
 }
 

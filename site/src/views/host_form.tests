@@ -1,6 +1,6 @@
 import json
 import test_tabs { BrowserTab, css, open_tab }
-import ../helpers { open_with, pick, rows, small }
+import ../helpers { brisk, open_with, pair, pick, rows, small }
 import ../rules/sheet
 
 with test_tabs
@@ -23,7 +23,7 @@ test "a mirror is added under the selected one, and is still there after a reloa
   expect tab.texts(css(".case strong")) == ["4 h 41 min", "42 min"]
   tab.reload()
   expect tab.texts(css(".host .name")) == ["top", "hub", "leaf", "twig", "side"]
-  expect rows(tab).last() == "twig,hub,120,00:45,7,3,Di,"
+  expect rows(tab).last() == "twig,hub,120,00:45,7,3,Di,,"
 }
 
 test "a mistake keeps the form open with what was typed, and changes nothing" {
@@ -80,8 +80,8 @@ test "a mirror can't be put under itself, and renaming a source keeps its mirror
   tab.type("Connection limit", "")
   tab.click("Save")
   expect rows(tab) == [
-    "peak,,,,,,,", "core,peak,240,00:10,30,1,Ada,yes", "leaf,core,240,00:35,20,,Bo,",
-    "side,peak,60,00:45,10,0,Cy,",
+    "peak,,,,,,,,0", "core,peak,240,00:10,30,1,Ada,yes,", "leaf,core,240,00:35,20,,Bo,,",
+    "side,peak,60,00:45,10,0,Cy,,",
   ]
 }
 
@@ -89,10 +89,10 @@ test "a mirror is unlocked and removed, and its mirrors move up" {
   tab = open_with(small)
   pick(tab, "hub")
   tab.click("Unlock")
-  expect rows(tab)[1] == "hub,top,240,00:10,30,1,Ada,"
+  expect rows(tab)[1] == "hub,top,240,00:10,30,1,Ada,,"
   tab.click("Remove hub")
   expect tab.is_visible("Removed hub. Its mirrors now copy from top.")
-  expect rows(tab)[1..] == ["leaf,top,240,00:35,20,,Bo,", "side,top,60,00:45,10,0,Cy,"]
+  expect rows(tab)[1..] == ["leaf,top,240,00:35,20,,Bo,,", "side,top,60,00:45,10,0,Cy,,"]
   expect tab.texts(css(".inspector h2")) == ["top"]
 }
 
@@ -116,7 +116,7 @@ test "saving a form doesn't take off a lock that another tab put on meanwhile" {
   first.type("Volunteer", "Di")
   second.click("Lock")
   first.click("Save")
-  expect rows(first)[2] == "leaf,hub,240,00:35,20,,Di,yes"
+  expect rows(first)[2] == "leaf,hub,240,00:35,20,,Di,yes,"
 }
 
 // For each of the leaf's fields but its name, two new values.
@@ -127,6 +127,7 @@ const edits: List<(Text, Text, Text)> = [
   ("Minutes per copy", "7", "9"),
   ("Connection limit", "3", "4"),
   ("Volunteer", "Di", "Ed"),
+  ("Its own allowance", "2", "6"),
 ]
 
 const lock = "Locked, so suggestions leave it alone"
@@ -178,7 +179,7 @@ test "the origin's form does the same" {
   second.type(other, "5")
   second.click("Save")
   first.click("Save")
-  expect rows(first)[0] == "5,,,,,5,,"
+  expect rows(first)[0] == "5,,,,,5,,,0"
 }
 
 test "a form follows its source's new name, and an unusual interval" {
@@ -189,5 +190,35 @@ test "a form follows its source's new name, and an unusual interval" {
   first.store(:local, "mirrors", json.encode(changed))
   expect first.value("Every") == "48"
   first.click("Save")
-  expect rows(first)[2] == "twig,core,48,00:35,20,,Bo,"
+  expect rows(first)[2] == "twig,core,48,00:35,20,,Bo,,"
+}
+
+test "a mirror's own allowance is whole minutes that fit its interval" {
+  tab = open_with(brisk)
+  tab.click("Edit")
+  for (typed, reason) in [("2", "outlast"), ("-1", "whole number"), ("1.5", "whole number")] {
+    tab.type("Its own allowance", typed)
+    tab.click("Save")
+    expect problem(tab)[0].contains(reason)
+  }
+
+  tab.type("Its own allowance", "1")
+  tab.click("Save")
+  tab.click("Edit")
+  tab.type("Minutes per copy", "5")
+  tab.click("Save")
+  expect problem(tab)[0].contains("outlast")
+  expect rows(tab)[1] == "d,o,5,00:00,4,,,,1"
+  tab.type("Its own allowance", "")
+  tab.click("Save")
+  expect rows(tab)[1] == "d,o,5,00:00,5,,,,"
+}
+
+test "editing the origin keeps the tree's allowance" {
+  tab = open_with(pair)
+  pick(tab, "o")
+  tab.click("Edit")
+  tab.type("Name", "peak")
+  tab.click("Save")
+  expect rows(tab)[0] == "peak,,,,,,,,3"
 }

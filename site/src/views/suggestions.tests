@@ -44,7 +44,7 @@ test "it shows what a plan saves, and what to ask of whom" {
 test "a list can be copied or downloaded, even after the plan is applied" {
   tab = open_suggestions(tight)
   tab.double_click("Apply to my tree")
-  expect rows(tab)[2] == "leaf,hub,240,00:40,45,,Bo,"
+  expect rows(tab)[2] == "leaf,hub,240,00:40,45,,Bo,,"
   expect tab.is_visible("Applied to 1 mirror")
   tab.click("Copy the changes for Bo")
   tab.click("Download all")
@@ -65,7 +65,7 @@ test "locking a mirror takes it out of the plan" {
   tab = open_suggestions(tight)
   tab.click("Lock leaf")
   settle(tab)
-  expect rows(tab)[2] == "leaf,hub,240,00:35,45,,Bo,yes"
+  expect rows(tab)[2] == "leaf,hub,240,00:35,45,,Bo,yes,"
   expect tab.is_visible("No change to suggest") and tab.count(css(".volunteer")) == 0
 }
 
@@ -87,7 +87,7 @@ test "with new sources ruled out, applying a plan changes none" {
   settle(tab)
   tab.click("Apply to my tree")
   expect rows(tab)[1..] == [
-    "hub,top,240,00:10,30,1,Ada,yes", "leaf,hub,240,00:40,20,,Bo,", "side,top,60,00:45,10,0,Cy,",
+    "hub,top,240,00:10,30,1,Ada,yes,", "leaf,hub,240,00:40,20,,Bo,,", "side,top,60,00:45,10,0,Cy,,",
   ]
 }
 
@@ -114,7 +114,7 @@ test "a lock that's set in another tab is kept by the plan on show" {
   first = open_suggestions(tight)
   open_tab("/").click("Lock")
   settle(first)
-  expect rows(first)[2] == "leaf,hub,240,00:35,45,,Bo,yes"
+  expect rows(first)[2] == "leaf,hub,240,00:35,45,,Bo,yes,"
   expect first.is_visible("No change to suggest") and not first.is_visible("Apply to my tree")
 }
 
