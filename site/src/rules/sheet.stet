@@ -32,7 +32,12 @@ pub fn write(network: Network) -> Text {
   "\u{feff}{writer.take_text()}"
 }
 
-pub fn read(text: Str) -> Network {
+// `skipped` names each column that wasn't read.
+pub data Opened { network: Network, skipped: List<Text> }
+
+pub fn read(text: Str) -> Network { open(text).network }
+
+pub fn open(text: Str) -> Opened {
   read_rows(text) catch e {
     match e {
       Unreadable(problem) => fail problem
@@ -42,17 +47,22 @@ pub fn read(text: Str) -> Network {
   }
 }
 
-fn read_rows(text: Str) -> Network {
+fn read_rows(text: Str) -> Opened {
   var reader = csv.named_reader(text, csv.guess_separator(text))
+  headings = copy reader.names
   reader.rename_columns(name => unicode.name_key(name))
   if needed_columns.first_where(it => not reader.names.has(it)) is some(missing) {
     fail Unreadable { reason: "The first line has no column called “{missing}”." }
   }
 
-  var origin: Origin? = none, mirrors = List<Mirror>()
+  var origin: Origin? = none, mirrors = List<Mirror>(), filled_columns = Set<Int>()
   while reader.next() {
     if reader.row.all(it => it.is_blank()) { continue }
     refuse_stray_cells(reader)
+    for at, value in reader.row {
+      if not value.is_blank() { _ = filled_columns.add(at) }
+    }
+
     row = read_entry(reader)
     {
       if origin is none and row.source.is_blank() {
@@ -66,7 +76,22 @@ fn read_rows(text: Str) -> Network {
   }
 
   top = origin else fail Unreadable { reason: "One row has to be the origin, with a blank source." }
-  Network(top, mirrors)
+  Opened { network: Network(top, mirrors), skipped: skipped_columns(headings, filled_columns) }
+}
+
+// Spreadsheets leave columns with no heading and no values, which aren't worth a mention.
+fn skipped_columns(headings: [Text], filled_columns: Set<Int>) -> List<Text> {
+  var skipped = List<Text>()
+  for at, heading in headings {
+    name = unicode.name_key(heading)
+    if name.is_empty() {
+      if filled_columns.has(at) { skipped.push("number {at + 1} (no heading)") }
+    } else if not columns.has(name) {
+      skipped.push("“{unicode.trim(heading)}”")
+    }
+  }
+
+  skipped
 }
 
 // If the limits or the locks have no column, one that isn't known may be theirs under another name.

@@ -116,3 +116,10 @@ test "a mirror's own allowance may fill its interval, but no more" {
   expect read(text + "55").mirrors[0].allowance == 55
   expect refusal(text + "56") == "Line 3: {Mistake.late_overlap.message}"
 }
+
+test "skipped columns are named as the file spells them" {
+  text = "Notes,name,source,interval,start,duration,limit,locked,,, Lates,LATE\n,top,,,,,,,,x,3,4\n"
+  expect open(text).skipped == ["“Notes”", "number 10 (no heading)", "“Lates”"]
+  expect open(text).network.origin.allowance == 4
+  expect open(heading).skipped == []
+}

@@ -13,7 +13,7 @@ const largest_file = 1_000_000
 
 pub live is_example = Example.all.any(it => it.network() == workspace.network)
 
-pub action start_from(next: Network) {
+pub action start_from(next: Network, skipped_columns: List<Text> = []) {
   skip if running
 
   if not @is_example and not workspace.network.mirrors.is_empty() {
@@ -23,6 +23,7 @@ pub action start_from(next: Network) {
 
   workspace.change_to(next)
   focus.start_over()
+  if not skipped_columns.is_empty() { tell_of(skipped_columns) }
 }
 
 pub action open_file(file: File) {
@@ -30,7 +31,14 @@ pub action open_file(file: File) {
 
   if Files.size(file) > largest_file { return refuse("It's too large to be a list of mirrors.") }
   text = await Files.read_text(file) else return refuse("It isn't UTF-8 text.")
-  start_from(sheet.read(text) catch problem { return refuse(problem.reason) })
+  opened = sheet.open(text) catch problem { return refuse(problem.reason) }
+  start_from(opened.network, skipped_columns: opened.skipped)
+}
+
+fn tell_of(skipped_columns: [Text]) {
+  count = skipped_columns.size.with_noun("column", "columns")
+  notice = "Opened the file, but skipped {count}: {skipped_columns.join(", ")}."
+  toasts.show(notice, kind: :warning, duration: 20s)
 }
 
 fn refuse(reason: Str) {

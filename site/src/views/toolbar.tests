@@ -1,5 +1,5 @@
 import test_tabs { BrowserTab, css, open_tab }
-import ../helpers { open_with, rows, small }
+import ../helpers { open_with, pair, rows, small }
 
 with test_tabs
 
@@ -77,4 +77,31 @@ test "the question about replacing a tree warns that another tab's change ends U
   open_tab("/").click("Lock")
   expect tab.is_disabled("Undo")
   expect question.contains("another tab")
+}
+
+test "a misspelled column is named once its file opens, and not if it doesn't" {
+  notice = "Opened the file, but skipped 1 column: “lateness”."
+  tab = open_with(small)
+  for answer in ["Cancel", "Replace"] {
+    expect not tab.is_visible(notice)
+    open_file(tab, pair.replace("late", "lateness").bytes)
+    tab.click(answer)
+  }
+
+  expect tab.is_visible(notice)
+  expect rows(tab)[0] == "o,,,,,,,,0"
+  expect tab.texts(css(".worst")) == ["1 h 9 min", "1 h 14 min"]
+}
+
+test "allowances are downloaded and opened again, and a bad one is refused" {
+  first = open_with(pair.replace("yes,", "yes,0"))
+  first.click("Download CSV")
+  text = first.downloads()[0].text()
+  expect text.lines().map(it => Text(it.cut_last(',').1 else "?")) == ["late", "3", "0", ""]
+  second = open_tab("/", browser: "other")
+  open_file(second, text.bytes)
+  expect rows(second) == rows(first)
+  open_file(second, pair.replace("5,,,,", "5,,,,56").bytes)
+  expect second.has_text(css("body"), "That file wasn't opened. Line 4: With that allowance")
+  expect rows(second) == rows(first)
 }
