@@ -1,6 +1,6 @@
 // The tree of mirrors. A host is the origin or a mirror, and is known by its name.
 import json { Json }
-import ./schedule { Allowance, Schedule }
+import ./schedule { Allowance, Pace, Schedule }
 
 // Beyond this, the page would be too slow to use.
 pub const max_mirrors = 500
@@ -107,18 +107,41 @@ pub fn Network.line_to(self, mirror: Mirror) -> List<Mirror> {
   find_line(@origin, @mirrors, mirror.name) else panic("the mirror is from another network")
 }
 
-pub fn Network.route_to(self, mirror: Mirror) -> List<Schedule> {
-  claim result.size == @line_to(mirror).size
-  claim every i, step in @line_to(mirror) { result[i] == step.schedule }
+// How late the mirror's copies may run.
+pub fn Network.allowance_of(self, mirror: Mirror) -> Allowance {
+  // Only the tree's is ever cut short, and only as far as it has to be.
+  claim if mirror.allowance is some(own) { result == own }
+  claim mirror.schedule.duration + result <= mirror.schedule.interval
+  claim if mirror.allowance is none and result != @origin.allowance {
+    result < @origin.allowance and mirror.schedule.duration + result == mirror.schedule.interval
+  }
 
-  @line_to(mirror).map(it => it.schedule)
+  mirror.allowance else min(@origin.allowance, mirror.schedule.interval - mirror.schedule.duration)
+}
+
+pub fn Network.can_run_late(self) -> Bool { @mirrors.any(it => @allowance_of(it) > 0) }
+
+// The mirror's schedule, with each copy taking as long as it does at that pace.
+pub fn Network.schedule_of(self, mirror: Mirror, pace: Pace) -> Schedule {
+  usual = mirror.schedule
+  match pace {
+    :on_time => usual
+    :late => Schedule { ..usual, duration: usual.duration + @allowance_of(mirror) }
+  }
+}
+
+pub fn Network.route_to(self, mirror: Mirror, pace: Pace) -> List<Schedule> {
+  claim result.size == @line_to(mirror).size
+  claim every i, step in @line_to(mirror) { result[i] == @schedule_of(step, pace) }
+
+  @line_to(mirror).map(it => @schedule_of(it, pace))
 }
 
 // The route to a mirror on the way is the start of the whole route.
-pub proof fn Network.shares_the_route(self, mirror: Mirror, at: Int) {
+pub proof fn Network.shares_the_route(self, mirror: Mirror, pace: Pace, at: Int) {
   require 0 <= at < @line_to(mirror).size
   claim @line_to(@line_to(mirror)[at]) == @line_to(mirror)[..at + 1]
-  claim @route_to(@line_to(mirror)[at]) == @route_to(mirror)[..at + 1]
+  claim @route_to(@line_to(mirror)[at], pace) == @route_to(mirror, pace)[..at + 1]
 
   line = @line_to(mirror)
   only_one_line(self, @line_to(line[at]), line[..at + 1], line[at].name)

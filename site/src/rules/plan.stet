@@ -49,8 +49,8 @@ spec fn finds_free_connections(before: Network, after: Network) -> Bool {
 }
 
 pub spec fn is_slowed(before: Network, after: Network, i: Int) -> Bool {
-  route.delays(after.route_to(after.mirrors[i])).worst.delay
-    > route.delays(before.route_to(before.mirrors[i])).worst.delay
+  route.delays(after.route_to(after.mirrors[i], :on_time)).worst.delay
+    > route.delays(before.route_to(before.mirrors[i], :on_time)).worst.delay
 }
 
 spec fn slows_no_mirror(before: Network, after: Network) -> Bool {
@@ -183,8 +183,8 @@ fn slowed_positions(before: Network, after: Network) -> List<Int> {
 
   var slowed = List<Int>()
   for i, now in after.mirrors {
-    was = route.delays(before.route_to(before.mirrors[i]))
-    if route.delays(after.route_to(now)).worst.delay > was.worst.delay { slowed.push(i) }
+    was = route.delays(before.route_to(before.mirrors[i], :on_time))
+    if route.delays(after.route_to(now, :on_time)).worst.delay > was.worst.delay { slowed.push(i) }
   }
 
   slowed

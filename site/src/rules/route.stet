@@ -99,13 +99,16 @@ pub fn Case.in_words(self) -> Text { "{clock.span(@delay)} (release at {clock.fa
 
 pub data Delays { best: Case, worst: Case, average: Int }
 
-// Both cases really happen, and no release on any day does better or worse.
-pub spec fn are_extremes(route: [Schedule], best: Case, worst: Case) -> Bool {
+// The case really happens, and no release on any day does better.
+pub spec fn is_best(route: [Schedule], best: Case) -> Bool {
   arrival(route, best.release) == best.release + best.delay
-    and arrival(route, worst.release) == worst.release + worst.delay
-    and (every release: Int {
-      best.delay <= arrival(route, release) - release <= worst.delay
-    })
+    and every release: Int { best.delay <= arrival(route, release) - release }
+}
+
+// The case really happens, and no release on any day does worse.
+pub spec fn is_worst(route: [Schedule], worst: Case) -> Bool {
+  arrival(route, worst.release) == worst.release + worst.delay
+    and every release: Int { arrival(route, release) - release <= worst.delay }
 }
 
 spec fn total_delay(route: [Schedule], releases: Int) -> Int {
@@ -114,7 +117,7 @@ spec fn total_delay(route: [Schedule], releases: Int) -> Int {
 
 // Where several release times tie, this gives the earliest of the day.
 pub fn delays(route: [Schedule]) -> Delays {
-  claim are_extremes(route, result.best, result.worst)
+  claim is_best(route, result.best) and is_worst(route, result.worst)
 
   // The average is over the day's release times, to the nearest minute.
   claim (result.average * day - total_delay(route, day)).abs() <= day / 2

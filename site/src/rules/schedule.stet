@@ -8,6 +8,9 @@ pub type Interval = Int where 1 <= it <= day and day % it == 0
 // How many minutes a copy may run late.
 pub type Allowance = Int where 0 <= it <= day
 
+// Whether every copy takes its duration, or the longest that its allowance lets it.
+pub type Pace = on_time | late
+
 // `start` is the first copy of the day. A copy ends by the time that the next one begins.
 pub data Schedule { interval: Interval, start: Int, duration: Int }
   where 0 <= start < interval and 1 <= duration <= interval

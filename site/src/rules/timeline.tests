@@ -21,7 +21,7 @@ test "a line passes the lanes between a source and its later mirrors" {
     mirror("a", "top"), mirror("b", "top"), mirror("a1", "a"), mirror("a2", "a"), mirror("x", "a1"),
     mirror("b1", "b"),
   ])
-  found = lanes("top", report.stops(network, 30))
+  found = lanes("top", report.stops(network, 30, :on_time))
   expect found.map(
     (name, lane) => "{name} {lane.has_next_sibling} {lane.passing.map(it => "{it}").join(",")}"
   ) == ["a true ", "a1 true 30", "x false 30,70", "a2 false 30", "b false ", "b1 false "]
@@ -29,7 +29,7 @@ test "a line passes the lanes between a source and its later mirrors" {
 
 test "every mirror gets a lane, whatever the order of the list" (seed: u16) {
   network = samples.network(seed)
-  stops = report.stops(network, 0)
+  stops = report.stops(network, 0, :on_time)
   found = lanes(network.origin.name, stops)
   expect stops.all(it => found.get(it.mirror.name)?.stop == it)
 }

@@ -15,6 +15,7 @@ live saved = storage.slot("mirrors", Example.worldwide.network(), on.outside_cha
 
 pub live network = @trial else @saved.value
 pub live standings = report.standings(@network)
+pub live can_run_late = @network.can_run_late()
 pub live overloads = connections.overloads(@network)
 pub live can_undo = @history.can_undo()
 pub live can_redo = @history.can_redo()

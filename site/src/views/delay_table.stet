@@ -13,9 +13,11 @@ data Row {
   interval: Int,
   best: Int,
   average: Int,
+  worst_on_time: Int,
   worst: Int,
   rhythm: Text,
   best_release: Int,
+  worst_on_time_release: Int,
   worst_release: Int,
 }
 
@@ -30,9 +32,11 @@ fn row_of(standing: Standing) -> Row {
     interval: mirror.schedule.interval,
     best: delays.best.delay,
     average: delays.average,
+    worst_on_time: standing.worst_on_time.delay,
     worst: delays.worst.delay,
     rhythm: mirror.schedule.rhythm(),
     best_release: delays.best.release,
+    worst_on_time_release: standing.worst_on_time.release,
     worst_release: delays.worst.release,
   }
 }
@@ -45,9 +49,10 @@ pub view DelayTable() {
     column("interval", "Schedule", searchable: false),
     column("best", "Best delay", numeric: true, searchable: false),
     column("average", "Average", numeric: true, searchable: false),
+    column("worst_on_time", "Worst on time", numeric: true, searchable: false),
     column("worst", "Worst delay", numeric: true, searchable: false),
     column("range", "Best to worst", has_data: false),
-  ]
+  ].filter(it => workspace.can_run_late or it.field != "worst_on_time")
   live rows = workspace.standings.map(row_of)
   live table = data_table.table(@rows, row => row.name, @columns, default_sort: "-worst")
   live longest = report.longest(workspace.standings)
@@ -68,6 +73,10 @@ pub view DelayTable() {
           "interval" => "{row.rhythm}"
           "best" => <Delay minutes={row.best} release={row.best_release}/>
           "average" => "{clock.span(row.average)}"
+          "worst_on_time" => <Delay
+            minutes={row.worst_on_time}
+            release={row.worst_on_time_release}
+          />
           "worst" => <Delay minutes={row.worst} release={row.worst_release}/>
           "range" => <span class="range">
             <span

@@ -1,5 +1,5 @@
 import test_tabs { css }
-import ../helpers { open_with, small }
+import ../helpers { brisk, open_with, pair, small }
 
 with test_tabs
 
@@ -26,4 +26,24 @@ test "a name leads to its worst case" {
   tab.click("All delays")
   tab.click("Trace the worst case for side")
   expect tab.is_visible("The 00:46 release takes 1 h 9 min")
+}
+
+test "once a copy can be late, the worst on time is given beside the worst" {
+  tab = open_with(pair)
+  tab.click("All delays")
+  expect tab.has_text(css("thead"), "Worst on time")
+  expect tab.texts(css("tbody tr:first-child td"))[4..8] == [
+    "15 min release at 00:00",
+    "45 min",
+    "1 h 14 min release at 00:01",
+    "2 h 17 min release at 00:01",
+  ]
+  expect tab.texts(css("tbody tr:last-child td"))[6..8]
+    == ["1 h 9 min release at 00:01", "1 h 12 min release at 00:01"]
+}
+
+test "an allowance that no copy has room for adds no column" {
+  tab = open_with(brisk.replace("00:00,4", "00:00,5"))
+  tab.click("All delays")
+  expect not tab.has_text(css("thead"), "Worst on time")
 }

@@ -87,7 +87,7 @@ view CaseButton(label: Str, extreme: Case, choice: Choice) {
 }
 
 view Journey(standing: Standing) {
-  live stops = report.journey(workspace.network, standing.mirror, focus.release)
+  live stops = report.journey(workspace.network, standing.mirror, focus.release, :late)
   live arrival = @stops.last()?.hop.finished else focus.release
 
   <section>

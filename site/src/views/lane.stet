@@ -31,7 +31,7 @@ pub view MirrorLane(lane: Lane, window: Stretch, is_open: Bool) {
     on.pointerup={shift.let_go()}
     on.pointercancel={shift.cancel()}
   >
-    for other in window.copies(lane.stop.mirror.schedule) key other.from {
+    for other in window.copies(lane.stop.schedule) key other.from {
       <Bar
         window={window}
         stretch={other}

@@ -40,7 +40,7 @@ fn nest(move: movable.Move) {
 pub view Timeline() {
   live longest = report.longest(workspace.standings)
   live window = shift.held_window else timeline.window(focus.release, @longest)
-  live stops = report.stops(workspace.network, focus.release)
+  live stops = report.stops(workspace.network, focus.release, :late)
   live lanes = timeline.lanes(workspace.network.origin.name, @stops)
   live names_width = width_for_names(workspace.network)
   live outline = outline_of(workspace.network)
