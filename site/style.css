@@ -8,6 +8,8 @@
   --stale: light-dark(#e3a008, #f0b840);
   --stale-text: light-dark(#94590a, #f5c866);
   --missed: light-dark(#cc3326, #ff8577);
+  --late: light-dark(#7440c4, #bd9bff);
+  --late-stripes: repeating-linear-gradient(135deg, var(--late) 0 2px, var(--card) 2px 3px);
   --idle: light-dark(#c3cfcd, #46524f);
   --branch: light-dark(#7fb5ad, #3d7f75);
   --grid: color-mix(in srgb, var(--foreground) 7%, transparent);

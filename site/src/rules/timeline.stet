@@ -48,9 +48,19 @@ pub fn Stretch.ticks(self) -> List<Int> {
 
 // The copies that show in the window, or one long band if there are too many to draw.
 pub fn Stretch.copies(self, schedule: Schedule) -> List<Stretch> {
-  if @minutes() > most_copies * schedule.interval { return [self] }
+  if @is_band(schedule) { return [self] }
   starts = schedule.starts(@from - schedule.duration + 1, @to)
   starts.map(start => Stretch { from: start, to: start + schedule.duration })
+}
+
+// The part of each of those copies that comes after its usual duration. A band has none.
+pub fn Stretch.late_parts(self, schedule: Schedule, usual_duration: Int) -> List<Stretch> {
+  if schedule.duration == usual_duration or @is_band(schedule) { return [] }
+  @copies(schedule).map(it => Stretch { ..it, from: it.from + usual_duration })
+}
+
+fn Stretch.is_band(self, schedule: Schedule) -> Bool {
+  @minutes() > most_copies * schedule.interval
 }
 
 // A line runs down from where a host gets the release to each mirror that it feeds.

@@ -16,6 +16,14 @@ test "a copy shows if any of it is in the window" {
   expect Stretch { from: 0, to: 10_000 }.copies(hourly) == [Stretch { from: 0, to: 10_000 }]
 }
 
+test "a copy's late part follows its usual duration" {
+  longest = Schedule { interval: 60, start: 0, duration: 13 }
+  expect Stretch { from: 11, to: 120 }.late_parts(longest, 10)
+    == [Stretch { from: 10, to: 13 }, Stretch { from: 70, to: 73 }]
+  expect Stretch { from: 11, to: 120 }.late_parts(longest, 13) == []
+  expect Stretch { from: 0, to: 10_000 }.late_parts(longest, 10) == []
+}
+
 test "a line passes the lanes between a source and its later mirrors" {
   network = Network(Origin { name: "top" }, [
     mirror("a", "top"), mirror("b", "top"), mirror("a1", "a"), mirror("a2", "a"), mirror("x", "a1"),

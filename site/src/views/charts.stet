@@ -10,7 +10,7 @@ import ../state/workspace
 // The delay for each release time. Pressing or dragging on it picks the release to trace.
 pub view DelayChart(standing: Standing) {
   var is_pressed = false
-  live schedules = workspace.network.route_to(standing.mirror, :late)
+  live schedules = workspace.network.route_to(standing.mirror, focus.pace)
   live points = outline.slopes(List.filled_by(day, release => route.delay(@schedules, release)))
   live top = standing.delays.worst.delay
   live traced = route.delay(@schedules, focus.release)

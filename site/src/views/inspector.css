@@ -21,11 +21,23 @@ h3 { margin-bottom: 0.625rem; font-size: 0.875rem }
 .case strong { font-size: 1.125rem }
 .case small { color: var(--muted-foreground) }
 
+/* The worst on time matters less, so it gets one line under the other two. */
+.case:nth-child(3) {
+  grid-column: 1 / -1;
+  display: flex;
+  flex-wrap: wrap;
+  align-items: baseline;
+  gap: 0 0.5rem;
+}
+
+.case:nth-child(3) strong { font-size: 0.875rem }
+
 .case[aria-pressed="true"] {
   border-color: var(--fresh);
   background: color-mix(in srgb, var(--fresh) 9%, transparent);
 }
 
+.pace { margin: -0.625rem 0 0.75rem }
 .journey { margin: 0; padding: 0; list-style: none; font-size: 0.8125rem }
 
 .journey li {

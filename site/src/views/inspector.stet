@@ -18,6 +18,9 @@ pub view Inspector() {
         if focus.standing is some(standing) {
           mirror = standing.mirror
           "Copies from {mirror.source} {mirror.schedule.rhythm()}, taking {clock.span(mirror.schedule.duration)}."
+          if workspace.network.allowance_of(mirror) > 0 {
+            " A late copy takes up to {clock.span(workspace.network.schedule_of(mirror, :late).duration)}."
+          }
           if not mirror.volunteer.is_empty() { " Run by {mirror.volunteer}." }
         } else {
           "The origin, where releases are published."
@@ -31,6 +34,13 @@ pub view Inspector() {
         <div class="cases">
           <CaseButton label="Worst" extreme={standing.delays.worst} choice={:worst}/>
           <CaseButton label="Best" extreme={standing.delays.best} choice={:best}/>
+          if workspace.can_run_late {
+            <CaseButton
+              label="Worst on time"
+              extreme={standing.worst_on_time}
+              choice={:worst_on_time}
+            />
+          }
         </div>
         <DelayChart standing={standing}/>
       </section>
@@ -87,11 +97,19 @@ view CaseButton(label: Str, extreme: Case, choice: Choice) {
 }
 
 view Journey(standing: Standing) {
-  live stops = report.journey(workspace.network, standing.mirror, focus.release, :late)
+  live stops = report.journey(workspace.network, standing.mirror, focus.release, focus.pace)
   live arrival = @stops.last()?.hop.finished else focus.release
 
   <section>
     <h3>"The {clock.face(focus.release)} release takes {clock.span(@arrival - focus.release)}"</h3>
+    if workspace.can_run_late {
+      <p class="pace muted">
+        match focus.pace {
+          :on_time => "with every copy on time"
+          :late => "with every copy at its longest"
+        }
+      </p>
+    }
     <ol class="journey">
       for stop in @stops key stop.mirror.name {
         <li class.missed={stop.missed_by() is not none}>

@@ -1,5 +1,5 @@
 import test_tabs { css }
-import ../helpers { open_with, pick, small }
+import ../helpers { open_with, pair, pick, small }
 
 with test_tabs
 
@@ -55,4 +55,21 @@ test "a host shows its connections through the day" {
     == "0,0 10,0 10,1 39,1 39,2 40,2 40,1 49,1 49,0 759,0 759,1 769,1 769,0"
   (plot, limit) = (tab.bounding_box(css(".loads .plot")), tab.bounding_box(css(".limit")))
   expect (limit.y - plot.y - plot.height / 2.0).abs() < 2.0
+}
+
+test "once a copy can be late, it gives the worst on time too, and traces each case" {
+  tab = open_with(pair)
+  expect tab.texts(css(".about"))
+    == ["Copies from a every 1 h from 00:10, taking 5 min. A late copy takes up to 8 min."]
+  expect tab.texts(css(".case > *")) == [
+    "Worst", "2 h 17 min", "if released at 00:01", "Best", "15 min", "if released at 00:00",
+    "Worst on time", "1 h 14 min", "if released at 00:01",
+  ]
+  expect tab.is_visible("The 00:01 release takes 2 h 17 min")
+  expect tab.is_visible("with every copy at its longest")
+  expect (tab.attribute(css(".delays polygon"), "points") else "").starts_with("0,0 0,78 1,137 ")
+  tab.click(css(".case:last-child"))
+  expect tab.is_visible("The 00:01 release takes 1 h 14 min")
+  expect tab.is_visible("with every copy on time")
+  expect (tab.attribute(css(".delays polygon"), "points") else "").starts_with("0,0 0,15 1,74 ")
 }

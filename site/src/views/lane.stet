@@ -16,6 +16,8 @@ pub view OriginLane(window: Stretch, is_open: Bool) {
 
 pub view MirrorLane(lane: Lane, window: Stretch, is_open: Bool) {
   hop = lane.stop.hop
+  usual_duration = lane.stop.mirror.schedule.duration
+  due = hop.began + usual_duration
   missed_by = lane.stop.missed_by()
 
   <span
@@ -38,6 +40,9 @@ pub view MirrorLane(lane: Lane, window: Stretch, is_open: Bool) {
         kind={if other.to <= hop.began { "copy" } else { "copy later" }}
       />
     }
+    for part in window.late_parts(lane.stop.schedule, usual_duration) key part.from {
+      <Bar window={window} stretch={part} kind="late other"/>
+    }
     for i, minute in lane.passing key i { <Link window={window} at={minute} part="whole"/> }
     <Link
       window={window}
@@ -47,6 +52,9 @@ pub view MirrorLane(lane: Lane, window: Stretch, is_open: Bool) {
     if is_open { <Link window={window} at={hop.finished} part="lower"/> }
     <Bar window={window} stretch={Stretch { from: hop.ready, to: hop.began }} kind="wait"/>
     <Bar window={window} stretch={Stretch { from: hop.began, to: hop.finished }} kind="carry"/>
+    if hop.finished > due {
+      <Bar window={window} stretch={Stretch { from: due, to: hop.finished }} kind="late"/>
+    }
     if missed_by is some(minutes) {
       <span
         class="miss"

@@ -91,9 +91,10 @@
 .legend i { width: 1rem; height: 3px }
 .key-wait { background: var(--stale) }
 .key-miss { background: var(--missed) }
-.legend .key-carry, .legend .key-copy { height: 10px; border-radius: 3px }
+.legend :is(.key-carry, .key-copy, .key-late) { height: 10px; border-radius: 3px }
 .key-carry { background: var(--fresh) }
 .key-copy { background: var(--idle) }
+.key-late { background: var(--late-stripes) }
 
 @media (width < 42rem) {
   .timeline { --figures-width: 1.25rem }

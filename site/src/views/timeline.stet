@@ -40,7 +40,7 @@ fn nest(move: movable.Move) {
 pub view Timeline() {
   live longest = report.longest(workspace.standings)
   live window = shift.held_window else timeline.window(focus.release, @longest)
-  live stops = report.stops(workspace.network, focus.release, :late)
+  live stops = report.stops(workspace.network, focus.release, focus.pace)
   live lanes = timeline.lanes(workspace.network.origin.name, @stops)
   live names_width = width_for_names(workspace.network)
   live outline = outline_of(workspace.network)
@@ -117,6 +117,26 @@ view ReleasePicker() {
         </button>
       </div>
     }
+    if workspace.can_run_late { <PacePicker/> }
+  </div>
+}
+
+view PacePicker() {
+  <div class="segmented" role="group" aria-label="How long copies take">
+    <button
+      aria-pressed={focus.pace == :on_time}
+      data-tip="Every copy on time"
+      on.click={focus.set_pace(:on_time)}
+    >
+      "On time"
+    </button>
+    <button
+      aria-pressed={focus.pace == :late}
+      data-tip="Every copy at its longest"
+      on.click={focus.set_pace(:late)}
+    >
+      "Late"
+    </button>
   </div>
 }
 
@@ -170,6 +190,9 @@ view Legend() {
     <li><i class="key-miss"></i>"Waiting after a near miss"</li>
     <li><i class="key-carry"></i>"The copy that brings the release"</li>
     <li><i class="key-copy"></i>"Other copies"</li>
+    if workspace.can_run_late and focus.pace == :late {
+      <li><i class="key-late"></i>"Running late"</li>
+    }
     <li class="hint">"Drag a lane to shift its schedule, or a name to change its source."</li>
   </ul>
 }

@@ -1,5 +1,5 @@
 import test_tabs { BrowserTab, css }
-import ../helpers { open_with, pick, small }
+import ../helpers { open_with, pair, pick, small }
 
 with test_tabs
 
@@ -72,4 +72,40 @@ test "locked mirrors and hosts over their limits are marked" {
   tab = open_with(small.replace("00:45", "00:39"))
   expect tab.texts(css(".host:has([aria-label=Locked])")) == ["hub"]
   expect tab.texts(css(".host:has([aria-label='Over its limit'])")) == ["top"]
+}
+
+test "the trace switches between copies on time and at their longest" {
+  tab = open_with(pair)
+  tab.type("Release time", "0")
+  tab.click("On time")
+  expect arrivals(tab) == ["00:00", "00:10", "00:15"]
+  tab.click("Late")
+  expect arrivals(tab) == ["00:00", "00:13", "01:18"]
+}
+
+fn pressed(tab: BrowserTab) -> List<Text> { tab.texts(css(".release [aria-pressed=true]")) }
+
+test "a worst case picks late and a best case on time, and switching keeps the release" {
+  tab = open_with(pair)
+  tab.click("Best case")
+  expect pressed(tab) == ["Best case", "On time"] and arrivals(tab) == ["00:00", "00:10", "00:15"]
+  tab.click("Worst case")
+  expect pressed(tab) == ["Worst case", "Late"] and arrivals(tab) == ["00:01", "01:13", "02:18"]
+  tab.click("On time")
+  expect pressed(tab) == ["On time"] and arrivals(tab) == ["00:01", "01:10", "01:15"]
+  tab.click("b, for a release at 00:01")
+  expect pressed(tab) == ["Worst case", "Late"]
+}
+
+test "with no copy that can be late, there's no switch" {
+  expect not open_with(small).is_visible("On time")
+}
+
+test "the late part of each copy is drawn at its times, in a late trace only" {
+  tab = open_with(small.replace("Ada,yes,", "Ada,yes,20"))
+  expect drawn(tab, ".late:not(.other)") == [(280, 300)]
+  expect drawn(tab, ".late.other") == [(40, 60), (280, 300), (520, 540)]
+  expect tab.is_visible("Running late")
+  tab.click("On time")
+  expect tab.count(css(".late")) == 0 and drawn(tab, ".carry")[0] == (250, 280)
 }
