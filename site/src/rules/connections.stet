@@ -1,9 +1,14 @@
-// How many mirrors copy from a host at once.
+// How many mirrors copy from a host at once. A late copy keeps its connection, so limits are
+// judged with every copy at its longest.
 import ./clock { TimeOfDay, day }
-import ./network { Limit, Network }
+import ./network { Limit, Mirror, Network }
+
+pub fn may_be_copying(network: Network, mirror: Mirror, minute: TimeOfDay) -> Bool {
+  network.schedule_of(mirror, :late).is_copying(minute)
+}
 
 pub fn load(network: Network, host: Str, minute: TimeOfDay) -> Int {
-  network.mirrors.count(it => it.source == host and it.schedule.is_copying(minute))
+  network.mirrors.count(it => it.source == host and may_be_copying(network, it, minute))
 }
 
 pub fn is_over_limit(network: Network, host: Str, minute: TimeOfDay) -> Bool {
@@ -15,8 +20,8 @@ pub fn daily_load(network: Network, host: Str) -> List<Int> {
   claim result.size == day
   claim every minute in 0..day { result[minute] == load(network, host, minute) }
 
-  fed = network.fed_by(host)
-  List.filled_by(day, minute => Int(fed.count(it => it.schedule.is_copying(minute))))
+  fed = network.fed_by(host).map(it => network.schedule_of(it, :late))
+  List.filled_by(day, minute => Int(fed.count(it => it.is_copying(minute))))
 }
 
 // A host that is asked for more connections than it allows. `at` is when it first has its `peak`.
@@ -39,7 +44,8 @@ pub spec fn keeps_limits(network: Network) -> Bool {
 spec fn has_room(network: Network, host: Str, limit: Limit?) -> Bool {
   allowed = limit else return true
   every minute in 0..day {
-    network.mirrors.count(it => it.source == host and it.schedule.is_copying(minute)) <= allowed
+    network.mirrors.count(it => it.source == host and may_be_copying(network, it, minute))
+      <= allowed
   }
 }
 

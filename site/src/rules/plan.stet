@@ -1,6 +1,7 @@
 // What a suggestion may do. The search only proposes, and nothing is shown unless it's a Plan.
+// Delays and connections are judged with every copy at its longest.
 import ./clock { TimeOfDay, day }
-import ./connections { is_over_limit, keeps_limits, load }
+import ./connections { is_over_limit, keeps_limits, load, may_be_copying }
 import ./network { Mirror, Network }
 import ./route
 
@@ -28,6 +29,7 @@ spec fn changes_only_what_it_may(before: Network, after: Network) -> Bool {
         now.name == was.name
           and now.volunteer == was.volunteer
           and now.limit == was.limit
+          and now.allowance == was.allowance
           and not now.is_locked
           and now.schedule.interval == was.schedule.interval
           and now.schedule.duration == was.schedule.duration
@@ -43,14 +45,14 @@ spec fn keeps_sources(before: Network, after: Network) -> Bool {
 spec fn finds_free_connections(before: Network, after: Network) -> Bool {
   every i, now in after.mirrors {
     now == before.mirrors[i] or every minute in 0..day {
-      if now.schedule.is_copying(minute) { not is_over_limit(after, now.source, minute) }
+      if may_be_copying(after, now, minute) { not is_over_limit(after, now.source, minute) }
     }
   }
 }
 
 pub spec fn is_slowed(before: Network, after: Network, i: Int) -> Bool {
-  route.delays(after.route_to(after.mirrors[i], :on_time)).worst.delay
-    > route.delays(before.route_to(before.mirrors[i], :on_time)).worst.delay
+  route.delays(after.route_to(after.mirrors[i], :late)).worst.delay
+    > route.delays(before.route_to(before.mirrors[i], :late)).worst.delay
 }
 
 spec fn slows_no_mirror(before: Network, after: Network) -> Bool {
@@ -73,9 +75,9 @@ pub spec fn is_displaced(before: Network, after: Network, mirror: Mirror) -> Boo
 pub spec fn has_lost_its_place(after: Network, was: Mirror) -> Bool {
   limit = after.limit_of(was.source) else return false
   not after.mirrors.has(was) and any minute in 0..day {
-    was.schedule.is_copying(minute)
+    may_be_copying(after, was, minute)
       and limit <= after.mirrors.count(
-        it => it.name != was.name and it.source == was.source and it.schedule.is_copying(minute)
+        it => it.name != was.name and it.source == was.source and may_be_copying(after, it, minute)
       )
   }
 }
@@ -127,12 +129,12 @@ fn may_become(was: Mirror, now: Mirror) -> Bool {
 
 fn has_connection(network: Network, mirror: Mirror) -> Bool {
   claim result == every minute in 0..day {
-    if mirror.schedule.is_copying(minute) { not is_over_limit(network, mirror.source, minute) }
+    if may_be_copying(network, mirror, minute) { not is_over_limit(network, mirror.source, minute) }
   }
 
   limit = network.limit_of(mirror.source) else return true
   for minute, count in connections.daily_load(network, mirror.source) {
-    if count > limit and mirror.schedule.is_copying(minute) { return false }
+    if count > limit and may_be_copying(network, mirror, minute) { return false }
   }
 
   true
@@ -159,8 +161,8 @@ fn cannot_go_back(after: Network, was: Mirror) -> Bool {
   if after.mirrors.has(was) { return false }
   others = after.mirrors.filter(it => it.name != was.name and it.source == was.source)
   for minute in 0..day {
-    if was.schedule.is_copying(minute)
-        and others.count(it => it.schedule.is_copying(minute)) >= limit {
+    if may_be_copying(after, was, minute)
+        and others.count(it => may_be_copying(after, it, minute)) >= limit {
       return true
     }
   }
@@ -183,8 +185,8 @@ fn slowed_positions(before: Network, after: Network) -> List<Int> {
 
   var slowed = List<Int>()
   for i, now in after.mirrors {
-    was = route.delays(before.route_to(before.mirrors[i], :on_time))
-    if route.delays(after.route_to(now, :on_time)).worst.delay > was.worst.delay { slowed.push(i) }
+    was = route.delays(before.route_to(before.mirrors[i], :late))
+    if route.delays(after.route_to(now, :late)).worst.delay > was.worst.delay { slowed.push(i) }
   }
 
   slowed

@@ -41,6 +41,7 @@ test "a plan can't take a busy connection, slow a mirror or change anything else
     mirror("leaf", "hub", start: 30, duration: 5),
     mirror("leaf", "hub", interval: 30),
     Mirror { ..leaf, limit: 3 },
+    Mirror { ..leaf, allowance: 0 },
   )
   expect not is_accepted([hub, leaf], [hub, worse])
   expect not is_accepted([hub, leaf], [hub])
@@ -78,4 +79,11 @@ test "a mirror can't be slowed just to give its connection to another" {
     [narrow, first, leaf],
     [narrow, mirror("first", "hub", start: 30), mirror("leaf", "hub", start: 10)],
   )
+}
+
+test "a plan has to allow for a late copy, for both its connection and its delay" {
+  tardy = Mirror { ..hub, allowance: 3 }
+  source: Text = each("top", "hub")
+  expect is_accepted([tardy, leaf], [tardy, mirror("leaf", source, start: 13)])
+  expect not is_accepted([tardy, leaf], [tardy, mirror("leaf", source, start: 12)])
 }

@@ -8,6 +8,7 @@ import ./waves { Wave }
 
 pub const origin = 0
 
+// The schedule has every copy at its longest, which is all that the search knows of allowances.
 pub data Place { source: Int, schedule: Schedule }
 
 pub data Host {
@@ -35,7 +36,7 @@ pub fn Draft.new(network: Network) -> Draft {
   draft.hosts[origin].waves = Frozen.of(waves.at_origin)
   for at, mirror in network.mirrors {
     source = names.find(mirror.source) else panic("a network has every source")
-    draft.put(at + 1, Place { source, schedule: mirror.schedule })
+    draft.put(at + 1, Place { source, schedule: network.schedule_of(mirror, :late) })
   }
 
   draft

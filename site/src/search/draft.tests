@@ -3,7 +3,7 @@ import ../rules/report
 import ../rules/samples
 
 test "a draft agrees with the proved figures" (seed: u16) {
-  network = if each(false, true) { samples.odd_network(seed) } else { samples.network(seed) }
+  network = each(samples.network(seed), samples.odd_network(seed), samples.late_network(seed))
   draft = Draft(network)
   expect draft.hosts[1..].map(it => it.worst)
     == report.standings(network).map(it => it.delays.worst.delay)

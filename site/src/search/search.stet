@@ -50,8 +50,9 @@ pub fn Search.plan(self) -> Plan {
 
   names = @network.hosts()
   mirrors = List.filled_by(@network.mirrors.size, at => {
-    place = @draft.place_of(at + 1)
-    Mirror { ..@network.mirrors[at], source: names[place.source], schedule: place.schedule }
+    (was, place) = (@network.mirrors[at], @draft.place_of(at + 1))
+    schedule = was.schedule.through(place.schedule.start)
+    Mirror { ..was, source: names[place.source], schedule }
   })
 
   after = Network(@network.origin, mirrors) catch _ { panic("the search made a loop") }

@@ -80,7 +80,7 @@ test "overloads are cleared, unless the locks or the limits rule that out" {
 
 // `plan` panics if the search breaks a rule, so this shows that the search keeps them by itself.
 test "any network gets a plan" (seed: u16, options: Options) {
-  before = if each(false, true) { samples.odd_network(seed) } else { samples.network(seed) }
+  before = each(samples.network(seed), samples.odd_network(seed), samples.late_network(seed))
   after = suggest(before, options: options)
   if not options.may_change_sources {
     expect after.mirrors.map(it => it.source) == before.mirrors.map(it => it.source)
@@ -130,4 +130,22 @@ test "nor does the search break that rule in other trees where it once did" {
     (samples.odd_network(23136), Options {}),
   )
   expect suggest(before, options: options) != before
+}
+
+test "a mirror is shifted to begin as its source's longest copy finishes" {
+  pair = Network(Origin { name: "o", allowance: 3 }, [
+    locked(mirror("a", "o")),
+    mirror("b", "a", start: 10, duration: 5),
+  ])
+  expect places(suggest(pair, options: same_sources)) == ["o 0", "a 13"]
+}
+
+test "an overload that late copies cause is cleared" {
+  before = Network(Origin { name: "o", limit: 1, allowance: 3 }, [
+    locked(mirror("a", "o", start: 50)),
+    mirror("c", "o"),
+  ])
+  after = suggest(before, options: same_sources)
+  expect 3 <= after.mirrors[1].schedule.start <= 37
+  expect connections.overloads(before).size == 1 and connections.overloads(after).is_empty()
 }
