@@ -29,6 +29,14 @@ pub const brisk = """
   d,o,5,00:00,4,,,,
   """
 
+// On time, a frees the only connection just as c needs it.
+pub const back_to_back = """
+  name,source,interval,start,duration,limit,volunteer,locked,late
+  o,,,,,1,,,3
+  a,o,60,00:50,10,,,yes,
+  c,o,60,00:00,10,,,,
+  """
+
 pub fn open_with(rows: Str) -> BrowserTab {
   tab = open_tab("/")
   tab.store(:local, "mirrors", json.encode(sheet.read(rows)))

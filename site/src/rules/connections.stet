@@ -25,13 +25,42 @@ pub fn daily_load(network: Network, host: Str) -> List<Int> {
 }
 
 // A host that is asked for more connections than it allows. `at` is when it first has its `peak`.
-pub data Overload { key host: Text, limit: Int, peak: Int, at: TimeOfDay }
+pub data Overload {
+  key host: Text,
+  limit: Int,
+  peak: Int,
+  at: TimeOfDay,
+  fits_on_time: Bool = false,
+}
+
+// Words to end a sentence about the overload with.
+pub fn Overload.cause(self) -> Text {
+  if @fits_on_time { ", only because of late copies" } else { "" }
+}
 
 pub spec fn is_accurate(network: Network, found: Overload) -> Bool {
   network.limit_of(found.host) == found.limit
     and load(network, found.host, found.at) == found.peak > found.limit
     and (every minute in 0..day { load(network, found.host, minute) <= found.peak })
     and (every minute in 0..found.at { load(network, found.host, minute) < found.peak })
+    and found.fits_on_time == has_room_on_time(network, found.host, found.limit)
+}
+
+spec fn has_room_on_time(network: Network, host: Str, limit: Int) -> Bool {
+  every minute in 0..day {
+    network.mirrors.count(it => it.source == host and it.schedule.is_copying(minute)) <= limit
+  }
+}
+
+fn fits_on_time(network: Network, host: Str, limit: Int) -> Bool {
+  claim result == has_room_on_time(network, host, limit)
+
+  fed = network.fed_by(host)
+  for minute in 0..day {
+    if fed.count(it => it.schedule.is_copying(minute)) > limit { return false }
+  }
+
+  true
 }
 
 // This goes by the origin's and the mirrors' own fields, and not by the functions that look them
@@ -56,7 +85,9 @@ pub fn overload(network: Network, host: Str) -> Overload? {
   limit = try network.limit_of(host)
   loads = daily_load(network, host)
   peak = try loads.max()
-  if peak > limit { Overload { host, limit, peak, at: try loads.find(peak) } } else { none }
+  if peak <= limit { return none }
+  at = try loads.find(peak)
+  Overload { host, limit, peak, at, fits_on_time: fits_on_time(network, host, limit) }
 }
 
 pub fn overloads(network: Network) -> List<Overload> {

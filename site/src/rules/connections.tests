@@ -39,3 +39,17 @@ test "each overloaded host is listed once, with the first minute of its peak" {
     Overload { host: "a", limit: 0, peak: 1, at: 30 },
   ]
 }
+
+test "a late copy keeps its connection, even past midnight" {
+  tardy = Mirror { ..mirror("a", "top", start: 50), allowance: 3 }
+  expect overloads(under_limit(1, [tardy, mirror("c", "top", start: 2)]))
+    == [Overload { host: "top", limit: 1, peak: 2, at: 2, fits_on_time: true }]
+  expect overloads(under_limit(1, [tardy, mirror("c", "top", start: 3)])) == []
+}
+
+test "late copies aren't the only cause if a host is over at any minute on time" {
+  tardy = Mirror { ..mirror("a", "top", start: 50), allowance: 3 }
+  noon = mirror("noon", "top", interval: 1440, start: 725)
+  expect overloads(under_limit(1, [tardy, mirror("c", "top"), noon]))
+    == [Overload { host: "top", limit: 1, peak: 2, at: 0, fits_on_time: false }]
+}

@@ -54,12 +54,13 @@ pub view LoadChart(host: Str) {
   live limit = workspace.network.limit_of(host)
   live peak = @loads.max() else 0
   live top = max(@peak, @limit else 1)
-  live is_over = workspace.overloads.any(it => it.host == host)
+  live overload = workspace.overloads.first_where(it => it.host == host)
 
-  <figure class="loads" class.over={@is_over}>
+  <figure class="loads" class.over={@overload is not none}>
     <figcaption>
       "Up to {@peak.with_noun("copy", "copies")} at once, "
       if @limit is some(allowed) { "with a limit of {allowed}." } else { "with no limit." }
+      if @overload is some(found) and found.fits_on_time { " It's over{found.cause()}." }
     </figcaption>
     <div class="plot">
       <svg

@@ -130,7 +130,7 @@ view Limits(plan: Plan) {
 
   for overload in @left {
     <p class="limits alert warning">
-      "{overload.host} is still over its limit of {overload.limit}, with {overload.peak} at {clock.face(overload.at)}. No free connection was found for a mirror that may be moved."
+      "{overload.host} is still over its limit of {overload.limit}, with {overload.peak} at {clock.face(overload.at)}{overload.cause()}. No free connection was found for a mirror that may be moved."
     </p>
   }
   if @left.is_empty() and not connections.overloads(plan.before).is_empty() {

@@ -1,5 +1,5 @@
 import test_tabs { BrowserTab, becomes_true, css, open_tab, wait }
-import ../helpers { open_with, rows, small }
+import ../helpers { back_to_back, open_with, rows, small }
 
 with test_tabs
 
@@ -174,4 +174,16 @@ test "whatever is done next, the last applied plan's lists can be downloaded" {
   tab.click("Suggestions")
   settle(tab)
   expect downloads_on_offer(tab).has(lists)
+}
+
+test "an overload that late copies cause is cleared, or else said to be theirs" {
+  tab = open_suggestions(back_to_back)
+  tab.click("Allow new sources")
+  settle(tab)
+  expect tab.texts(css(".limits")) == ["This brings every server back within its connection limit."]
+  tab.click("Lock c")
+  settle(tab)
+  expect tab.texts(css(".limits"))[0].starts_with(
+    "o is still over its limit of 1, with 2 at 00:00, only because of late copies. No free"
+  )
 }

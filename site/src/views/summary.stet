@@ -30,7 +30,7 @@ pub view Summary() {
         <dd class="figure danger">"{workspace.overloads.size} exceeded"</dd>
         <dd>
           <button class="link" on.click={focus.show_worst(first.host)}>{first.host}</button>
-          " allows {first.limit}, and has {first.peak} at {clock.face(first.at)}"
+          " allows {first.limit}, and has {first.peak} at {clock.face(first.at)}{first.cause()}"
         </dd>
         <dd>"The delays assume that no copy is turned away."</dd>
       } else {

@@ -1,5 +1,5 @@
 import test_tabs { css }
-import ../helpers { open_with, pick, small }
+import ../helpers { back_to_back, open_with, pick, small }
 
 with test_tabs
 
@@ -26,4 +26,14 @@ test "an exceeded limit is named" {
     "top allows 1, and has 2 at 00:39",
     "The delays assume that no copy is turned away.",
   ]
+}
+
+test "the headline, the tree and the side panel say when only late copies exceed a limit" {
+  tab = open_with(back_to_back)
+  expect tab.is_visible("o allows 1, and has 2 at 00:00, only because of late copies")
+  expect tab.texts(css(".host:has([aria-label='Over its limit, only because of late copies'])"))
+    == ["o"]
+  pick(tab, "o")
+  expect tab.texts(css(".loads.over figcaption"))
+    == ["Up to 2 copies at once, with a limit of 1. It's over, only because of late copies."]
 }

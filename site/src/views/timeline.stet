@@ -162,12 +162,12 @@ view HostName(name: Str) {
         <Icon name={icons.lock}/>
       </span>
     }
-    if workspace.overloads.any(it => it.host == name) {
+    if workspace.overloads.first_where(it => it.host == name) is some(overload) {
       <span
         class="mark danger"
         role="img"
-        aria-label="Over its limit"
-        data-tip="Over its connection limit"
+        aria-label="Over its limit{overload.cause()}"
+        data-tip="Over its connection limit{overload.cause()}"
       >
         <Icon name={icons.triangle_alert}/>
       </span>
