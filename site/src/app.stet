@@ -9,6 +9,7 @@ import ./state/focus { Tab }
 import ./state/library
 import ./state/shift
 import ./state/workspace
+import ./views/allowance { TreeAllowance }
 import ./views/delay_table { DelayTable }
 import ./views/host_form { HostForm }
 import ./views/inspector { Inspector }
@@ -50,6 +51,7 @@ view Page() {
     <main>
       <div class="overview-row">
         <Summary/>
+        <TreeAllowance/>
         <tabs.Tabs
           id="views"
           aria-label="Views"

@@ -3,8 +3,9 @@ import storage
 import extra/undo
 import ../examples { Example }
 import ../rules/connections
-import ../rules/network { Mirror, Network }
+import ../rules/network { Mirror, Network, Origin }
 import ../rules/report
+import ../rules/schedule { Allowance }
 
 var history = undo.History<Network>.new(max_steps: 200)
 
@@ -41,6 +42,10 @@ pub fn drop_trial() { @trial = none }
 
 pub fn set_locked(mirror: Mirror, is_locked: Bool) {
   change_to(@network.replacing(mirror.name, Mirror { ..mirror, is_locked }))
+}
+
+pub fn set_allowance(allowance: Allowance) {
+  change_to(@network.with_origin(Origin { ..@network.origin, allowance }))
 }
 
 pub fn step_back() {

@@ -6,6 +6,7 @@ import ../rules/plan { Plan }
 import ../rules/report
 import ../search/goal { Effort }
 import ../state/advice
+import ./allowance
 import ./change_lists { ChangeLists }
 import ./comparison { Comparison }
 
@@ -112,6 +113,17 @@ view Verdict(plan: Plan) {
       </dl>
     }
     <Limits plan={plan}/>
+    if not plan.before.mirrors.is_empty() and not plan.before.can_run_late() { <NoSlack/> }
+  </div>
+}
+
+view NoSlack() {
+  <div class="no-slack alert warning">
+    <p>
+      "This plan leaves no slack, since no copy is allowed to run late. "
+      "One that does can cost a whole cycle, or exceed a limit. "
+      <button class="link" on.click={allowance.go_to_field()}>"Set an allowance"</button>
+    </p>
   </div>
 }
 

@@ -187,3 +187,16 @@ test "an overload that late copies cause is cleared, or else said to be theirs" 
     "o is still over its limit of 1, with 2 at 00:00, only because of late copies. No free"
   )
 }
+
+test "while no copy can be late, it says that there's no slack, and leads to the allowance" {
+  tab = open_tab("/")
+  tab.click("Suggestions")
+  settle(tab)
+  expect tab.has_text(css(".no-slack"), "This plan leaves no slack")
+  tab.click("Set an allowance")
+  expect tab.is_focused("Allowance for late copies")
+  tab.type("Allowance for late copies", "1")
+  tab.press("enter")
+  settle(tab)
+  expect tab.count(css(".no-slack")) == 0
+}

@@ -1,0 +1,59 @@
+import test_tabs { BrowserTab, css, open_tab }
+import ../helpers { open_with, pair, rows }
+
+with test_tabs
+
+const field = "Allowance for late copies"
+
+fn allow(tab: BrowserTab, typed: Str) {
+  tab.type(field, typed)
+  tab.press("enter")
+}
+
+test "the example starts at 0, and an allowance changes its figures and outlasts a reload" {
+  tab = open_tab("/")
+  expect tab.value(field) == "0"
+  allow(tab, "5")
+  tab.reload()
+  expect tab.value(field) == "5"
+  expect tab.texts(css(".summary .figure")) == ["12 h 39 min", "6 h 34 min", "All kept"]
+  expect tab.is_visible("cape-town, for a release at 08:11")
+}
+
+test "it's whole minutes from 0 to 1440" {
+  tab = open_with(pair)
+  for typed in ["1441", "-1", "1.5"] {
+    allow(tab, typed)
+    expect tab.has_text(css(".allowance [role=alert]"), "from 0 to 1440")
+    expect tab.value(field) == "3" and tab.is_disabled("Undo")
+  }
+
+  allow(tab, "1440")
+  expect rows(tab)[0] == "o,,,,,,,,1440" and tab.count(css(".allowance [role=alert]")) == 0
+  allow(tab, "")
+  expect tab.value(field) == "0"
+}
+
+test "it's undone and shared between tabs, and the origin's open form doesn't put it back" {
+  first = open_with(pair)
+  second = open_tab("/")
+  helpers.pick(second, "o")
+  second.click("Edit")
+  second.type("Connection limit", "2")
+  allow(first, "7")
+  first.click("Undo")
+  expect first.value(field) == "3"
+  first.click("Redo")
+  second.click("Save")
+  expect second.value(field) == "7" and rows(first)[0] == "o,,,,,2,,,7"
+}
+
+test "a new tree starts at 0, and takes an allowance before it has mirrors" {
+  tab = open_with(pair)
+  tab.click("New")
+  tab.click("An empty tree")
+  tab.click("Replace")
+  expect tab.value(field) == "0"
+  allow(tab, "2")
+  expect rows(tab) == ["origin,,,,,,,,2"]
+}
