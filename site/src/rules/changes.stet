@@ -5,10 +5,10 @@ import ./cron
 import ./network { Mirror, Name }
 import ./plan { Plan, eases_an_overload, is_displaced, is_slowed }
 import ./report { Standing }
-import ./schedule { Schedule }
+import ./schedule { Allowance, Schedule }
 
 // A mirror before and after a plan. Its delays may change even if it doesn't.
-pub type Outcome { pub readonly was: Standing, pub readonly now: Standing }
+pub type Outcome { pub readonly was: Standing, pub readonly now: Standing, allowance: Allowance }
   // Nothing differs that a step couldn't ask for.
   claim @now.mirror == Mirror {
     ..@was.mirror,
@@ -24,6 +24,10 @@ pub fn outcomes(plan: Plan) -> List<Outcome> {
 
   claim every outcome in result {
     outcome.was.is_exact(plan.before) and outcome.now.is_exact(plan.after)
+  }
+
+  claim every outcome in result {
+    outcome.allowance == plan.after.allowance_of(outcome.now.mirror)
   }
 
   // A list says that a delay rises "to keep a connection limit" only when that's so.
@@ -42,7 +46,11 @@ pub fn outcomes(plan: Plan) -> List<Outcome> {
     }
   }
 
-  List.filled_by(before.size, i => Outcome { was: before[i], now: after[i] })
+  List.filled_by(before.size, i => Outcome {
+    was: before[i],
+    now: after[i],
+    allowance: plan.after.allowance_of(after[i].mirror),
+  })
 }
 
 pub fn Outcome.is_changed(self) -> Bool { @now.mirror != @was.mirror }
@@ -83,6 +91,12 @@ pub fn Outcome.instructions(self) -> List<Text> {
     :start_on(schedule) =>
       "Start {schedule.rhythm()} UTC instead of {clock.face(was.schedule.start)}."
   })
+}
+
+// How long the plan lets a copy take, if that's more than its duration.
+pub fn Outcome.leeway(self) -> Text? {
+  if @allowance == 0 { return none }
+  "Its copy may take up to {clock.span(@now.mirror.schedule.duration + @allowance)}."
 }
 
 pub fn Outcome.effect(self) -> Text {
@@ -239,6 +253,7 @@ pub fn ChangeList.message(self) -> Text {
       for line in cron.lines(change.now.mirror.schedule) { text.add("  In cron (UTC): {line}\n") }
     }
 
+    if change.leeway() is some(leeway) { text.add("{leeway}\n") }
     text.add("{change.effect()}\n")
   }
 

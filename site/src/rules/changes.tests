@@ -87,7 +87,8 @@ fn obey(edit mirrors: List<Mirror>, message: Str) {
 }
 
 fn any_plan(seed: u16) -> Plan {
-  var search = Search(samples.network(seed), Options { effort: :all_out })
+  network = each(samples.network(seed), samples.with_allowances(samples.network(seed), seed))
+  var search = Search(network, Options { effort: :all_out })
   while search.step() {}
   search.plan()
 }
@@ -151,4 +152,21 @@ test "a message that isn't safe and true by itself says to wait" (seed: u16) {
   for list in by_volunteer(outcomes(plan)) {
     expect works_alone(plan, list) or says_to_wait(list.message())
   }
+}
+
+test "a list says how long a copy may take, where that exceeds its duration" {
+  top = Origin { name: "top", allowance: 3 }
+  slow = mirror("a", "hub", start: 5)
+  (was, expected): (Mirror, List<Text>) = each(
+    (slow, ["13 min"]),
+    (Mirror { ..slow, allowance: 20 }, ["30 min"]),
+    (mirror("a", "hub", start: 5, duration: 59), ["1 h"]),
+    (Mirror { ..slow, allowance: 0 }, []),
+  )
+  now = Mirror { ..was, schedule: was.schedule.through(13) }
+  plan = Plan.checked(Network(top, [hub, was]), Network(top, [hub, now]), false)
+    else panic("the plan is refused")
+  lines = by_volunteer(outcomes(plan))[0].message().lines().map(it => Text(it))
+  expect lines.filter(it => it.contains("may take"))
+    == expected.map(it => "Its copy may take up to {it}.")
 }

@@ -83,6 +83,7 @@ view Change(change: Outcome) {
         <p class="cron"><small>"cron"</small><code>{line}</code></p>
       }
     }
+    if change.leeway() is some(leeway) { <p class="leeway">{leeway}</p> }
     <p class="muted">{change.effect()}</p>
   </div>
 }

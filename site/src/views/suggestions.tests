@@ -1,5 +1,5 @@
 import test_tabs { BrowserTab, becomes_true, css, open_tab, wait }
-import ../helpers { back_to_back, open_with, rows, small }
+import ../helpers { back_to_back, open_with, pair, rows, small }
 
 with test_tabs
 
@@ -199,4 +199,19 @@ test "while no copy can be late, it says that there's no slack, and leads to the
   tab.press("enter")
   settle(tab)
   expect tab.count(css(".no-slack")) == 0
+}
+
+test "a plan shortens the worst with late copies, though the worst on time grows" {
+  tab = open_suggestions(pair)
+  tab.click("Allow new sources")
+  settle(tab)
+  expect tab.texts(css(".volunteer p:not(.cron)")) == [
+    "Start every 1 h from 00:13 UTC instead of 00:10.",
+    "Its copy may take up to 8 min.",
+    "Its worst delay falls from 2 h 17 min (release at 00:01) to 1 h 20 min (release at 00:01).",
+  ]
+  tab.click("Apply to my tree")
+  expect rows(tab) == ["o,,,,,,,,3", "a,o,60,00:00,10,,,yes,", "b,a,60,00:13,5,,,,"]
+  tab.click("Trace a release")
+  expect tab.texts(css(".case strong")) == ["1 h 20 min", "18 min", "1 h 17 min"]
 }
