@@ -1,5 +1,6 @@
 // The figures that the page shows about a whole network.
 import ./network { Mirror, Network }
+import ./risk
 import ./route { Case, Delays, Hop }
 import ./schedule { Pace, Schedule }
 
@@ -7,7 +8,8 @@ import ./schedule { Pace, Schedule }
 const near_miss_minutes = 15
 
 // In `delays`, the worst is with every copy at its longest, and the others with every copy on time.
-pub data Standing { mirror: Mirror, delays: Delays, worst_on_time: Case }
+// `spare` is none unless the mirror is at risk.
+pub data Standing { mirror: Mirror, delays: Delays, worst_on_time: Case, spare: Int? }
 
 // In this network, each of its cases really happens, and no release does better or worse.
 pub spec fn Standing.is_exact(self, network: Network) -> Bool {
@@ -28,6 +30,10 @@ pub fn standings(network: Network) -> List<Standing> {
         == route.delays(network.route_to(standing.mirror, :on_time)).average
   }
 
+  claim every standing in result {
+    standing.spare == risk.minutes_to_spare(network, standing.mirror)
+  }
+
   network.mirrors.map(mirror => standing_of(network, mirror))
 }
 
@@ -35,11 +41,13 @@ fn standing_of(network: Network, mirror: Mirror) -> Standing {
   claim result.mirror == mirror and result.is_exact(network)
   claim result.delays.worst == route.delays(network.route_to(mirror, :late)).worst
   claim result.delays.average == route.delays(network.route_to(mirror, :on_time)).average
+  claim result.spare == risk.minutes_to_spare(network, mirror)
 
   (quickest, slowest) = (network.route_to(mirror, :on_time), network.route_to(mirror, :late))
   on_time = route.delays(quickest)
   worst = if slowest == quickest { on_time.worst } else { route.delays(slowest).worst }
-  Standing { mirror, delays: Delays { ..on_time, worst }, worst_on_time: on_time.worst }
+  spare = risk.minutes_to_spare(network, mirror)
+  Standing { mirror, delays: Delays { ..on_time, worst }, worst_on_time: on_time.worst, spare }
 }
 
 pub fn stalest(all: [Standing]) -> Standing? {

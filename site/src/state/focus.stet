@@ -62,4 +62,6 @@ pub fn open(next: Tab) {
   @tab = next
 }
 
-pub fn start_over() { (@tab, @picked, @choice, @pace) = (:trace, none, :worst, :late) }
+pub fn start_over() {
+  (@tab, @picked, @choice, @pace) = (:trace, none, :worst, :late)
+}

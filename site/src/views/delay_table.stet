@@ -15,6 +15,7 @@ data Row {
   average: Int,
   worst_on_time: Int,
   worst: Int,
+  spare: Int?,
   rhythm: Text,
   best_release: Int,
   worst_on_time_release: Int,
@@ -34,6 +35,7 @@ fn row_of(standing: Standing) -> Row {
     average: delays.average,
     worst_on_time: standing.worst_on_time.delay,
     worst: delays.worst.delay,
+    spare: standing.spare,
     rhythm: mirror.schedule.rhythm(),
     best_release: delays.best.release,
     worst_on_time_release: standing.worst_on_time.release,
@@ -51,8 +53,9 @@ pub view DelayTable() {
     column("average", "Average", numeric: true, searchable: false),
     column("worst_on_time", "Worst on time", numeric: true, searchable: false),
     column("worst", "Worst delay", numeric: true, searchable: false),
+    column("spare", "At risk", searchable: false),
     column("range", "Best to worst", has_data: false),
-  ].filter(it => workspace.can_run_late or it.field != "worst_on_time")
+  ].filter(it => workspace.can_run_late or it.field is not "worst_on_time" | "spare")
   live rows = workspace.standings.map(row_of)
   live table = data_table.table(@rows, row => row.name, @columns, default_sort: "-worst")
   live longest = report.longest(workspace.standings)
@@ -78,6 +81,9 @@ pub view DelayTable() {
             release={row.worst_on_time_release}
           />
           "worst" => <Delay minutes={row.worst} release={row.worst_release}/>
+          "spare" => if row.spare is some(spare) {
+            <span class="at-risk">"{clock.span(spare)} to spare"</span>
+          }
           "range" => <span class="range">
             <span
               style.left="{percent(row.best)}%"

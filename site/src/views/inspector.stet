@@ -5,6 +5,7 @@ import ../rules/clock
 import ../rules/network { Mirror }
 import ../state/editor
 import ../rules/report { Standing, Stop }
+import ../rules/risk
 import ../rules/route { Case }
 import ../state/focus { Choice }
 import ../state/workspace
@@ -26,6 +27,12 @@ pub view Inspector() {
           "The origin, where releases are published."
         }
       </p>
+      if focus.standing is some(standing) and standing.spare is some(spare) {
+        <p class="at-risk">
+          <strong>"{risk.in_words(spare)}."</strong>
+          " If {standing.mirror.source} runs later than that, a copy can begin too soon."
+        </p>
+      }
       <Actions/>
     </header>
     if focus.standing is some(standing) {

@@ -214,4 +214,5 @@ test "a plan shortens the worst with late copies, though the worst on time grows
   expect rows(tab) == ["o,,,,,,,,3", "a,o,60,00:00,10,,,yes,", "b,a,60,00:13,5,,,,"]
   tab.click("Trace a release")
   expect tab.texts(css(".case strong")) == ["1 h 20 min", "18 min", "1 h 17 min"]
+  expect tab.count(css(".at-risk")) == 0
 }

@@ -61,6 +61,8 @@
 .name { overflow: hidden; text-overflow: ellipsis; white-space: nowrap }
 .mark { display: flex; font-size: 0.8em }
 .mark:not(.danger) { color: var(--muted-foreground) }
+.mark.at-risk { align-items: center; gap: 0.125rem; color: var(--late); white-space: nowrap }
+.at-risk small { color: inherit; font-size: inherit; font-weight: 600 }
 .figures small { color: var(--muted-foreground); font-size: 0.6875rem }
 
 .figures {

@@ -7,7 +7,8 @@ import widgets/toasts
 import ../state/shift
 import ../rules/clock
 import ../rules/network { Network }
-import ../rules/report
+import ../rules/report { Standing }
+import ../rules/risk
 import ../rules/timeline { Stretch }
 import ../state/editor
 import ../state/focus
@@ -23,8 +24,12 @@ fn outline_of(network: Network) -> trees.Tree {
 }
 
 // Roughly how many rems the longest name takes, with its indent and its marks.
-fn width_for_names(network: Network) -> Int {
-  widths = network.mirrors.map(it => network.line_to(it).size + it.name.char_count() / 2)
+fn width_for_names(network: Network, standings: [Standing]) -> Int {
+  widths = standings.map(it => {
+    risk_mark = if it.spare is none { 0 } else { 3 }
+    network.line_to(it.mirror).size + it.mirror.name.char_count() / 2 + risk_mark
+  })
+
   5 + max(widths.max() else 0, network.origin.name.char_count() / 2)
 }
 
@@ -42,7 +47,7 @@ pub view Timeline() {
   live window = shift.held_window else timeline.window(focus.release, @longest)
   live stops = report.stops(workspace.network, focus.release, focus.pace)
   live lanes = timeline.lanes(workspace.network.origin.name, @stops)
-  live names_width = width_for_names(workspace.network)
+  live names_width = width_for_names(workspace.network, workspace.standings)
   live outline = outline_of(workspace.network)
   live tree = tree_view.tree(
     @outline,
@@ -162,6 +167,17 @@ view HostName(name: Str) {
         <Icon name={icons.lock}/>
       </span>
     }
+    if workspace.standings.first_where(it => it.mirror.name == name)?.spare is some(spare) {
+      <span
+        class="mark at-risk"
+        role="img"
+        aria-label={risk.in_words(spare)}
+        data-tip={risk.in_words(spare)}
+      >
+        <Icon name={icons.hourglass}/>
+        <small>{clock.span(spare)}</small>
+      </span>
+    }
     if workspace.overloads.first_where(it => it.host == name) is some(overload) {
       <span
         class="mark danger"
@@ -192,6 +208,12 @@ view Legend() {
     <li><i class="key-copy"></i>"Other copies"</li>
     if workspace.can_run_late and focus.pace == :late {
       <li><i class="key-late"></i>"Running late"</li>
+    }
+    if workspace.standings.any(it => it.spare is not none) {
+      <li>
+        <span class="mark at-risk"><Icon name={icons.hourglass}/></span>
+        "At risk, with the time to spare"
+      </li>
     }
     <li class="hint">"Drag a lane to shift its schedule, or a name to change its source."</li>
   </ul>
