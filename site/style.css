@@ -39,14 +39,14 @@ main { display: grid; grid-template-columns: minmax(0, 1fr); gap: 1rem }
 .overview-row {
   display: flex;
   flex-wrap: wrap;
-  align-items: end;
+  align-items: start;
   justify-content: space-between;
   gap: 0.75rem 2rem;
 }
 
-.overview-row [role="tablist"] { margin: 0 }
-.overview-row [role="tab"] { font-weight: 600 }
-.overview-row [role="tab"] svg { color: var(--fresh) }
+[role="tablist"] { margin: -0.375rem 0 0 }
+[role="tab"] { font-weight: 600 }
+[role="tab"] svg { color: var(--fresh) }
 [role="tabpanel"] { margin: 0; padding: 0 }
 
 .trace { display: grid; grid-template-columns: minmax(0, 1fr) 22rem; align-items: start; gap: 1rem }

@@ -52,25 +52,25 @@ view Page() {
       <div class="overview-row">
         <Summary/>
         <TreeAllowance/>
-        <tabs.Tabs
-          id="views"
-          aria-label="Views"
-          items={Tab.all}
-          selected={focus.tab}
-          on.select={focus.open(value)}
-        >
-          view label(tab) {
-            <Icon
-              name={match tab {
-                :trace => icons.git_branch
-                :delays => icons.table_2
-                :suggestions => icons.sparkles
-              }}
-            />
-            {tab.label}
-          }
-        </tabs.Tabs>
       </div>
+      <tabs.Tabs
+        id="views"
+        aria-label="Views"
+        items={Tab.all}
+        selected={focus.tab}
+        on.select={focus.open(value)}
+      >
+        view label(tab) {
+          <Icon
+            name={match tab {
+              :trace => icons.git_branch
+              :delays => icons.table_2
+              :suggestions => icons.sparkles
+            }}
+          />
+          {tab.label}
+        }
+      </tabs.Tabs>
       <tabs.Panel id="views">
         match focus.tab {
           :trace => <div class="trace"><Timeline/><Inspector/></div>

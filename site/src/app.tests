@@ -25,6 +25,15 @@ test "every tab fits a phone" {
   }
 }
 
+test "the tabs run across the page, from its left edge" {
+  tab = open_tab("/")
+  tab.resize(1400, 900)
+  (row, panel) = (tab.bounding_box(css("[role=tablist]")), tab.bounding_box(css("[role=tabpanel]")))
+  expect row.x == panel.x and row.width == panel.width
+  last = tab.bounding_box("Suggestions")
+  expect last.x + last.width < tab.bounding_box(css(".inspector")).x
+}
+
 // The example, as the page saved it before there were allowances.
 const saved_earlier = """
   \{"origin":\{"name":"heron-releases","limit":1},"mirrors":[
