@@ -29,6 +29,41 @@ pub fn span(minutes: Int) -> Text {
   if hours == 0 { "{rest} min" } else if rest == 0 { "{hours} h" } else { "{hours} h {rest} min" }
 }
 
+pub data Piece { text: Text, is_span: Bool = false }
+
+// Cuts a sentence up, so that each length of time is a piece by itself.
+pub fn pieces(sentence: Str) -> List<Piece> {
+  words = sentence.split(' ').list()
+  var found = List<Piece>(), plain = "", at = 0
+  while at < words.size {
+    if at > 0 { plain.add(" ") }
+    count = words_in_span(words[at..])
+    if count == 0 {
+      plain.add(words[at])
+      at += 1
+    } else {
+      found.push(Piece { text: replace(edit plain, "") })
+      found.push(Piece { text: words[at..at + count].join(" "), is_span: true })
+      at += count
+    }
+  }
+
+  found + [Piece { text: plain }]
+}
+
+// How many of the first words make a length of time.
+fn words_in_span(words: [Str]) -> Int {
+  match words {
+    [hours, "h", minutes, unit, ..] if is_amount(hours, "h") and is_amount(minutes, unit) => 4
+    [number, unit, ..] if is_amount(number, unit) => 2
+    else => 0
+  }
+}
+
+fn is_amount(number: Str, unit: Str) -> Bool {
+  unit is "h" | "h," | "h." | "min" | "min," | "min." and number.to_int() is not none
+}
+
 // Reads a time such as "04:05" or "4:05".
 pub fn read(text: Str) -> TimeOfDay? {
   (hours, some(minutes)) = text.trim().cut(':') else return none

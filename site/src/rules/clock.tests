@@ -24,3 +24,14 @@ test "no time of day or delay is shown a minute out" {
 test "what isn't a time is refused" {
   expect read(each("", "4", "24:00", "04:60", "4:5", "-1:00", "04:05:00", ":30", "ab:cd")) is none
 }
+
+test "each length of time in a sentence is a piece" {
+  found = pieces("5 min too soon, so 2 hosts wait 1 h 59 min, or 4 h.")
+  expect found.filter(it => it.is_span).map(it => it.text) == ["5 min", "1 h 59 min,", "4 h."]
+}
+
+test "the pieces make up the sentence" (before: Text, minutes: u16, after: Text) {
+  sentence = "{before}: {span(minutes)} and {after}"
+  expect pieces(sentence).map(it => it.text).join("") == sentence
+  expect pieces(sentence).has(Piece { text: span(minutes), is_span: true })
+}

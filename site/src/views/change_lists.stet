@@ -6,6 +6,7 @@ import ../rules/changes { ChangeList, Outcome }
 import ../rules/cron
 import ../state/advice
 import ../state/workspace
+import ./prose { Prose }
 
 pub view ChangeLists(outcomes: [Outcome]) {
   live lists = changes.by_volunteer(outcomes)
@@ -55,7 +56,9 @@ view VolunteerCard(list: ChangeList) {
       </button>
     </header>
     for change in list.changes key change.now.mirror.name { <Change change={change}/> }
-    for newcomer in list.newcomers { <p class="welcome">{changes.welcome(newcomer)}</p> }
+    for newcomer in list.newcomers {
+      <p class="welcome"><Prose text={changes.welcome(newcomer)}/></p>
+    }
   </article>
 }
 
@@ -77,13 +80,13 @@ view Change(change: Outcome) {
         </button>
       }
     </header>
-    for step in change.instructions() { <p>{step}</p> }
+    for step in change.instructions() { <p><Prose text={step}/></p> }
     if now.schedule != was.schedule {
       for line in cron.lines(now.schedule) {
         <p class="cron"><small>"cron"</small><code>{line}</code></p>
       }
     }
-    if change.leeway() is some(leeway) { <p class="leeway">{leeway}</p> }
-    <p class="muted">{change.effect()}</p>
+    if change.leeway() is some(leeway) { <p class="leeway"><Prose text={leeway}/></p> }
+    <p class="muted"><Prose text={change.effect()}/></p>
   </div>
 }

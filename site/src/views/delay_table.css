@@ -1,4 +1,4 @@
-.delay { display: inline-grid; line-height: 1.25 }
+.delay { display: inline-grid; line-height: 1.25; white-space: nowrap }
 .delay small { color: var(--muted-foreground); font-size: 0.6875rem }
 .at-risk { color: var(--late); font-weight: 600; white-space: nowrap }
 

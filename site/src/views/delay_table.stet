@@ -5,6 +5,7 @@ import ../rules/clock
 import ../rules/report { Standing }
 import ../state/focus
 import ../state/workspace
+import ./prose { Prose }
 
 data Row {
   name: Text,
@@ -73,9 +74,9 @@ pub view DelayTable() {
           >
             {row.name}
           </button>
-          "interval" => "{row.rhythm}"
+          "interval" => <span><Prose text={row.rhythm}/></span>
           "best" => <Delay minutes={row.best} release={row.best_release}/>
-          "average" => "{clock.span(row.average)}"
+          "average" => <span class="delay">{clock.span(row.average)}</span>
           "worst_on_time" => <Delay
             minutes={row.worst_on_time}
             release={row.worst_on_time_release}

@@ -19,7 +19,7 @@ h3 { margin-bottom: 0.625rem; font-size: 0.875rem }
   text-align: start;
 }
 
-.case strong { font-size: 1.125rem }
+.case strong { font-size: 1.125rem; white-space: nowrap }
 .case small { color: var(--muted-foreground) }
 
 /* The worst on time matters less, so it gets one line under the other two. */

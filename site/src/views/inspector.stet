@@ -10,6 +10,7 @@ import ../rules/route { Case }
 import ../state/focus { Choice }
 import ../state/workspace
 import ./charts { DelayChart, LoadChart }
+import ./prose { Prose }
 
 pub view Inspector() {
   <aside class="inspector card" aria-label="Selected server">
@@ -18,9 +19,10 @@ pub view Inspector() {
       <p class="about muted">
         if focus.standing is some(standing) {
           mirror = standing.mirror
-          "Copies from {mirror.source} {mirror.schedule.rhythm()}, taking {clock.span(mirror.schedule.duration)}."
-          if workspace.network.allowance_of(mirror) > 0 {
-            " A late copy takes up to {clock.span(workspace.network.schedule_of(mirror, :late).duration)}."
+          <Prose text="Copies from {mirror.source} {mirror.schedule.rhythm()}, taking {clock.span(mirror.schedule.duration)}."/>
+          longest = workspace.network.schedule_of(mirror, :late).duration
+          if longest > mirror.schedule.duration {
+            <Prose text=" A late copy takes up to {clock.span(longest)}."/>
           }
           if not mirror.volunteer.is_empty() { " Run by {mirror.volunteer}." }
         } else {
@@ -29,7 +31,7 @@ pub view Inspector() {
       </p>
       if focus.standing is some(standing) and standing.spare is some(spare) {
         <p class="at-risk">
-          <strong>"{risk.in_words(spare)}."</strong>
+          <strong><Prose text="{risk.in_words(spare)}."/></strong>
           " If {standing.mirror.source} runs later than that, a copy can begin too soon."
         </p>
       }
@@ -108,7 +110,9 @@ view Journey(standing: Standing) {
   live arrival = @stops.last()?.hop.finished else focus.release
 
   <section>
-    <h3>"The {clock.face(focus.release)} release takes {clock.span(@arrival - focus.release)}"</h3>
+    <h3>
+      <Prose text="The {clock.face(focus.release)} release takes {clock.span(@arrival - focus.release)}"/>
+    </h3>
     if workspace.can_run_late {
       <p class="pace muted">
         match focus.pace {
@@ -121,7 +125,7 @@ view Journey(standing: Standing) {
       for stop in @stops key stop.mirror.name {
         <li class.missed={stop.missed_by() is not none}>
           <strong>"{stop.mirror.name} has it at {clock.moment(stop.hop.finished)}"</strong>
-          <small>{explain(stop)}</small>
+          <small><Prose text={explain(stop)}/></small>
         </li>
       }
     </ol>

@@ -73,3 +73,12 @@ test "once a copy can be late, it gives the worst on time too, and traces each c
   expect tab.is_visible("with every copy on time")
   expect (tab.attribute(css(".delays polygon"), "points") else "").starts_with("0,0 0,15 1,74 ")
 }
+
+test "no length of time breaks across lines, at any width" {
+  tab = open_with(small)
+  expect tab.texts(css(".journey .unbroken")) == ["1 min", "3 h 59 min", "5 min", "3 h 55 min"]
+  for width in 280..520 by 20 {
+    tab.resize(width, 800)
+    expect tab.bounding_boxes(css(".unbroken")).all(it => it.height < 24.0)
+  }
+}

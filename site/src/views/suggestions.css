@@ -38,7 +38,7 @@ h2 { margin: 0; font-size: 1.125rem }
 dl { display: flex; flex-wrap: wrap; gap: 0.5rem 2.5rem }
 dt, dd { margin: 0; color: var(--muted-foreground); font-weight: normal }
 dt, .note { font-size: 0.8125rem }
-dd strong { color: var(--foreground); font-size: 1.25rem }
+dd strong { color: var(--foreground); font-size: 1.25rem; white-space: nowrap }
 dd .better { color: var(--fresh-text) }
 
 @media (width < 60rem) {
