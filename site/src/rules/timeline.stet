@@ -46,6 +46,14 @@ pub fn Stretch.ticks(self) -> List<Int> {
   ticks
 }
 
+// What to call the day that begins at this tick, if one does. Days count from the release's.
+pub fn new_day(tick: Int) -> Text? {
+  if tick % day != 0 { return none }
+  days = tick / day
+  if days == 0 { return "Release day" }
+  "{if days > 0 { "+" } else { "−" }}{days.abs().with_noun("day", "days")}"
+}
+
 // The copies that show in the window, or one long band if there are too many to draw.
 pub fn Stretch.copies(self, schedule: Schedule) -> List<Stretch> {
   if @is_band(schedule) { return [self] }

@@ -9,6 +9,19 @@ test "any window has a few ticks" (longest: u16) {
   expect 2 <= window(0, longest).ticks().size <= most_ticks
 }
 
+test "a midnight is named for its day" {
+  expect [-1440, 0, 720, 1440, 2880].map(it => new_day(it) else "")
+    == ["−1 day", "Release day", "", "+1 day", "+2 days"]
+}
+
+test "in a window of up to a week, every midnight is a tick" (
+  release: clock.TimeOfDay,
+  minutes: u16,
+) {
+  shown = window(release, minutes % (7 * day))
+  for midnight in 0..shown.to by day { expect midnight < shown.from or shown.ticks().has(midnight) }
+}
+
 test "a copy shows if any of it is in the window" {
   hourly = Schedule { interval: 60, start: 0, duration: 10 }
   expect Stretch { from: 9, to: 120 }.copies(hourly).map(it => it.from) == [0, 60]

@@ -36,7 +36,7 @@
   position: relative;
   display: flex;
   justify-content: space-between;
-  padding: 0.5rem 1rem;
+  padding: 1.125rem 1rem 0.25rem;
   color: var(--muted-foreground);
   font-size: 0.75rem;
 }
@@ -48,8 +48,19 @@
 }
 
 .gridline { position: absolute; inset-block: 0; border-left: 1px solid var(--grid) }
-.tick { position: absolute; top: 0.5rem; bottom: 0; width: 1px }
+.gridline.midnight { border-left: 1px dashed var(--muted-foreground) }
+.tick { position: absolute; top: 1.125rem; bottom: 0; width: 1px }
 .tick span { position: absolute; translate: -50%; font-variant-numeric: tabular-nums }
+
+.new-day {
+  position: absolute;
+  top: 0.1875rem;
+  translate: -50%;
+  color: var(--foreground);
+  font-size: 0.6875rem;
+  font-weight: 600;
+  white-space: nowrap;
+}
 
 .host {
   display: inline-flex;
@@ -103,4 +114,5 @@
   .top { position: static }
   .name { font-size: 0.8125rem }
   .figures, .figures-title, .tick:not(:nth-child(3n + 1)) { display: none }
+  .days:has(:nth-child(4)) .new-day:not(:nth-child(3n + 1)) { display: none }
 }

@@ -64,7 +64,11 @@ pub view Timeline() {
     <div class="chart">
       <div class="ticks">
         for tick in @window.ticks() {
-          <span class="gridline" style.left="{@window.percent(tick)}%"></span>
+          <span
+            class="gridline"
+            class.midnight={timeline.new_day(tick) is not none}
+            style.left="{@window.percent(tick)}%"
+          ></span>
         }
       </div>
       <movable.Movable tree={@tree} label="Mirrors" into_leaves on.move={nest(value)}>
@@ -154,6 +158,12 @@ view Ruler(window: Stretch) {
         <span class="tick" style.left="{window.percent(tick)}%">
           <span>{clock.face(tick)}</span>
         </span>
+      }
+    </div>
+    <div class="ticks days">
+      for tick in window.ticks() {
+        name = timeline.new_day(tick) else continue
+        <span class="new-day" style.left="{window.percent(tick)}%">{name}</span>
       }
     </div>
   </div>

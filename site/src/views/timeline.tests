@@ -109,3 +109,15 @@ test "the late part of each copy is drawn at its times, in a late trace only" {
   tab.click("On time")
   expect tab.count(css(".late")) == 0 and drawn(tab, ".carry")[0] == (250, 280)
 }
+
+test "the axis marks each new day, at its midnight" {
+  tab = open_with(small)
+  expect tab.texts(css(".new-day")) == ["Release day"]
+  tab.type("Release time", "600")
+  expect tab.count(css(".new-day, .midnight")) == 0
+  tab.type("Release time", "1200")
+  expect tab.texts(css(".new-day")) == ["+1 day"]
+  (label, line) = (tab.bounding_box(css(".new-day")), tab.bounding_box(css(".midnight")))
+  expect (label.x + label.width / 2.0 - line.x).abs() < 1.0
+  expect (tab.bounding_box(css(".tick", text: "00:00")).x - line.x).abs() < 1.0
+}
