@@ -7,6 +7,7 @@
   overflow: clip;
 }
 
+.scrolling { max-height: max(24rem, 100dvh - 17rem); overflow-y: auto; scroll-padding: 10rem 0 7rem }
 .top { position: sticky; top: 0; z-index: 1; background: var(--card) }
 
 .release {

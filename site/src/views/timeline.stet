@@ -15,6 +15,9 @@ import ../state/focus
 import ../state/workspace
 import ./lane { MirrorLane, OriginLane }
 
+// A longer tree scrolls in a box, so that going to a lane doesn't take the headline off the screen.
+const most_unscrolled_mirrors = 13
+
 fn outline_of(network: Network) -> trees.Tree {
   trees.from_records(
     network.hosts(),
@@ -55,33 +58,44 @@ pub view Timeline() {
     selects_branches: true,
     on.select: focus.select(value),
   )
+  live is_long = workspace.network.mirrors.size > most_unscrolled_mirrors
+
+  // By itself, the tree only scrolls when the selection changes.
+  task show_selected_lane {
+    run while @is_long
+
+    await next_draw()
+    if trees.find(@outline, focus.host) is some(position) { @tree.go_to(position) }
+  }
 
   <section class="timeline card" aria-label="Timeline" style.--names-wanted="{@names_width}rem">
-    <div class="top">
-      <ReleasePicker/>
-      <Ruler window={@window}/>
-    </div>
-    <div class="chart">
-      <div class="ticks">
-        for tick in @window.ticks() {
-          <span
-            class="gridline"
-            class.midnight={timeline.new_day(tick) is not none}
-            style.left="{@window.percent(tick)}%"
-          ></span>
-        }
+    <div class.scrolling={@is_long}>
+      <div class="top">
+        <ReleasePicker/>
+        <Ruler window={@window}/>
       </div>
-      <movable.Movable tree={@tree} label="Mirrors" into_leaves on.move={nest(value)}>
-        view text(row) {
-          <HostName name={row.id}/>
-          if @lanes.get(row.id) is some(found) {
-            <MirrorLane lane={found} window={@window} is_open={row.is_open == true}/>
-          } else {
-            <OriginLane window={@window} is_open={row.is_open == true}/>
+      <div class="chart">
+        <div class="ticks">
+          for tick in @window.ticks() {
+            <span
+              class="gridline"
+              class.midnight={timeline.new_day(tick) is not none}
+              style.left="{@window.percent(tick)}%"
+            ></span>
           }
-          <WorstDelay name={row.id}/>
-        }
-      </movable.Movable>
+        </div>
+        <movable.Movable tree={@tree} label="Mirrors" into_leaves on.move={nest(value)}>
+          view text(row) {
+            <HostName name={row.id}/>
+            if @lanes.get(row.id) is some(found) {
+              <MirrorLane lane={found} window={@window} is_open={row.is_open == true}/>
+            } else {
+              <OriginLane window={@window} is_open={row.is_open == true}/>
+            }
+            <WorstDelay name={row.id}/>
+          }
+        </movable.Movable>
+      </div>
     </div>
     if workspace.network.mirrors.is_empty() {
       <div class="empty">

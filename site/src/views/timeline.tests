@@ -1,4 +1,4 @@
-import test_tabs { BrowserTab, css }
+import test_tabs { BrowserTab, css, wait }
 import ../helpers { open_with, pair, pick, small }
 
 with test_tabs
@@ -120,4 +120,26 @@ test "the axis marks each new day, at its midnight" {
   (label, line) = (tab.bounding_box(css(".new-day")), tab.bounding_box(css(".midnight")))
   expect (label.x + label.width / 2.0 - line.x).abs() < 1.0
   expect (tab.bounding_box(css(".tick", text: "00:00")).x - line.x).abs() < 1.0
+}
+
+fn shows_selected_lane(tab: BrowserTab, name: Str) -> Bool {
+  (lane, ruler) = (tab.bounding_box(css("[data-mirror={name}]")), tab.bounding_box(css(".ruler")))
+  box = tab.bounding_box(css(".scrolling"))
+  ruler.y + ruler.height <= lane.y and lane.y + lane.height <= min(800.0, box.y + box.height)
+}
+
+test "in a large tree, the selected lane starts on screen, and so does the headline" {
+  many = List.filled_by(120, i => "\nm{i},top,{if i == 90 { 1440 } else { 60 }},00:00,5,,,,")
+  tab = open_with(small + many.join(""))
+  tab.resize(1400, 800)
+  tab.reload()
+  wait(1s)
+  expect shows_selected_lane(tab, "m90")
+  expect tab.bounding_box(css(".summary")).y > 0.0
+  expect tab.bounding_boxes(css(".tick")).map(it => it.x)
+    == tab.bounding_boxes(css(".gridline")).map(it => it.x)
+  tab.click("All delays")
+  tab.click("Trace the worst case for m19")
+  wait(1s)
+  expect shows_selected_lane(tab, "m19")
 }
