@@ -21,8 +21,8 @@
 .copy { background: var(--idle) }
 .copy.later { opacity: 0.55 }
 .carry { background: var(--fresh) }
-.late { height: 14px; min-width: 3px; border-radius: 0 3px 3px 0; background: var(--late-stripes) }
-.late.other { opacity: 0.35 }
+.late { height: 14px; min-width: 1px; border-radius: 0 3px 3px 0; background: var(--late-stripes) }
+.late.other { min-width: 0; opacity: 0.35 }
 .wait { height: 3px; background: var(--stale) }
 .missed .wait { background: var(--missed) }
 

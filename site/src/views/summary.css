@@ -1,4 +1,7 @@
-.summary { display: flex; flex-wrap: wrap; gap: 0.75rem 3rem; margin: 0 }
+.summary { display: flex; flex: 1 1 38rem; flex-wrap: wrap; gap: 0.75rem 3rem; margin: 0 }
+
+/* A long sentence about a limit wraps in place, and doesn't push the allowance onto another row. */
+.summary > :last-child { flex: 1 1 10rem }
 
 dt, dd {
   margin: 0;

@@ -112,7 +112,7 @@
 
 @media (width < 42rem) {
   .timeline { --figures-width: 1.25rem }
-  .top { position: static }
+  :not(.scrolling) > .top { position: static }
   .name { font-size: 0.8125rem }
   .figures, .figures-title, .tick:not(:nth-child(3n + 1)) { display: none }
   .days:has(:nth-child(4)) .new-day:not(:nth-child(3n + 1)) { display: none }

@@ -65,7 +65,8 @@ pub view Timeline() {
     run while @is_long
 
     await next_draw()
-    if trees.find(@outline, focus.host) is some(position) { @tree.go_to(position) }
+    position = trees.find(@outline, focus.host) else return
+    @tree.go_to(position)
   }
 
   <section class="timeline card" aria-label="Timeline" style.--names-wanted="{@names_width}rem">

@@ -1,4 +1,4 @@
-import test_tabs { BrowserTab, css, wait }
+import test_tabs { BrowserTab, css, open_blank_tab, wait }
 import ../helpers { open_with, pair, pick, small }
 
 with test_tabs
@@ -142,4 +142,12 @@ test "in a large tree, the selected lane starts on screen, and so does the headl
   tab.click("Trace the worst case for m19")
   wait(1s)
   expect shows_selected_lane(tab, "m19")
+
+  // This is a new tab, since a reload would put the page back where it was scrolled to.
+  phone = open_blank_tab()
+  phone.resize(390, 800)
+  phone.visit("/")
+  wait(1s)
+  expect shows_selected_lane(phone, "m90")
+  expect phone.bounding_box(css(".release")).y == phone.bounding_box(css(".scrolling")).y
 }
