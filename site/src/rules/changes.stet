@@ -212,6 +212,8 @@ pub proof fn lists_give_the_plan(plan: Plan, at: Int) {
   all = outcomes(plan)
   owner = recipient_of(now)
   prove every i, outcome in all { (outcome.was.mirror.name == was.name) == (i == at) }
+  prove all[at].was.mirror == was and all[at].now.mirror == now
+  prove all[at].is_changed() == (now != was) and recipient_of(all[at].now.mirror) == owner
   prove every list in lists {
     list.changes.count(it => it.was.mirror.name == was.name)
       == if now != was and list.recipient == owner { 1 } else { 0 }

@@ -13,6 +13,7 @@ pub data Standing { mirror: Mirror, delays: Delays, worst_on_time: Case, spare: 
 
 // In this network, each of its cases really happens, and no release does better or worse.
 pub spec fn Standing.is_exact(self, network: Network) -> Bool {
+  opaque
   route.is_best(network.route_to(@mirror, :on_time), @delays.best)
     and route.is_worst(network.route_to(@mirror, :on_time), @worst_on_time)
     and route.is_worst(network.route_to(@mirror, :late), @delays.worst)
@@ -81,10 +82,13 @@ pub type Stop {
   pub readonly schedule: Schedule,
   pub readonly hop: Hop,
 }
+  claim @schedule.interval == @mirror.schedule.interval
+    and @schedule.start == @mirror.schedule.start
   claim @hop.follows(@schedule)
 
 pub spec fn Stop.is_arrival(self, network: Network, release: Int, pace: Pace) -> Bool {
-  @hop.finished == route.arrival(network.route_to(@mirror, pace), release)
+  @schedule == network.schedule_of(@mirror, pace)
+    and @hop.finished == route.arrival(network.route_to(@mirror, pace), release)
 }
 
 // The stops on a release's way to this mirror, whose own comes last.
