@@ -213,19 +213,9 @@ pub proof fn lists_give_the_plan(plan: Plan, at: Int) {
   owner = recipient_of(now)
   prove every i, outcome in all { (outcome.was.mirror.name == was.name) == (i == at) }
   prove all[at].was.mirror == was and all[at].now.mirror == now
-  prove all[at].is_changed() == (now != was) and recipient_of(all[at].now.mirror) == owner
   prove every list in lists {
     list.changes.count(it => it.was.mirror.name == was.name)
       == if now != was and list.recipient == owner { 1 } else { 0 }
-  } by {
-    count_differs_at(
-      all,
-      at,
-      it => it.is_changed()
-        and recipient_of(it.now.mirror) == list.recipient
-        and it.was.mirror.name == was.name,
-      _ => false,
-    )
   }
 
   if lists.find_where(it => it.recipient == owner) is some(own) {

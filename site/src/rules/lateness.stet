@@ -54,10 +54,6 @@ pub proof fn delays_cover_any_lateness(
   claim if minute >= release + delays.worst.delay { has_release(line, takes, release, minute) }
   claim if minute < release + delays.best.delay { not has_release(line, takes, release, minute) }
 
-  prove route.is_worst(network.route_to(mirror, :late), delays.worst)
-  prove route.is_best(network.route_to(mirror, :on_time), delays.best)
-  prove arrival(network.route_to(mirror, :late), release) <= release + delays.worst.delay
-  prove arrival(network.route_to(mirror, :on_time), release) >= release + delays.best.delay
   arrives_by_the_slowest(line, takes, network.route_to(mirror, :late), release, minute)
   waits_for_the_quickest(line, takes, network.route_to(mirror, :on_time), release, minute)
 }
@@ -95,9 +91,6 @@ proof fn arrives_by_the_slowest(
   if minute < arrival(slowest, release) { return }
   never_early(slowest[..above], release)
   arrives_by_the_slowest(line[..above], takes, slowest[..above], release, began)
-  prove line[above].schedule.begins_at(began)
-    and began + takes(line[above], began) <= minute
-    and has_release(line[..above], takes, release, began)
 }
 
 proof fn waits_for_the_quickest(
@@ -154,7 +147,6 @@ pub proof fn plans_cover_any_lateness(
     if is_copying(mirror, takes, minute) { may_be_copying(plan.after, mirror, minute) }
   }
 
-  prove now <= load(plan.after, host, minute)
   if not is_over_limit(plan.after, host, minute) { return }
 
   // A changed mirror has a free connection even at its longest, so only unchanged ones are copying.
