@@ -42,6 +42,8 @@ main { display: grid; grid-template-columns: minmax(0, 1fr); gap: 1rem }
   align-items: start;
   justify-content: space-between;
   gap: 0.75rem 2rem;
+  /* This has room for an overload's lines, so the tabs stay put when one appears. */
+  min-height: 5.5rem;
 }
 
 [role="tablist"] { margin: -0.375rem 0 0 }

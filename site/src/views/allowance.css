@@ -10,4 +10,3 @@ label { margin: 0; color: var(--late); font-weight: 600 }
 .amount { display: flex; align-items: center; gap: 0.625rem; margin-top: 0.25rem }
 .amount span { color: var(--muted-foreground); font-size: 0.8125rem }
 input { flex: none; width: 4.75rem; font-size: 1.125rem; font-weight: 650; text-align: center }
-p { margin: 0.375rem 0 0; font-size: 0.8125rem }

@@ -1,28 +1,20 @@
 // The tree's allowance, which is set among the headline figures that it changes.
+import widgets/toasts
 import ../rules/entry
 import ../state/workspace
 
 pub fn go_to_field() { Window.focus("allowance") }
 
+// A click elsewhere saves too, so a message beside the field would move what's being clicked.
+fn save(typed: Str) {
+  minutes = entry.read_tree_allowance(typed) catch mistake {
+    return toasts.show(mistake.message, kind: :error, duration: 10s)
+  }
+
+  workspace.set_allowance(minutes)
+}
+
 pub view TreeAllowance() {
-  var problem: Text? = none
-
-  fn save(typed: Str) {
-    @problem = none
-    minutes = entry.read_tree_allowance(typed) catch mistake {
-      @problem = mistake.message
-      return
-    }
-
-    workspace.set_allowance(minutes)
-  }
-
-  task forget_problem {
-    restart on workspace.network
-
-    @problem = none
-  }
-
   <div class="allowance">
     <label for="allowance">"Allowance for late copies"</label>
     <div class="amount">
@@ -36,6 +28,5 @@ pub view TreeAllowance() {
       />
       <span id="allowance-unit">"minutes that a copy may overrun"</span>
     </div>
-    if @problem is some(message) { <p class="danger" role="alert">{message}</p> }
   </div>
 }

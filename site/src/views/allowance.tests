@@ -1,9 +1,10 @@
-import test_tabs { BrowserTab, css, open_tab }
+import test_tabs { BrowserTab, css, open_tab, wait }
 import ../helpers { open_with, pair, pick, rows }
 
 with test_tabs
 
 const field = "Allowance for late copies"
+const refusal = "The allowance for late copies has to be a whole number of minutes, from 0 to 1440."
 
 fn allow(tab: BrowserTab, typed: Str) {
   tab.type(field, typed)
@@ -24,13 +25,15 @@ test "the example starts at 0, and an allowance changes its figures and outlasts
 test "it's whole minutes from 0 to 1440" {
   tab = open_with(pair)
   for typed in ["1441", "-1", "1.5"] {
+    expect not tab.is_visible(refusal)
     allow(tab, typed)
-    expect tab.has_text(css(".allowance [role=alert]"), "from 0 to 1440")
+    expect tab.is_visible(refusal)
     expect tab.value(field) == "3" and tab.is_disabled("Undo")
+    wait(11s)
   }
 
   allow(tab, "1440")
-  expect rows(tab)[0] == "o,,,,,,,,1440" and tab.count(css(".allowance [role=alert]")) == 0
+  expect rows(tab)[0] == "o,,,,,,,,1440" and not tab.is_visible(refusal)
   allow(tab, "")
   expect tab.value(field) == "0"
 }
@@ -86,4 +89,17 @@ test "a mirror's worst and its risk follow its source's allowance and its own st
   set_field(tab, "b", "Starting at (UTC)", "00:12")
   expect tab.texts(css(".worst"))[1] == "2 h 19 min"
   expect risks(tab) == ["b", "2 min", "At risk, with 2 min to spare.", "b", "2 min to spare"]
+}
+
+test "a click that leaves the field still lands, whatever was typed" {
+  tab = open_tab("/")
+  tab.resize(1400, 900)
+  (typed, target) = each(
+    ("-1", css(".case:nth-child(2)")),
+    ("12", css(".case:nth-child(2)")),
+    ("12", css("button", text: "Best case")),
+  )
+  tab.type(field, typed)
+  tab.click(target)
+  expect tab.attribute("Best case", "aria-pressed") == "true"
 }

@@ -3,7 +3,9 @@ header, section { display: block; margin: 0; padding: 0.875rem 1rem }
 section { font-size: 0.8125rem; border-top: 1px solid var(--border) }
 h2 { margin: 0; font-size: 1.125rem }
 h3 { margin-bottom: 0.625rem; font-size: 0.875rem }
-.about, .at-risk { margin: 0.25rem 0 0; font-size: 0.8125rem }
+.about { margin: 0.25rem 0 0; font-size: 0.8125rem }
+.lateness { display: grid; gap: 0.25rem }
+.lateness p { margin: 0 }
 .at-risk strong { color: var(--late) }
 
 .cases { display: grid; grid-template-columns: 1fr 1fr; gap: 0.5rem; margin-bottom: 0.875rem }

@@ -20,21 +20,11 @@ pub view Inspector() {
         if focus.standing is some(standing) {
           mirror = standing.mirror
           <Prose text="Copies from {mirror.source} {mirror.schedule.rhythm()}, taking {clock.span(mirror.schedule.duration)}."/>
-          longest = workspace.network.schedule_of(mirror, :late).duration
-          if longest > mirror.schedule.duration {
-            <Prose text=" A late copy takes up to {clock.span(longest)}."/>
-          }
           if not mirror.volunteer.is_empty() { " Run by {mirror.volunteer}." }
         } else {
           "The origin, where releases are published."
         }
       </p>
-      if focus.standing is some(standing) and standing.spare is some(spare) {
-        <p class="at-risk">
-          <strong><Prose text="{risk.in_words(spare)}."/></strong>
-          " If {standing.mirror.source} runs later than that, a copy can begin too soon."
-        </p>
-      }
       <Actions/>
     </header>
     if focus.standing is some(standing) {
@@ -53,6 +43,7 @@ pub view Inspector() {
         </div>
         <DelayChart standing={standing}/>
       </section>
+      <Lateness standing={standing}/>
       <Journey standing={standing}/>
     }
     if not workspace.network.fed_by(focus.host).is_empty() {
@@ -103,6 +94,25 @@ view CaseButton(label: Str, extreme: Case, choice: Choice) {
     <strong>{clock.span(extreme.delay)}</strong>
     <small>"if released at {clock.face(extreme.release)}"</small>
   </button>
+}
+
+view Lateness(standing: Standing) {
+  mirror = standing.mirror
+  longest = workspace.network.schedule_of(mirror, :late).duration
+
+  if longest == mirror.schedule.duration and standing.spare is none { return }
+
+  <section class="lateness">
+    if standing.spare is some(spare) {
+      <p class="at-risk">
+        <strong><Prose text="{risk.in_words(spare)}."/></strong>
+        " If {mirror.source} runs later than that, a copy can begin too soon."
+      </p>
+    }
+    if longest > mirror.schedule.duration {
+      <p><Prose text="Its copy may take up to {clock.span(longest)}."/></p>
+    }
+  </section>
 }
 
 view Journey(standing: Standing) {

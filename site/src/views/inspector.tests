@@ -59,8 +59,10 @@ test "a host shows its connections through the day" {
 
 test "once a copy can be late, it gives the worst on time too, and traces each case" {
   tab = open_with(pair)
-  expect tab.texts(css(".about"))
-    == ["Copies from a every 1 h from 00:10, taking 5 min. A late copy takes up to 8 min."]
+  expect tab.texts(css(".lateness p")) == [
+    "At risk, with 0 min to spare. If a runs later than that, a copy can begin too soon.",
+    "Its copy may take up to 8 min.",
+  ]
   expect tab.texts(css(".case > *")) == [
     "Worst", "2 h 17 min", "if released at 00:01", "Best", "15 min", "if released at 00:00",
     "Worst on time", "1 h 14 min", "if released at 00:01",

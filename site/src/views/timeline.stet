@@ -131,6 +131,7 @@ view ReleasePicker() {
       value={Int(focus.release)}
       on.input={focus.choose(:at(clock.time_of_day(value)))}
     />
+    if workspace.can_run_late { <PacePicker/> }
     if focus.standing is not none {
       <div class="segmented" role="group" aria-label="Release to trace for {focus.host}">
         <button aria-pressed={focus.choice == :worst} on.click={focus.choose(:worst)}>
@@ -141,7 +142,6 @@ view ReleasePicker() {
         </button>
       </div>
     }
-    if workspace.can_run_late { <PacePicker/> }
   </div>
 }
 

@@ -88,13 +88,13 @@ fn pressed(tab: BrowserTab) -> List<Text> { tab.texts(css(".release [aria-presse
 test "a worst case picks late and a best case on time, and switching keeps the release" {
   tab = open_with(pair)
   tab.click("Best case")
-  expect pressed(tab) == ["Best case", "On time"] and arrivals(tab) == ["00:00", "00:10", "00:15"]
+  expect pressed(tab) == ["On time", "Best case"] and arrivals(tab) == ["00:00", "00:10", "00:15"]
   tab.click("Worst case")
-  expect pressed(tab) == ["Worst case", "Late"] and arrivals(tab) == ["00:01", "01:13", "02:18"]
+  expect pressed(tab) == ["Late", "Worst case"] and arrivals(tab) == ["00:01", "01:13", "02:18"]
   tab.click("On time")
   expect pressed(tab) == ["On time"] and arrivals(tab) == ["00:01", "01:10", "01:15"]
   tab.click("b, for a release at 00:01")
-  expect pressed(tab) == ["Worst case", "Late"]
+  expect pressed(tab) == ["Late", "Worst case"]
 }
 
 test "with no copy that can be late, there's no switch" {
