@@ -1,7 +1,8 @@
 #!/usr/bin/env python3
 """Opens the largest tree in the built page, in Chromium with a real clock, and applies its plan.
 
-What the page shows and saves is compared with this script's own arithmetic.
+What the page shows and saves is compared with this script's own arithmetic. It's done for a tree
+that was saved before there were allowances, and for the same one with them.
 """
 import copy
 import fcntl
@@ -38,15 +39,27 @@ def make_tree():
     return {"origin": {"name": "m0", "limit": 3}, "mirrors": mirrors}
 
 
+def with_allowances(tree):
+    tree["origin"]["allowance"] = 4
+    for number, mirror in enumerate(tree["mirrors"][::3]):
+        mirror["allowance"] = number % 12
+    return tree
+
+
+def longest_copy(tree, mirror):
+    allowance = mirror.get("allowance", tree["origin"].get("allowance", 0))
+    return min(mirror["schedule"]["duration"] + allowance, mirror["schedule"]["interval"])
+
+
 def worst_cases(tree):
     """For each host, its worst delay and the first release time that produces it."""
     arrivals = {"m0": range(DAY)}
     waiting = list(tree["mirrors"])
     while waiting:
         mirror = waiting.pop(next(i for i, it in enumerate(waiting) if it["source"] in arrivals))
-        times = mirror["schedule"]
+        times, longest = mirror["schedule"], longest_copy(tree, mirror)
         arrivals[mirror["name"]] = [
-            ready + (times["start"] - ready) % times["interval"] + times["duration"]
+            ready + (times["start"] - ready) % times["interval"] + longest
             for ready in arrivals[mirror["source"]]
         ]
     delays = {name: [at - release for release, at in enumerate(each)] for name, each in arrivals.items()}
@@ -64,7 +77,7 @@ def excess_connections(tree):
     for mirror in tree["mirrors"]:
         times = mirror["schedule"]
         for start in range(times["start"], DAY, times["interval"]):
-            for minute in range(start, start + times["duration"]):
+            for minute in range(start, start + longest_copy(tree, mirror)):
                 excess[mirror["source"]][minute % DAY] += 1
     return [max(0, count) for host in hosts for count in excess[host["name"]]]
 
@@ -150,8 +163,7 @@ def obey(tree, cards):
     return changed
 
 
-def check(page, address):
-    before = make_tree()
+def check(page, address, before):
     saving = f"localStorage.mirrors = {json.dumps(json.dumps(before))}"
     page.call("Page.enable")
     page.call("Page.addScriptToEvaluateOnNewDocument", source=saving)
@@ -167,6 +179,7 @@ def check(page, address):
 
     after = json.loads(page.run("localStorage.mirrors"))
     assert promised == longest_delay(after) < longest_delay(before)
+    before["origin"].setdefault("allowance", 0)
     assert obey(before, cards) == after
     shown = {name: (minutes_in(delay), time_in(release)) for name, delay, release in figures}
     assert {"m0": (0, 0), **shown} == worst_cases(after)
@@ -191,7 +204,9 @@ def main():
         page = Page(chromium, profile)
         threading.Thread(target=server.serve_forever, daemon=True).start()
         try:
-            check(page, f"http://127.0.0.1:{server.server_port}/")
+            for tree in make_tree(), with_allowances(make_tree()):
+                page.run("document.body.replaceChildren()")  # Nothing is read from the last tree's page.
+                check(page, f"http://127.0.0.1:{server.server_port}/", tree)
         finally:
             page.close()
 

@@ -149,3 +149,33 @@ test "an overload that late copies cause is cleared" {
   expect 3 <= after.mirrors[1].schedule.start <= 37
   expect connections.overloads(before).size == 1 and connections.overloads(after).is_empty()
 }
+
+// These places are from the last build that had no allowances.
+test "with every allowance 0, the example gets the plan that it always did" {
+  example = Example.worldwide.network()
+  overridden = Network(
+    Origin { ..example.origin, allowance: 30 },
+    example.mirrors.map(it => Mirror { ..it, allowance: 0 }),
+  )
+  expect places(suggest(each(example, overridden))) == [
+    "heron-releases 10", "montreal 70", "heron-releases 190", "osaka 10", "frankfurt 155",
+    "heron-releases 40", "frankfurt 35", "denver 60", "montreal 90", "heron-releases 205",
+    "heron-releases 75", "heron-releases 230", "frankfurt 35",
+  ]
+}
+
+fn a_minute_late(network: Network) -> Network {
+  network.with_origin(Origin { ..network.origin, allowance: 1 })
+}
+
+fn average(network: Network) -> Int { report.average_worst(report.standings(network)) }
+
+test "one late minute ruins the example's plan, unless it was allowed for" {
+  example = Example.worldwide.network()
+  tight = suggest(example, options: same_sources)
+  expect average(tight) == 5 * 60 + 14 and average(a_minute_late(tight)) == 7 * 60 + 6
+  expect connections.overloads(a_minute_late(tight)).size == 2
+
+  allowed_for = suggest(a_minute_late(example), options: same_sources)
+  expect average(allowed_for) < average(example) and connections.overloads(allowed_for).is_empty()
+}

@@ -47,3 +47,13 @@ test "an allowance that no copy has room for adds no column" {
   tab.click("All delays")
   expect not tab.has_text(css("thead"), "Worst on time")
 }
+
+test "the table sorts by risk, and outlives the column that it's sorted by" {
+  tab = open_with(pair + "\nc,a,240,00:12,5,,,,")
+  tab.click("All delays")
+  tab.click(css("th button", text: "At risk"))
+  expect tab.texts(css("tbody button")) == ["b", "c", "a"]
+  tab.type("Allowance for late copies", "0")
+  tab.press("enter")
+  expect tab.count(css("tbody button")) == 3 and not tab.has_text(css("thead"), "At risk")
+}
