@@ -18,11 +18,14 @@ It's written in Stet, whose pages are experimental. It has been tried only in Ch
   and add mirrors under it. For many mirrors, download the CSV, fill it in and open it again.
   Other columns are skipped, but only if the file has both `limit` and `locked`, so that a
   misspelled heading can't lose those.
+- **Allow for late copies.** Set the tree's allowance beside the headline figures, and a mirror's own
+  in its Edit form.
 - **Trace a release.** Select a mirror to see its worst release travel down the tree, or pick any
   other minute. Drag a lane to shift its schedule, or a name to change its source. The Edit form
   does both without dragging, and Undo takes back any change, until a reload or a change in
-  another tab. An open form follows other tabs, except in the fields that you've changed.
-- **All delays** lists each mirror's best, average and worst.
+  another tab. An open form follows other tabs, except in the fields that you've changed. A tree
+  of more than 13 mirrors scrolls in a box, which opens at the selected lane.
+- **All delays** lists each mirror's best, average and worst, and marks those at risk.
 - **Suggestions** gives new starting times and sources, with a change list and cron times for each
   volunteer. If someone can't change theirs, lock it, and the page plans around it. The lists of the
   last plan that you applied stay in the browser to download, even if you undo it. Applying another
@@ -80,27 +83,35 @@ The brief left these open.
 **Proved,** for every tree and every call that returns. The files are in site/src/rules.
 
 - A mirror has a release just when it has finished a copy that began once its source had it. The
-  times that are worked out for a traced release are exactly those, for every mirror in the tree
-  (`route.stet`, `report.stet`). No lane is given another mirror's times (`timeline.stet`), though
-  it's only tested that each mirror gets one.
+  times that are worked out for a traced release are exactly those, for every mirror in the tree,
+  on time or late (`route.stet`, `report.stet`). No lane is given another mirror's times
+  (`timeline.stet`), though it's only tested that each mirror gets one.
 - Each mirror's worst delay comes with a release time that produces it, to the minute, and no
-  release on any day takes longer. The same goes for its best, and for the delays that a plan
-  promises. The longest delay and the averages are right too (`route.stet`, `report.stet`,
+  release on any day takes longer. The same goes for its best, its worst on time and the delays that
+  a plan promises. The longest delay and the averages are right too (`route.stet`, `report.stet`,
   `changes.stet`).
+- Whichever copies run late, each by any whole minutes within its allowance, no release takes longer
+  than a mirror's worst delay or less than its best (`lateness.stet`).
+- However late copies run within their allowances, no plan takes a server over its limit, or further
+  over than the same late copies would without it (`lateness.stet`).
+- A mirror is at risk just when the rule above says so, with the fewest minutes that it has to spare
+  (`risk.stet`).
 - Every mirror is fed from the origin, with no loops and no name used twice (`network.stet`). A tree
   that's read from the browser's storage is checked for this as it's read.
 - Adding, editing, moving or removing a host leaves every other mirror its schedule, limit,
-  volunteer and lock. It keeps its source too, unless that was renamed or removed (`network.stet`).
-  Which edits are accepted is only tested.
+  volunteer, lock and own allowance. It keeps its source too, unless that was renamed or removed.
+  No allowance lets a copy outlast its interval (`network.stet`). Which edits are accepted is only
+  tested.
 - The list of overloads is empty, which shows as "All kept", just when every server is within its
-  limit at every minute. Each server that isn't is listed once, with its peak and when that first
-  comes (`connections.stet`).
+  limit at every minute, with every copy at its longest. Each server that isn't is listed once, with
+  its peak, when that first comes, and whether it would fit on time (`connections.stet`).
 - Each mirror that a plan changes is in exactly one change list, once, and no other mirror is asked
   to change. Taking just the listed steps gives the plan's tree (`changes.stet`). The proof stops at
   the steps. Their words, and matching mirrors to volunteers by name, are only tested.
 
 **Checked on every search, by a check that's proved** to accept just the plans that keep these rules
-(`plan.stet`). A plan that broke one would give an error, and never be shown.
+(`plan.stet`). A plan that broke one would give an error, and never be shown. Delays and connections
+are judged with every copy at its longest.
 
 - A locked mirror is left as it is. Of the others, only starting times and sources change, and with
   "Allow new sources" off, only starting times.
@@ -118,6 +129,8 @@ The brief left these open.
   it can, and then lowers the sum of the worst delays, counting a price for each change. It's a
   local search, so it can miss a better plan, a way to clear an overload, or a way to clear one
   without slowing a mirror. If an overload is left, the page says so.
+- That with every allowance 0, delays and plans are what they were before there were allowances, and
+  that a tree which was saved then still opens.
 - That the plan which can be applied is for the tree and the settings on screen. A `tested claim` in
   `state/advice.stet` checks that after every event of the page tests.
 - The change lists' words, which a test carries out for generated plans, and the notes to whoever
@@ -126,8 +139,9 @@ The brief left these open.
   kept lists, CSV files and the limit of 500 mirrors.
 - Everything that's drawn, and which release and mirror it's drawn for. Page tests read back the
   figures, lists and charts, and compare them with answers worked out by hand.
-  `test/largest_tree.py` runs 500 mirrors through the built page. It carries out the change lists,
-  and checks each promised delay, the locks and the limits with arithmetic of its own.
+  `test/largest_tree.py` runs 500 mirrors through the built page, with and without allowances. It
+  carries out the change lists, and checks each promised delay, the locks and the limits with
+  arithmetic of its own.
 
 ## The code
 
@@ -138,6 +152,7 @@ It uses Stet's look, tree_view, data_table, undo, uploads, icons, dialog, toasts
 tooltips and shortcuts. It leaves out these parts:
 
 - zoomable scales a picture, but the timeline's lanes are rows of the tree and fit themselves to it.
-- panes fill a window, and this page scrolls as one. The names' column sizes itself.
+- panes fill a window, and this page scrolls as one, apart from a long tree. The names' column sizes
+  itself.
 - combobox wasn't needed to choose a source, since a plain select finds a name as it's typed.
 - diff_view compares text, and a change list is sentences for a volunteer to act on.
