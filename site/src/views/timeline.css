@@ -113,7 +113,9 @@
 @media (width < 42rem) {
   .timeline { --figures-width: 1.25rem }
   :not(.scrolling) > .top { position: static }
+  .scrolling { scroll-padding-top: 12rem }
   .name { font-size: 0.8125rem }
+  .host:has(.at-risk) { flex-wrap: wrap; row-gap: 0; line-height: 1.15 }
   .figures, .figures-title, .tick:not(:nth-child(3n + 1)) { display: none }
   .days:has(:nth-child(4)) .new-day:not(:nth-child(3n + 1)) { display: none }
 }
