@@ -27,9 +27,27 @@ It's written in Stet, whose pages are experimental. It has been tried only in Ch
   of more than 13 mirrors scrolls in a box, which opens at the selected lane.
 - **All delays** lists each mirror's best, average and worst, and marks those at risk.
 - **Suggestions** gives new starting times and sources, with a change list and cron times for each
-  volunteer. If someone can't change theirs, lock it, and the page plans around it. The lists of the
-  last plan that you applied stay in the browser to download, even if you undo it. Applying another
-  replaces them, so send one plan's lists before you apply the next.
+  volunteer. If someone can't change theirs, lock it, and the page plans around it. If a change just
+  isn't worth asking for now, leave it out. The lists of the last plan that you applied stay in the
+  browser to download, even if you undo it. Applying another replaces them, so send one plan's lists
+  before you apply the next.
+
+## Leaving a change out
+
+- **Leave out** keeps a mirror at today's starting time and source, with no new search. **Put back**
+  restores its change. Neither asks a volunteer for anything that the full plan didn't, and neither
+  is offered once the plan is applied.
+- **The figures, the change lists and Apply** always describe the same changes: those on screen.
+- **Some changes depend on others.** What's left of a plan has to keep every rule that a full plan
+  does, so it can't make a loop, take a server over its limit, or slow a mirror that could have
+  stayed as it was. Where one change can't go or come back alone, the page says why, names the
+  changes that have to go with it, and asks first. In the example, warsaw's takes denver's with it,
+  since denver was given warsaw's connection.
+- **An overload that's there today** may stay, if you leave out the change that eased it. The page
+  then says that the full plan would ease it.
+- **It isn't an edit.** It isn't saved, locks nothing and adds no step to Undo. It lasts until the
+  next search begins. So it outlasts a look at the other tabs, undoing Apply, and an edit that's
+  undone before you return to Suggestions.
 
 ## Copies that run late
 
