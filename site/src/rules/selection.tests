@@ -1,0 +1,58 @@
+import ./network { Limit, Origin }
+import ./samples { mirror }
+
+fn plan_for(before: List<Mirror>, after: List<Mirror>, limit: Limit? = none) -> Plan {
+  top = Origin { name: "top", limit }
+  Plan.checked(Network(top, before), Network(top, after), true) else panic("the plan is refused")
+}
+
+const hub = mirror("hub", "top")
+
+test "a mirror that's left out keeps both its start and its source, and the rest still change" {
+  (a, b) = (mirror("a", "hub", start: 5), mirror("b", "hub", start: 5))
+  (new_a, new_b) = (mirror("a", "top", start: 20), mirror("b", "hub", start: 10))
+  full = plan_for([hub, a, b], [hub, new_a, new_b])
+  (names, expected): (List<Name>, List<Mirror>) = each(
+    ([], [hub, new_a, new_b]),
+    (["a"], [hub, a, new_b]),
+    (["b"], [hub, new_a, b]),
+    (["a", "b"], [hub, a, b]),
+  )
+  expect Selection.without(full, names) is some(made)
+    and made.plan.after.mirrors == expected
+    and made.left_out() == names
+}
+
+test "a mirror can't stay on a connection that the plan gives to another" {
+  full = plan_for(
+    [hub, mirror("a", "top", start: 10), mirror("b", "hub")],
+    [hub, mirror("a", "top", start: 20), mirror("b", "top", start: 10)],
+    limit: 1,
+  )
+  expect Selection.without(full, ["a"]) is none
+  expect Selection.without(full, each(["b"], ["a", "b"])) is not none
+}
+
+test "a mirror can't stay under one that the plan puts under it" {
+  daily = mirror("daily", "top", interval: 1440)
+  full = plan_for(
+    [daily, mirror("a", "daily"), mirror("b", "a")],
+    [daily, mirror("a", "b", start: 20), mirror("b", "top", start: 10)],
+  )
+  expect Selection.without(full, ["b"]) is none
+  expect Selection.without(full, ["a"]) is not none
+}
+
+test "a mirror can't be left to miss a source that the plan shifts" {
+  full = plan_for(
+    [hub, mirror("a", "hub", start: 10)],
+    [mirror("hub", "top", start: 5), mirror("a", "hub", start: 15)],
+  )
+  expect Selection.without(full, each(["a"], ["hub"])) is none
+  expect Selection.without(full, ["a", "hub"]) is not none
+}
+
+test "today's overload may stay" {
+  full = plan_for([hub, mirror("a", "top")], [hub, mirror("a", "top", start: 10)], limit: 1)
+  expect Selection.without(full, ["a"])?.plan.after == full.before
+}
