@@ -140,7 +140,7 @@ fn has_connection(network: Network, mirror: Mirror) -> Bool {
   true
 }
 
-fn is_eased(before: Network, after: Network, host: Str) -> Bool {
+pub fn is_eased(before: Network, after: Network, host: Str) -> Bool {
   claim result == any minute in 0..day {
     is_over_limit(before, host, minute) and load(after, host, minute) < load(before, host, minute)
   }
@@ -170,13 +170,13 @@ fn cannot_go_back(after: Network, was: Mirror) -> Bool {
   false
 }
 
-fn cannot_have_its_route_back(before: Network, after: Network, mirror: Mirror) -> Bool {
+pub fn cannot_have_its_route_back(before: Network, after: Network, mirror: Mirror) -> Bool {
   claim result == is_displaced(before, after, mirror)
 
   before.line_to(mirror).any(it => cannot_go_back(after, it))
 }
 
-fn slowed_positions(before: Network, after: Network) -> List<Int> {
+pub fn slowed_positions(before: Network, after: Network) -> List<Int> {
   require after.mirrors.size == before.mirrors.size
   claim every i in result { 0 <= i < after.mirrors.size and is_slowed(before, after, i) }
   claim every i in 0..after.mirrors.size {
