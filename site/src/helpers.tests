@@ -1,6 +1,6 @@
 // What the page tests share.
 import json
-import test_tabs { BrowserTab, css, open_tab }
+import test_tabs { BrowserTab, becomes_true, css, open_tab }
 import ./rules/network { Network }
 import ./rules/sheet
 
@@ -37,10 +37,31 @@ pub const back_to_back = """
   c,o,60,00:00,10,,,,
   """
 
+// Each of b, c and d begins just before a finishes, and none of their changes depends on another.
+pub const fan = """
+  name,source,interval,start,duration,limit,volunteer,locked,late
+  o,,,,,,,,0
+  a,o,60,00:00,10,,Ann,yes,
+  b,a,60,00:05,5,,Bea,,
+  c,a,60,00:00,20,,Cal,,
+  d,a,60,00:08,15,,Bea,,
+  """
+
 pub fn open_with(rows: Str) -> BrowserTab {
   tab = open_tab("/")
   tab.store(:local, "mirrors", json.encode(sheet.read(rows)))
   tab.reload()
+  tab
+}
+
+pub fn settle(tab: BrowserTab) {
+  expect becomes_true(30s, () => tab.count(css(".searching")) == 0)
+}
+
+pub fn open_suggestions(sheet_rows: Str) -> BrowserTab {
+  tab = open_with(sheet_rows)
+  tab.click("Suggestions")
+  settle(tab)
   tab
 }
 

@@ -5,7 +5,10 @@ import ../rules/network { Mirror, Name, Network }
 import ../rules/plan
 import ../rules/selection { Selection }
 
-pub type Move = leave_out | put_back
+pub table Move | label: Str  | done: Str {
+  leave_out    | "Leave out" | "left out"
+  put_back     | "Put back"  | "put back"
+}
 
 pub type Harm = cut_off(Name) | crowded(Name) | slowed(Name)
 

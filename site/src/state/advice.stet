@@ -1,10 +1,14 @@
 // The suggested plan. The search runs while its tab is open, and starts again after any change.
 import browser
 import storage
+import widgets/dialog
 import ../rules/changes
+import ../rules/network { Name }
 import ../rules/plan { Plan }
+import ../rules/selection { Selection }
 import ../search/goal { Effort, Options }
 import ../search/search { Search }
+import ../search/ties { Harm, Move }
 import ./focus
 import ./workspace
 
@@ -13,10 +17,12 @@ const time_slice = 25ms
 
 pub var options = Options {}
 
-// The last plan that was found, with the options that it was found for.
-var found: (Plan, Options)? = none
+// The last plan that was found, less what's left out, with the options that it was found for.
+var found: (Selection, Options)? = none
 
-pub live plan: Plan? = @found.map(it => it.0)
+// The figures, the change lists and Apply all go by this one plan.
+pub live plan: Plan? = @found.map(it => it.0.plan)
+pub live left_out: List<Name> = @found.map(it => it.0.left_out()) else []
 pub live outcomes = if @plan is some(shown) { changes.outcomes(shown) } else { [] }
 
 // Applying a plan overwrites the schedules that its lists start from, so they can't be worked out
@@ -28,8 +34,8 @@ pub live has_kept_lists = not @kept_lists.value.is_empty()
 pub type Stage = searching | ready | applied
 
 pub live stage: Stage = match @found {
-  some((last, used)) if used == @options and last.before == workspace.network => :ready
-  some((last, used)) if used == @options and last.after == workspace.network => :applied
+  some((last, used)) if used == @options and last.plan.before == workspace.network => :ready
+  some((last, used)) if used == @options and last.plan.after == workspace.network => :applied
   else => :searching
 }
 
@@ -44,6 +50,10 @@ task find_plan {
   run while focus.tab == :suggestions and @stage == :searching
   restart on workspace.network, @options
 
+  // allow(stops-itself): after a Redo the tree may be the full plan's, which needs no search.
+  put_all_back()
+  if @stage != :searching { return }
+
   var searcher = Search(workspace.network, @options), pause_at = Clock.monotonic() + time_slice
   while searcher.step() {
     if Clock.monotonic() < pause_at { continue }
@@ -51,7 +61,35 @@ task find_plan {
     pause_at = Clock.monotonic() + time_slice
   }
 
-  @found = (searcher.plan(), @options)
+  @found = (Selection.whole(searcher.plan()), @options)
+}
+
+fn put_all_back() {
+  if @found is some((last, used)) and not @left_out.is_empty() {
+    @found = (Selection.whole(last.full), used)
+  }
+}
+
+// Leaves a mirror's change out, or puts it back. If others have to go with it, this asks first.
+pub action make(move: Move, name: Name) {
+  skip if running
+
+  (current, used) = @found else return
+  proposal = ties.propose(current, move, name)
+  if proposal.harm is some(harm) and not await agrees(move, name, harm, proposal.others) { return }
+
+  // Another tab may have changed the tree while the question was open.
+  if @stage == :ready and @found == (current, used) { @found = (proposal.selection, used) }
+}
+
+fn agrees(move: Move, name: Str, harm: Harm, others: [Name]) -> Bool {
+  count = others.size + 1
+  changes_too = "{if others.size == 1 { "change" } else { "changes" }} for {others.join(", ")}"
+  await dialog.confirm(
+    "{move.label} {count} changes together?",
+    detail: "If only {name}'s change were {move.done}, {harm.in_words()}. To avoid that, the {changes_too} can be {move.done} too.",
+    accept: if count == 2 { "{move.label} both" } else { "{move.label} all {count}" },
+  )
 }
 
 pub fn set_effort(effort: Effort) { @options.effort = effort }

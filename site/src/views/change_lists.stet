@@ -6,6 +6,7 @@ import ../rules/changes { ChangeList, Outcome }
 import ../rules/cron
 import ../state/advice
 import ../state/workspace
+import ./left_out { MoveButton }
 import ./prose { Prose }
 
 pub view ChangeLists(outcomes: [Outcome]) {
@@ -69,6 +70,7 @@ view Change(change: Outcome) {
     <header>
       <h4>{now.name}</h4>
       if advice.stage != :applied {
+        <MoveButton move={:leave_out} name={now.name}/>
         <button
           class="small ghost"
           aria-label="Lock {now.name}"

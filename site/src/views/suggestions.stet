@@ -9,8 +9,11 @@ import ../state/advice
 import ./allowance
 import ./change_lists { ChangeLists }
 import ./comparison { Comparison }
+import ./left_out { LeftOut }
 
 pub view Suggestions() {
+  live has_changes = advice.outcomes.any(it => it.is_changed())
+
   <div class="suggestions">
     <section class="overview card">
       <Settings/>
@@ -34,8 +37,11 @@ pub view Suggestions() {
         </div>
       }
     </section>
-    if advice.outcomes.any(it => it.is_changed()) {
-      <div inert={advice.stage == :searching}><ChangeLists outcomes={advice.outcomes}/></div>
+    if @has_changes or not advice.left_out.is_empty() {
+      <div inert={advice.stage == :searching}>
+        if not advice.left_out.is_empty() { <LeftOut names={advice.left_out}/> }
+        if @has_changes { <ChangeLists outcomes={advice.outcomes}/> }
+      </div>
     }
   </div>
 }
@@ -71,7 +77,10 @@ view Verdict(plan: Plan) {
   live after = advice.outcomes.map(it => it.now)
 
   <div class="verdict">
-    if @changed == 0 {
+    if @changed == 0 and not advice.left_out.is_empty() {
+      <h2>"Every change was left out"</h2>
+      <p class="muted">"There's nothing to apply until you put one back."</p>
+    } else if @changed == 0 {
       <h2>"No change to suggest"</h2>
       <p class="muted">
         if plan.before.mirrors.is_empty() {

@@ -1,18 +1,7 @@
-import test_tabs { BrowserTab, becomes_true, css, open_tab, wait }
-import ../helpers { back_to_back, open_with, pair, rows, small }
+import test_tabs { BrowserTab, css, open_tab, wait }
+import ../helpers { back_to_back, open_suggestions, pair, rows, settle, small }
 
 with test_tabs
-
-fn settle(tab: BrowserTab) {
-  expect becomes_true(30s, () => tab.count(css(".searching")) == 0)
-}
-
-fn open_suggestions(sheet: Str) -> BrowserTab {
-  tab = open_with(sheet)
-  tab.click("Suggestions")
-  settle(tab)
-  tab
-}
 
 // With this, the only connection at the top is taken for too long to fit the leaf in.
 const tight = small.replace("00:45,10", "00:45,20").replace("00:35,20", "00:35,45")

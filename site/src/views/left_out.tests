@@ -1,0 +1,181 @@
+import test_tabs { BrowserTab, css, open_tab, wait }
+import ../helpers { fan, open_suggestions, pick, rows, settle }
+
+with test_tabs
+
+// The pause keeps a press from being taken for the second half of a double click.
+fn press(tab: BrowserTab, label: Str) {
+  wait(1s)
+  tab.click(label)
+  settle(tab)
+}
+
+fn open_fan() -> BrowserTab {
+  tab = open_suggestions(fan)
+  press(tab, "Allow new sources")
+  tab
+}
+
+fn figures(tab: BrowserTab) -> List<Text> { tab.texts(css(".verdict :is(h2, strong)")) }
+
+fn asked(tab: BrowserTab) -> List<Text> { tab.texts(css(".volunteer :is(h3, h4)")) }
+
+fn left_out(tab: BrowserTab) -> List<Text> { tab.texts(css(".left-out .name")) }
+
+fn download(tab: BrowserTab, label: Str = "Download all") -> Text {
+  press(tab, label)
+  tab.downloads().last()?.text() else panic("nothing was downloaded")
+}
+
+fn offers_a_move(tab: BrowserTab) -> Bool {
+  tab.texts(css("button")).any(it => it == "Leave out" or it == "Put back")
+}
+
+test "a change that's left out goes from the figures and the lists, and the tree is untouched" {
+  tab = open_fan()
+  expect figures(tab) == ["Change 3 mirrors", "1 h 29 min", "1 h 19 min"]
+  (tree, cards, whole) = (rows(tab), tab.texts(css(".volunteer")), download(tab))
+  press(tab, "Leave out c")
+  expect tab.texts(css(".verdict :is(h2, dd)")) == [
+    "Change 2 mirrors",
+    "2 h 22 min → 2 h 19 min",
+    "to c, for a release at 00:01",
+    "2 h → 1 h 32 min",
+  ]
+  expect tab.texts(css(".comparison :is(.mirror, .saved)"))
+    == ["d", "−58 min", "c", "same", "b", "−55 min", "a", "same"]
+  expect tab.texts(css(".volunteer")) == cards[..1]
+  expect tab.is_visible("What to ask of 1 volunteer")
+  expect whole.cut_text("\n\nChanges for Cal") is (to_bea, some(_)) and download(tab) == to_bea
+  expect left_out(tab) == ["c"]
+  expect rows(tab) == tree and tab.is_disabled("Undo")
+}
+
+test "several can be left out, and putting them back gives the full plan" {
+  tab = open_fan()
+  (screen, whole) = (tab.texts(css(".suggestions")), download(tab))
+  press(tab, "Leave out c")
+  press(tab, "Leave out b")
+  expect figures(tab) == ["Change 1 mirror", "2 h 19 min", "1 h 45 min"]
+  expect asked(tab) == ["Bea", "d"] and left_out(tab) == ["b", "c"]
+  press(tab, "Copy the changes for Bea")
+  expect tab.copied() is some(text) and text.contains("\nd\n") and not text.contains("\nb\n")
+  press(tab, "Put back c")
+  expect figures(tab) == ["Change 2 mirrors", "2 h 9 min", "1 h 33 min"]
+  press(tab, "Put back b")
+  expect tab.texts(css(".suggestions")) == screen and download(tab) == whole
+}
+
+test "Apply makes just the changes on screen, as one step" {
+  tab = open_fan()
+  press(tab, "Leave out c")
+  lists = download(tab)
+  expect offers_a_move(tab)
+  press(tab, "Apply to my tree")
+  expect rows(tab)[2..]
+    == ["b,a,60,00:10,5,,Bea,,", "c,a,60,00:00,20,,Cal,,", "d,a,60,00:10,15,,Bea,,"]
+  expect tab.texts(css(".summary .figure"))[..2] == ["2 h 19 min", "1 h 32 min"]
+  expect tab.is_visible("Applied to 2 mirrors") and asked(tab) == ["Bea", "b", "d"]
+  expect not offers_a_move(tab)
+
+  press(tab, "Undo")
+  expect tab.texts(css(".summary .figure"))[0] == "2 h 22 min" and tab.is_disabled("Undo")
+  expect left_out(tab) == ["c"]
+  press(tab, "Put back c")
+  expect download(tab, label: "Download the lists of the last plan that you applied") == lists
+}
+
+test "it lasts while another view is open, and a new search forgets it" {
+  tab = open_fan()
+  press(tab, "Leave out c")
+  press(tab, each("All delays", "Trace a release"))
+  press(tab, "Suggestions")
+  expect left_out(tab) == ["c"]
+  press(tab, "Every minute")
+  expect asked(tab) == ["Bea", "b", "d", "Cal", "c"] and left_out(tab) == []
+
+  press(tab, "Leave out c")
+  tab.type("Allowance for late copies", "3")
+  tab.press("enter")
+  settle(tab)
+  expect tab.texts(css(".cron code")) == ["13 * * * *", "13 * * * *", "13 * * * *"]
+  expect left_out(tab) == []
+  press(tab, "Leave out c")
+  expect figures(tab) == ["Change 2 mirrors", "2 h 22 min", "1 h 36 min"]
+}
+
+test "a lock forgets it, and so does a reload" {
+  tab = open_fan()
+  press(tab, "Leave out c")
+  press(tab, "Lock b")
+  expect asked(tab) == ["Cal", "c", "Bea", "d"] and left_out(tab) == []
+  press(tab, "Leave out c")
+  tab.reload()
+  press(tab, "Suggestions")
+  expect asked(tab).has("c") and left_out(tab) == []
+}
+
+test "redoing the full plan shows all of it as applied" {
+  tab = open_fan()
+  for label in ["Apply to my tree", "Undo", "Leave out c", "Redo"] { press(tab, label) }
+  expect figures(tab) == ["Applied to 3 mirrors", "1 h 29 min", "1 h 19 min"]
+  expect left_out(tab) == []
+}
+
+const detour = """
+  name,source,interval,start,duration,limit,volunteer,locked,late
+  o,,,,,1,,,0
+  a,o,60,00:00,40,,Ann,yes,
+  s,a,720,00:40,10,,,yes,
+  e,s,60,00:00,30,,Eve,,
+  """
+
+test "with every change left out there's nothing to apply, and no note to a new source" {
+  tab = open_suggestions(detour)
+  cards = tab.texts(css(".volunteer"))
+  expect asked(tab) == ["Eve", "e", "Ann"]
+  expect tab.texts(css(".welcome")) == ["Let e copy from a, every 1 h from 00:40 UTC."]
+  press(tab, "Leave out e")
+  expect figures(tab) == ["Every change was left out"] and asked(tab) == []
+  expect not tab.is_visible("Apply to my tree") and not tab.is_visible("Download all")
+  press(tab, "Put back e")
+  expect tab.texts(css(".volunteer")) == cards
+  expect tab.is_visible("Apply to my tree") and tab.is_visible("Download all")
+}
+
+fn open_example() -> BrowserTab {
+  tab = open_tab("/")
+  press(tab, "Suggestions")
+  tab
+}
+
+test "a change that another depends on only goes with it, and only once that's agreed" {
+  tab = open_example()
+  screen = tab.texts(css(".suggestions"))
+  press(tab, "Leave out warsaw")
+  expect tab.is_visible("Leave out 2 changes together?")
+  expect tab.is_visible(
+    "If only warsaw's change were left out, frankfurt would be over its connection limit. To avoid that, the change for denver can be left out too."
+  )
+  press(tab, "Cancel")
+  expect tab.texts(css(".suggestions")) == screen
+
+  press(tab, "Leave out warsaw")
+  press(tab, "Leave out both")
+  expect left_out(tab) == ["warsaw", "denver"] and figures(tab)[0] == "Change 6 mirrors"
+  press(tab, "Put back denver")
+  press(tab, "Put back both")
+  expect tab.texts(css(".suggestions")) == screen
+}
+
+test "an answer is dropped if another tab has changed the tree meanwhile" {
+  tab = open_example()
+  press(tab, "Leave out osaka")
+  other = open_tab("/")
+  pick(other, "tallinn")
+  other.click("Lock")
+  settle(tab)
+  screen = tab.texts(css(".suggestions"))
+  press(tab, "Leave out both")
+  expect tab.texts(css(".suggestions")) == screen and not asked(tab).has("tallinn")
+}
