@@ -3,12 +3,17 @@ import unicode
 import ./clock
 import ./cron
 import ./network { Mirror, Name }
-import ./plan { Plan, eases_an_overload, is_displaced, is_slowed }
+import ./plan { Plan, cannot_go_back, eases_an_overload, is_displaced, is_slowed }
 import ./report { Standing }
 import ./schedule { Allowance, Schedule }
 
 // A mirror before and after a plan. Its delays may change even if it doesn't.
-pub type Outcome { pub readonly was: Standing, pub readonly now: Standing, allowance: Allowance }
+pub type Outcome {
+  pub readonly was: Standing,
+  pub readonly now: Standing,
+  allowance: Allowance,
+  helps_others: Bool,
+}
   // Nothing differs that a step couldn't ask for.
   claim @now.mirror == Mirror {
     ..@was.mirror,
@@ -16,7 +21,8 @@ pub type Outcome { pub readonly was: Standing, pub readonly now: Standing, allow
     schedule: @was.mirror.schedule.through(@now.mirror.schedule.start),
   }
 
-pub fn outcomes(plan: Plan) -> List<Outcome> {
+// The search only asks for what helps some mirror. In part of a plan, that one may be left out.
+pub fn outcomes(plan: Plan, is_partial: Bool = false) -> List<Outcome> {
   claim result.size == plan.before.mirrors.size
   claim every i, outcome in result {
     outcome.was.mirror == plan.before.mirrors[i] and outcome.now.mirror == plan.after.mirrors[i]
@@ -50,7 +56,23 @@ pub fn outcomes(plan: Plan) -> List<Outcome> {
     was: before[i],
     now: after[i],
     allowance: plan.after.allowance_of(after[i].mirror),
+    helps_others: not is_partial or is_seen_to_help(plan, before, after, i),
   })
+}
+
+// Whether another mirror needs the connection that it gave up, or one under it is now faster. This
+// is only worked out for a change that saves its own mirror nothing.
+fn is_seen_to_help(plan: Plan, before: [Standing], after: [Standing], at: Int) -> Bool {
+  (was, now) = (before[at], after[at])
+  if now.mirror == was.mirror or now.delays.worst.delay != was.delays.worst.delay { return false }
+  for i, other in after {
+    if other.delays.worst.delay < before[i].delays.worst.delay
+        and plan.after.line_to(other.mirror).has(now.mirror) {
+      return true
+    }
+  }
+
+  cannot_go_back(plan.after, was.mirror)
 }
 
 pub fn Outcome.is_changed(self) -> Bool { @now.mirror != @was.mirror }
@@ -106,6 +128,7 @@ pub fn Outcome.effect(self) -> Text {
     return "Its worst delay rises from {was} to {now}, to keep a connection limit."
   }
 
+  if not @helps_others { return "Its worst delay stays at {now}." }
   "Its worst delay stays at {now}, and the change helps other mirrors."
 }
 
@@ -195,12 +218,12 @@ spec fn times_listed(lists: [ChangeList], name: Str) -> Int {
 
 // A mirror is listed once if the plan changes it, and otherwise never. Taking the steps that are
 // listed for it gives the planned mirror. So doing just what the lists say gives the plan's tree.
-pub proof fn lists_give_the_plan(plan: Plan, at: Int) {
+pub proof fn lists_give_the_plan(plan: Plan, is_partial: Bool, at: Int) {
   require 0 <= at < plan.before.mirrors.size
 
   spec was = plan.before.mirrors[at]
   spec now = plan.after.mirrors[at]
-  spec lists = by_volunteer(outcomes(plan))
+  spec lists = by_volunteer(outcomes(plan, is_partial: is_partial))
   claim times_listed(lists, was.name) == if now == was { 0 } else { 1 }
   claim every list in lists {
     every change in list.changes {
@@ -209,7 +232,7 @@ pub proof fn lists_give_the_plan(plan: Plan, at: Int) {
   }
 
   // Only one outcome has the mirror's name, and only one list is its volunteer's.
-  all = outcomes(plan)
+  all = outcomes(plan, is_partial: is_partial)
   owner = recipient_of(now)
   prove every i, outcome in all { (outcome.was.mirror.name == was.name) == (i == at) }
   prove all[at].was.mirror == was and all[at].now.mirror == now

@@ -154,7 +154,7 @@ pub fn is_eased(before: Network, after: Network, host: Str) -> Bool {
   false
 }
 
-fn cannot_go_back(after: Network, was: Mirror) -> Bool {
+pub fn cannot_go_back(after: Network, was: Mirror) -> Bool {
   claim result == has_lost_its_place(after, was)
 
   limit = after.limit_of(was.source) else return false

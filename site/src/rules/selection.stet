@@ -1,5 +1,5 @@
 // A plan with some of its changes left out. What's left is a Plan too, so it keeps every rule.
-import ./changes
+import ./changes { Outcome }
 import ./network { Mirror, Name, Network }
 import ./plan { Plan }
 
@@ -52,12 +52,16 @@ pub fn Selection.left_out(self) -> List<Name> {
   names
 }
 
+pub fn Selection.outcomes(self) -> List<Outcome> {
+  changes.outcomes(@plan, is_partial: @plan != @full)
+}
+
 // The harm to avoid is a new favor to ask. Whatever a list asks, the full plan asked the same of
 // the same volunteer.
 pub proof fn asks_nothing_new(selection: Selection, at: Int) {
   require 0 <= at < selection.full.before.mirrors.size
 
-  spec shown = changes.outcomes(selection.plan)[at]
+  spec shown = selection.outcomes()[at]
   spec planned = changes.outcomes(selection.full)[at]
   claim if shown.is_changed() {
     shown.steps() == planned.steps()

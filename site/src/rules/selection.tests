@@ -56,3 +56,22 @@ test "today's overload may stay" {
   full = plan_for([hub, mirror("a", "top")], [hub, mirror("a", "top", start: 10)], limit: 1)
   expect Selection.without(full, ["a"])?.plan.after == full.before
 }
+
+fn effect_on_first(full: Plan, left_out: [Name]) -> Text {
+  made = Selection.without(full, left_out) else panic("the rest is refused")
+  made.outcomes()[0].effect()
+}
+
+test "a change is only said to help others while it still does" {
+  // In both plans `first` makes way for b. In one, it also finishes nearer to a's start.
+  (first, later) = (mirror("first", "top"), mirror("first", "top", start: 10))
+  (a, b) = (mirror("a", "first", start: 20), mirror("b", "side"))
+  side = mirror("side", "top", start: 30)
+  freeing = plan_for([first, side, b], [later, side, mirror("b", "top")], limit: 1)
+  feeding = plan_for([first, side, b, a], [later, side, mirror("b", "top"), a], limit: 1)
+
+  stays = "Its worst delay stays at 1 h 9 min (release at 00:11)"
+  expect effect_on_first(freeing, []) == "{stays}, and the change helps other mirrors."
+  expect effect_on_first(freeing, ["b"]) == "{stays}."
+  expect effect_on_first(feeding, ["b"]) == "{stays}, and the change helps other mirrors."
+}

@@ -55,12 +55,12 @@ test "changes that each need the other go together, and come back together" {
 }
 
 // Each line of a message that asks for something, with who it's for and the mirror that it's under.
-fn favors(plan: Plan) -> List<Text> {
+fn favors(shown: Selection) -> List<Text> {
   var all = List<Text>()
-  for list in changes.by_volunteer(changes.outcomes(plan)) {
+  for list in changes.by_volunteer(shown.outcomes()) {
     var heading = ""
     for line in list.message().lines() {
-      if plan.before.mirror(line) is not none { heading = line }
+      if shown.plan.before.mirror(line) is not none { heading = line }
       if line.starts_with("- Let ") {
         all.push("{list.volunteer}: {line}")
       } else if line.starts_with("- ") or line.contains("cron") or line.contains("may take") {
@@ -91,7 +91,7 @@ test "any presses move just the mirrors named, and ask nothing new" (seed: u16, 
   changed = whole.full.after.mirrors.filter(it => not network.mirrors.has(it)).map(it => it.name)
   if changed.is_empty() { return }
 
-  allowed = favors(whole.full)
+  allowed = favors(whole)
   var current = copy whole, asked = copy changed
   for press in presses {
     name = changed[press % changed.size]
@@ -103,7 +103,7 @@ test "any presses move just the mirrors named, and ask nothing new" (seed: u16, 
     (current, asked) = (proposal.selection, toggled(asked, [name] + proposal.others))
     expect current.plan.after == model(whole.full, asked)
     expect current.left_out() == changed.filter(it => not asked.has(it))
-    expect favors(current.plan).all(it => allowed.has(it))
+    expect favors(current).all(it => allowed.has(it))
   }
 
   while current.left_out().first() is some(name) {

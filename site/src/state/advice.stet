@@ -22,8 +22,9 @@ var found: (Selection, Options)? = none
 
 // The figures, the change lists and Apply all go by this one plan.
 pub live plan: Plan? = @found.map(it => it.0.plan)
+pub live full_plan: Plan? = @found.map(it => it.0.full)
 pub live left_out: List<Name> = @found.map(it => it.0.left_out()) else []
-pub live outcomes = if @plan is some(shown) { changes.outcomes(shown) } else { [] }
+pub live outcomes = @found.map(it => it.0.outcomes()) else []
 
 // Applying a plan overwrites the schedules that its lists start from, so they can't be worked out
 // again. The last applied plan's are kept as text.

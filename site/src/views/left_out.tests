@@ -1,5 +1,5 @@
 import test_tabs { BrowserTab, css, open_tab, wait }
-import ../helpers { fan, open_suggestions, pick, rows, settle }
+import ../helpers { fan, open_suggestions, pick, rows, settle, small }
 
 with test_tabs
 
@@ -178,4 +178,21 @@ test "an answer is dropped if another tab has changed the tree meanwhile" {
   screen = tab.texts(css(".suggestions"))
   press(tab, "Leave out both")
   expect tab.texts(css(".suggestions")) == screen and not asked(tab).has("tallinn")
+}
+
+test "an overload that's left by choice isn't blamed on the search" {
+  tab = open_suggestions(small.replace("00:45", "00:39"))
+  expect tab.texts(css(".limits")) == ["This brings every server back within its connection limit."]
+  press(tab, "Allow new sources")
+  press(tab, "Leave out side")
+  expect tab.texts(css(".limits"))
+    == ["top is still over its limit of 1, with 2 at 00:39. The full plan would ease this."]
+}
+
+test "a change that eases an overload reads the same when an unrelated one is left out" {
+  tab = open_tab("/")
+  for label in ["New", "Everyone on the hour", "Suggestions"] { press(tab, label) }
+  helpful = tab.texts(css(".change")).filter(it => it.contains("helps other mirrors"))
+  press(tab, "Leave out tbilisi")
+  expect helpful.size == 2 and helpful.all(it => tab.texts(css(".change")).has(it))
 }

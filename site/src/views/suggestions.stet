@@ -2,7 +2,7 @@
 import icons { Icon }
 import ../rules/clock
 import ../rules/connections
-import ../rules/plan { Plan }
+import ../rules/plan { Plan, is_eased }
 import ../rules/report
 import ../search/goal { Effort }
 import ../state/advice
@@ -150,8 +150,14 @@ view Limits(plan: Plan) {
   live left = connections.overloads(plan.after)
 
   for overload in @left {
+    why = if advice.full_plan is some(full) and is_eased(plan.after, full.after, overload.host) {
+      "The full plan would ease this."
+    } else {
+      "No free connection was found for a mirror that may be moved."
+    }
+
     <p class="limits alert warning">
-      "{overload.host} is still over its limit of {overload.limit}, with {overload.peak} at {clock.face(overload.at)}{overload.cause()}. No free connection was found for a mirror that may be moved."
+      "{overload.host} is still over its limit of {overload.limit}, with {overload.peak} at {clock.face(overload.at)}{overload.cause()}. {why}"
     </p>
   }
   if @left.is_empty() and not connections.overloads(plan.before).is_empty() {
