@@ -72,15 +72,18 @@ fn put_all_back() {
 }
 
 // Leaves a mirror's change out, or puts it back. If others have to go with it, this asks first.
-pub action make(move: Move, name: Name) {
-  skip if running
-
-  (current, used) = @found else return
+// Returns whether it was done.
+pub fn make(move: Move, name: Name) -> Bool {
+  (current, used) = @found else return false
   proposal = ties.propose(current, move, name)
-  if proposal.harm is some(harm) and not await agrees(move, name, harm, proposal.others) { return }
+  if proposal.harm is some(harm) and not await agrees(move, name, harm, proposal.others) {
+    return false
+  }
 
   // Another tab may have changed the tree while the question was open.
-  if @stage == :ready and @found == (current, used) { @found = (proposal.selection, used) }
+  if @stage != :ready or @found != (current, used) { return false }
+  @found = (proposal.selection, used)
+  true
 }
 
 fn agrees(move: Move, name: Str, harm: Harm, others: [Name]) -> Bool {

@@ -27,7 +27,7 @@ h3 { font-size: 0.9375rem }
 h4 { color: var(--fresh-text); font-size: 0.8125rem }
 
 .change { display: grid; gap: 0.125rem; padding-top: 0.25rem }
-.change header { flex-wrap: wrap; justify-content: end; gap: 0 0.5rem }
-.change h4 { margin-inline-end: auto }
+.change header { flex-wrap: wrap; row-gap: 0 }
+.choices { display: flex; gap: 0.5rem; margin-inline-start: auto }
 .cron { display: flex; align-items: baseline; gap: 0.375rem; margin-block: 0.125rem }
 .cron small { flex: none; color: var(--muted-foreground) }

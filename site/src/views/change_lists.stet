@@ -70,16 +70,18 @@ view Change(change: Outcome) {
     <header>
       <h4>{now.name}</h4>
       if advice.stage != :applied {
-        <MoveButton move={:leave_out} name={now.name}/>
-        <button
-          class="small ghost"
-          aria-label="Lock {now.name}"
-          data-tip="Keep its present schedule, and plan around it"
-          on.click={workspace.set_locked(was, true)}
-        >
-          <Icon name={icons.lock}/>
-          "Lock"
-        </button>
+        <div class="choices">
+          <MoveButton move={:leave_out} name={now.name}/>
+          <button
+            class="small ghost"
+            aria-label="Lock {now.name}"
+            data-tip="Keep its present schedule, and plan around it"
+            on.click={workspace.set_locked(was, true)}
+          >
+            <Icon name={icons.lock}/>
+            "Lock"
+          </button>
+        </div>
       }
     </header>
     for step in change.instructions() { <p><Prose text={step}/></p> }

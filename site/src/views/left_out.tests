@@ -1,5 +1,7 @@
-import test_tabs { BrowserTab, css, open_tab, wait }
+import json
+import test_tabs { BrowserTab, css, open_blank_tab, open_tab, wait }
 import ../helpers { fan, open_suggestions, pick, rows, settle, small }
+import ../rules/sheet
 
 with test_tabs
 
@@ -195,4 +197,51 @@ test "a change that eases an overload reads the same when an unrelated one is le
   helpful = tab.texts(css(".change")).filter(it => it.contains("helps other mirrors"))
   press(tab, "Leave out tbilisi")
   expect helpful.size == 2 and helpful.all(it => tab.texts(css(".change")).has(it))
+}
+
+fn press_key(tab: BrowserTab, key: Str) {
+  wait(1s)
+  tab.press(key)
+}
+
+test "the keyboard goes on from the next button, and is never left with none" {
+  tab = open_fan()
+  tab.focus("Leave out d")
+  for next in ["Leave out c", "Leave out b", "Put back b", "Put back c", "Put back d"] {
+    press_key(tab, if next.starts_with("Put") { "enter" } else { "space" })
+    expect tab.is_focused(next)
+  }
+
+  press_key(tab, "enter")
+  expect tab.is_focused("Leave out b") and left_out(tab) == []
+}
+
+test "the keyboard keeps its place after the question, whatever the answer" {
+  tab = open_example()
+  tab.focus("Leave out warsaw")
+  press_key(tab, "enter")
+  press_key(tab, "escape")
+  expect tab.is_focused("Leave out warsaw")
+  press_key(tab, "enter")
+  tab.focus("Leave out both")
+  press_key(tab, "enter")
+  expect tab.is_focused("Leave out tallinn") and left_out(tab) == ["warsaw", "denver"]
+}
+
+test "both buttons fit a phone and take a tap, even beside a long name" {
+  name = "mirror.department-of-computer-science.university.example"
+  tab = open_blank_tab()
+  tab.add_touch_screen()
+  tab.resize(320, 640)
+  tab.store(:local, "mirrors", json.encode(sheet.read(fan.replace("\nc,", "\n{name},"))))
+  tab.visit("/")
+  press(tab, "Suggestions")
+  expect tab.bounding_box("Leave out {name}").y == tab.bounding_box("Lock {name}").y
+  for label in ["Leave out {name}", "Put back {name}"] {
+    box = tab.bounding_box(label)
+    expect box.x >= 0.0 and box.x + box.width <= 320.0 and box.height >= 24.0
+    wait(1s)
+    tab.tap(label)
+    expect not tab.is_visible(label) and not tab.overflows_horizontally(css("html"))
+  }
 }

@@ -44,3 +44,7 @@ dd .better { color: var(--fresh-text) }
 @media (width < 60rem) {
   .suggestions { grid-template-columns: minmax(0, 1fr) }
 }
+
+@media (width < 24rem) {
+  .segmented button { padding-inline: 0.375rem; font-size: 0.8125rem }
+}
