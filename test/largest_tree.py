@@ -2,7 +2,8 @@
 """Opens the largest tree in the built page, in Chromium with a real clock, and applies its plan.
 
 What the page shows and saves is compared with this script's own arithmetic. It's done for a tree
-that was saved before there were allowances, and for the same one with them.
+that was saved before there were allowances, and for the same one with them. Each plan is then undone,
+and applied again with some of its changes left out.
 """
 import copy
 import fcntl
@@ -163,6 +164,17 @@ def obey(tree, cards):
     return changed
 
 
+def leave_out(page, name):
+    """Presses Leave out, and agrees to any changes that have to go with it."""
+    button = f"""document.querySelector('[aria-label="Leave out {name}"]')"""
+    began = time.time()
+    while page.run(f"{button} !== null"):
+        assert time.time() - began < 120, f"{name} was never left out"
+        page.run(f"(document.querySelector('dialog .primary') ?? {button}).click()")
+        time.sleep(0.05)
+    print(f"{time.time() - began:5.1f} s to leave out {name}")
+
+
 def check(page, address, before):
     saving = f"localStorage.mirrors = {json.dumps(json.dumps(before))}"
     page.call("Page.enable")
@@ -171,6 +183,21 @@ def check(page, address, before):
     assert minutes_in(page.text(".summary .figure")) == longest_delay(before)
 
     page.run("document.querySelector('[role=tab]:last-of-type').click()")
+    full = apply_plan(page, before)
+
+    page.run("document.querySelector('[aria-label=Undo]').click()")
+    page.text(".verdict .primary")
+    chosen = [now["name"] for was, now in zip(before["mirrors"], full["mirrors"]) if now != was][:40:10]
+    for name in chosen:
+        leave_out(page, name)
+    left_out = {name for name, in page.texts(".left-out li", ".name")}
+    assert left_out > set(chosen), "some of these can't be left out alone"
+    for was, planned, now in zip(before["mirrors"], full["mirrors"], apply_plan(page, before)["mirrors"]):
+        assert now == (was if was["name"] in left_out else planned)
+
+
+def apply_plan(page, before):
+    """Applies the plan on show, checks it against what the page said, and returns the new tree."""
     promised = minutes_in(page.text(".verdict dd strong"))
     figures = page.texts(".comparison li", ".mirror, .now, .release")
     cards = page.texts(".volunteer", "h3, h4, .change p:not([class])")
@@ -185,6 +212,7 @@ def check(page, address, before):
     assert {"m0": (0, 0), **shown} == worst_cases(after)
     assert all(now == was for was, now in zip(before["mirrors"], after["mirrors"]) if was["is_locked"])
     assert all(now <= was for was, now in zip(excess_connections(before), excess_connections(after)))
+    return after
 
 
 class QuietFiles(http.server.SimpleHTTPRequestHandler):
