@@ -46,6 +46,9 @@ main { display: grid; grid-template-columns: minmax(0, 1fr); gap: 1rem }
   min-height: 5.5rem;
 }
 
+/* A question may name a mirror, and a long name has no spaces to break at. */
+dialog p { overflow-wrap: anywhere }
+
 [role="tablist"] { margin: -0.375rem 0 0 }
 [role="tab"] { font-weight: 600 }
 [role="tab"] svg { color: var(--fresh) }
