@@ -47,6 +47,9 @@ tested claim if @stage == :ready {
     and shown.may_change_sources == @options.may_change_sources
 }
 
+// The figures and the lists are drawn from the outcomes, and Apply makes the plan's tree.
+tested claim if @plan is some(shown) { @outcomes.map(it => it.now.mirror) == shown.after.mirrors }
+
 task find_plan {
   run while focus.tab == :suggestions and @stage == :searching
   restart on workspace.network, @options
