@@ -40,11 +40,13 @@ It's written in Stet, whose pages are experimental. It has been tried only in Ch
 - **The figures, the change lists and Apply** always describe the same changes: those on screen.
 - **Some changes depend on others.** What's left of a plan has to keep every rule that a full plan
   does, so it can't make a loop, take a server over its limit, or slow a mirror that could have
-  stayed as it was. Where one change can't go or come back alone, the page says why, names the
-  changes that have to go with it, and asks first. In the example, warsaw's takes denver's with it,
-  since denver was given warsaw's connection.
+  stayed as it was. Where one change can't go or come back alone, the page says why, names others
+  to go with it, and asks first. In the example, warsaw's takes denver's with it, since denver was
+  given warsaw's connection.
 - **An overload that's there today** may stay, if you leave out the change that eased it. The page
   then says that the full plan would ease it.
+- **A change that saves its own mirror nothing** is said to help others. Once anything is left out,
+  that's only said while a mirror under it is faster, or its old connection is needed.
 - **It isn't an edit.** It isn't saved, locks nothing and adds no step to Undo. It lasts until the
   next search begins. So it outlasts a look at the other tabs, undoing Apply, and an edit that's
   undone before you return to Suggestions.
@@ -90,11 +92,12 @@ The brief left these open.
   list of its own.
 - A plan's changes work as a set. Making only some of them can slow a mirror, exceed a limit, or
   make a loop that no release reaches. So each message that asks for a change says to wait for an
-  agreed time.
+  agreed time, and changes should only be dropped with Leave out, which checks for all three.
 - Whoever uses the page runs the origin, which gets no list of its new mirrors. A mirror that's only
   slowed by one above it gets no list either, and shows as slower in the comparison.
 - A tree has one origin and up to 500 mirrors. At that size a search takes several seconds, or
-  most of a minute if many mirrors copy every minute.
+  most of a minute if many mirrors copy every minute. Leaving a change out holds the page up for a
+  second or two, or several if hundreds of mirrors share one server's limit.
 
 ## The rules, and how they're checked
 
@@ -126,10 +129,14 @@ The brief left these open.
 - Each mirror that a plan changes is in exactly one change list, once, and no other mirror is asked
   to change. Taking just the listed steps gives the plan's tree (`changes.stet`). The proof stops at
   the steps. Their words, and matching mirrors to volunteers by name, are only tested.
+- Whatever is left out or put back, each mirror is just as it is today or just as the full plan has
+  it. One that still changes has the same steps, for the same volunteer, and with none left out the
+  plan is the full one (`selection.stet`). What's left is a plan like any other, so all that's said
+  here of plans holds for it too. That the notes to a new source ask nothing new is only tested.
 
-**Checked on every search, by a check that's proved** to accept just the plans that keep these rules
-(`plan.stet`). A plan that broke one would give an error, and never be shown. Delays and connections
-are judged with every copy at its longest.
+**Checked on every search, Leave out and Put back, by a check that's proved** to accept just the plans
+that keep these rules (`plan.stet`). A plan that broke one would never be shown. Delays and
+connections are judged with every copy at its longest.
 
 - A locked mirror is left as it is. Of the others, only starting times and sources change, and with
   "Allow new sources" off, only starting times.
@@ -149,17 +156,20 @@ are judged with every copy at its longest.
   without slowing a mirror. If an overload is left, the page says so.
 - That with every allowance 0, delays and plans are what they were before there were allowances, and
   that a tree which was saved then still opens.
-- That the plan which can be applied is for the tree and the settings on screen. A `tested claim` in
-  `state/advice.stet` checks that after every event of the page tests.
+- That the plan which can be applied is for the tree and the settings on screen, and is the one that
+  the figures and lists describe. Two `tested claim`s in `state/advice.stet` check that after every
+  event of the page tests.
+- That a change goes or comes back alone whenever the rules allow it, and which others are named
+  when they don't (`search/ties.stet`). Once in a while it names more than are needed.
 - The change lists' words, which a test carries out for generated plans, and the notes to whoever
   runs a new source. Cron times are tried for every interval and start.
 - Which near misses are pointed out, reading the form, what two tabs do to each other, Undo, the
   kept lists, CSV files and the limit of 500 mirrors.
 - Everything that's drawn, and which release and mirror it's drawn for. Page tests read back the
   figures, lists and charts, and compare them with answers worked out by hand.
-  `test/largest_tree.py` runs 500 mirrors through the built page, with and without allowances. It
-  carries out the change lists, and checks each promised delay, the locks and the limits with
-  arithmetic of its own.
+  `test/largest_tree.py` runs 500 mirrors through the built page, with and without allowances, and
+  with changes left out. It carries out the change lists, and checks each promised delay, the locks
+  and the limits with arithmetic of its own.
 
 ## The code
 

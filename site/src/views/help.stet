@@ -30,6 +30,11 @@ pub view Help(on.close) {
         "connection is free. They leave only as much slack as the allowances ask for."
       </li>
       <li>
+        <strong>"Leaving a change out "</strong>
+        "keeps that mirror as it is today, until the next search, while a lock stays in your tree. "
+        "If other changes depend on it, the page asks before it leaves them out too."
+      </li>
+      <li>
         <strong>"Your tree "</strong>
         "is saved in this browser. To enter many mirrors, download the CSV, fill it in with a "
         "spreadsheet and open it again. Intervals, durations and allowances are in minutes. "
