@@ -63,7 +63,7 @@ test "a wrong file is explained, and changes nothing" {
 test "the help opens and closes" {
   tab = open_with(small)
   tab.click("How it works")
-  expect tab.count(css("dialog li")) == 5
+  expect tab.count(css("dialog li")) == 6
   tab.click("Close")
   expect tab.count(css("dialog")) == 0
 }
