@@ -101,7 +101,8 @@ The brief left these open.
 
 ## The rules, and how they're checked
 
-**Proved,** for every tree and every call that returns. The files are in site/src/rules.
+**Proved,** for every tree. The proofs are about the answers, and not about whether or how soon the
+page gives one. The files are in site/src/rules.
 
 - A mirror has a release just when it has finished a copy that began once its source had it. The
   times that are worked out for a traced release are exactly those, for every mirror in the tree,
@@ -115,7 +116,7 @@ The brief left these open.
   than a mirror's worst delay or less than its best (`lateness.stet`).
 - However late copies run within their allowances, no plan takes a server over its limit, or further
   over than the same late copies would without it (`lateness.stet`).
-- A mirror is at risk just when the rule above says so, with the fewest minutes that it has to spare
+- A mirror is marked at risk just when "At risk" above says so, and its minutes to spare are right
   (`risk.stet`).
 - Every mirror is fed from the origin, with no loops and no name used twice (`network.stet`). A tree
   that's read from the browser's storage is checked for this as it's read.
@@ -129,24 +130,26 @@ The brief left these open.
 - Each mirror that a plan changes is in exactly one change list, once, and no other mirror is asked
   to change. Taking just the listed steps gives the plan's tree (`changes.stet`). The proof stops at
   the steps. Their words, and matching mirrors to volunteers by name, are only tested.
-- Whatever is left out or put back, each mirror is just as it is today or just as the full plan has
-  it. One that still changes has the same steps, for the same volunteer, and with none left out the
-  plan is the full one (`selection.stet`). What's left is a plan like any other, so all that's said
-  here of plans holds for it too. That the notes to a new source ask nothing new is only tested.
+- Whatever is left out or put back, each mirror has today's starting time and source, or the full
+  plan's. One that still changes has the same steps, for the same volunteer. With none left out, the
+  plan is the full one (`selection.stet`). What's proved above of a plan holds for what's left of one.
 
-**Checked on every search, Leave out and Put back, by a check that's proved** to accept just the plans
-that keep these rules (`plan.stet`). A plan that broke one would never be shown. Delays and
-connections are judged with every copy at its longest.
+**Checked after every search, Leave out and Put back.** A plan is only shown if it passes a check,
+which is proved to accept just the plans that keep these rules (`plan.stet`). Delays and connections
+are judged with every copy at its longest.
 
 - A locked mirror is left as it is. Of the others, only starting times and sources change, and with
   "Allow new sources" off, only starting times.
 - A changed mirror has a free connection for every minute of every copy. So no server goes over its
   limit, or further over.
-- No mirror's worst delay gets longer, unless the plan eases an overload and that mirror can't have
-  its old route back. That means that it, or one that was above it, was changed, and its old source
-  now has no free connection at one of its old times. The check doesn't limit how much longer, ask
-  whether another plan would have slowed nobody, or tie the slowed mirror to the overload that's
-  eased.
+- A plan that eases no overload makes no mirror's worst delay longer.
+- A plan that eases one may slow a mirror, but only if that mirror, or one that was above it, was
+  changed and its old connection is no longer free.
+
+The last rule is weaker than "never slow a mirror that could have stayed as it was". Any overload
+counts, even in another branch, and the mirror may be slowed by any amount. So if your tree is over a
+limit today, Leave out and Put back can slow a mirror needlessly, without asking (bug 1 in
+REVIEWS.md). Look for slower mirrors in the comparison before you apply such a plan.
 
 **Only tested:**
 
@@ -159,10 +162,12 @@ connections are judged with every copy at its longest.
 - That the plan which can be applied is for the tree and the settings on screen, and is the one that
   the figures and lists describe. Two `tested claim`s in `state/advice.stet` check that after every
   event of the page tests.
-- That a change goes or comes back alone whenever the rules allow it, and which others are named
-  when they don't (`search/ties.stet`). Once in a while it names more than are needed.
-- The change lists' words, which a test carries out for generated plans, and the notes to whoever
-  runs a new source. Cron times are tried for every interval and start.
+- That Leave out and Put back move just the change that you pressed whenever the rules allow it, and
+  which others they name when they don't (`search/ties.stet`). Once in a while they name more than
+  are needed.
+- The change lists' words, which a test carries out for generated plans. Cron times are tried for
+  every interval and start.
+- The notes to whoever runs a new source, and that leaving a change out adds no new one.
 - Which near misses are pointed out, reading the form, what two tabs do to each other, Undo, the
   kept lists, CSV files and the limit of 500 mirrors.
 - Everything that's drawn, and which release and mirror it's drawn for. Page tests read back the
