@@ -76,3 +76,67 @@ README.md names each of these, so they aren't counted as bugs.
 - **A volunteer isn't told when a change above slows their mirror, even a locked one.** Clearing a
   one-minute overlap between two daily copies cost a locked mirror below them 1 h. It showed in the
   maintainer's figures, and in no list.
+
+## 2027-01-09, a second look
+
+This looked where the review above didn't. All of it was tried on the built page, in Chromium. The
+phone was Chromium's emulation with touch events, and not a real one. Bugs 1 and 2 weren't tried again.
+
+- Dragging lanes and names with a mouse and a finger, and moving mirrors by keyboard. That included
+  drops onto a mirror's own branch and above the origin, and Escape and Undo in the middle of a drag.
+  The three tabs, the Edit form and Leave out were tried at phone widths.
+- About 230 random trees, with any interval and the extremes of duration and allowance, through 1,100
+  edits and Undos. The best, average and worst delays, at-risk marks, count of overloads, traced times
+  and saved trees all matched separate arithmetic.
+- About 3,000 plans for random trees. None added to an overload, or had a change that helped nobody.
+- Over a dozen shapes of large tree, for the search's time. Scrolling and sorting 500 mirrors, huge
+  limits, odd names in the form, Copy, the downloaded lists, and Back after another tab's edit.
+
+### Bug 3: On a phone, a tap that slips or a pinch changes a mirror's schedule, and saves it
+
+Open the example at 390 px wide, and scroll down to the timeline. Tap cape-town's lane to select it,
+letting the finger slip 4 px to the right, which is under a millimeter. Or put two fingers on denver's
+lane, 40 px apart, and spread them sideways to 120 px, as if to zoom in.
+
+**The right answer** is that the tree doesn't change. README.md says that dragging a lane shifts its
+schedule, and neither of these is a drag. The browser itself reports the first as a click.
+
+**The page** saves a new starting time, with no message:
+
+| Touch | Start | What the page then reports |
+|-|-|-|
+| Tap cape-town, slipping 4 px right | 02:00 becomes 02:05 | A longest delay of 10 h 39 min, not 12 h 34 min |
+| Tap frankfurt, which is locked, slipping 5 px right | 00:10 becomes 00:35 | 12 h 9 min, and a limit exceeded |
+| Tap denver, slipping 5 px left | 00:20 becomes 01:55 | A limit exceeded |
+| Spread two fingers on denver | 00:20 becomes 01:30 | A limit exceeded |
+
+A tap moves the copies only a few pixels, and the headline figures and Undo are off the screen. So
+the maintainer may go on with a schedule that the mirror doesn't have, and after a reload the real
+one is lost. All 12 taps that slipped 4 to 6 px changed the tree, and none that slipped 3 px did.
+
+### Bug 4: A search takes minutes, when a few busy sources copy every minute
+
+Give the origin a limit of 20. Under it, t0 to t9 copy every minute, take 1 min, and have a limit of
+10. Each of those feeds 49 mirrors, which start at 00:00, take 20 min and have a limit of 5. Their
+intervals go round 60, 120, 240, 360 and 1440. This prints the file. Open it, and go to Suggestions.
+
+    print("name,source,interval,start,duration,limit\no,,,,,20")
+    for i in range(10): print(f"t{i},o,1,00:00,1,10")
+    for i in range(490): print(f"m{i},t{i % 10},{[60, 120, 240, 360, 1440][i // 10 % 5]},00:00,20,5")
+
+**The right answer** is a plan in "several seconds, or most of a minute if many mirrors copy every
+minute", as README.md says. Only ten do here. If those ten copy every 5 min, the search takes 9 s.
+
+**The page** searched for 2 min 6 s, with nothing else running. It showed a spinner, and didn't
+freeze. Three random trees of 500, with limits and from 10 to 500 such mirrors, took 4 to 6 min each,
+though those ran side by side on four cores.
+
+### For the owner to decide
+
+- **The search can miss a simple way to clear an overload,** as README.md allows. Give the origin a
+  limit of 1, and four hourly mirrors that take 14 min and have a limit of 0. Start them at 00:00,
+  00:20, 00:40 and 00:00. At each of the three efforts, the page says "No change to suggest" and "No
+  free connection was found". Starting them a quarter of an hour apart would clear it. A maintainer
+  could take those words to mean that the limit has to be raised.
+- **On a phone, deep mirrors' names can't be told apart in the timeline.** At 360 px, mirror5.example.org
+  shows as "mirr…" five levels down. From the sixth level, names are drawn over their lanes.
