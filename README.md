@@ -24,7 +24,12 @@ It's written in Stet, whose pages are experimental. It has been tried only in Ch
   other minute. Drag a lane to shift its schedule, or a name to change its source. The Edit form
   does both without dragging, and Undo takes back any change, until a reload or a change in
   another tab. An open form follows other tabs, except in the fields that you've changed. A tree
-  of more than 13 mirrors scrolls in a box, which opens at the selected lane.
+  of more than 13 mirrors scrolls in a box, which opens at the selected lane. Very deep names may be
+  hard to read there, above all on a phone.
+- **On a touch screen,** a finger that stays within 12 px of where it landed is a tap, which only
+  selects its mirror. A touch that a second finger joins changes nothing, even if a drag had begun.
+  A longer drag by one finger shifts a lane, and a message gives the new start. To drag a name, rest
+  on it first. A pen counts as a finger.
 - **All delays** lists each mirror's best, average and worst, and marks those at risk.
 - **Suggestions** gives new starting times and sources, with a change list and cron times for each
   volunteer. If someone can't change theirs, lock it, and the page plans around it. If a change just
@@ -170,6 +175,8 @@ REVIEWS.md). Look for slower mirrors in the comparison before you apply such a p
 - The notes to whoever runs a new source, and that leaving a change out adds no new one.
 - Which near misses are pointed out, reading the form, what two tabs do to each other, Undo, the
   kept lists, CSV files and the limit of 500 mirrors.
+- That a tap or a pinch never changes the tree. Drawn touches are tried on names and lanes, in
+  Chromium's emulation and not on a real phone.
 - Everything that's drawn, and which release and mirror it's drawn for. Page tests read back the
   figures, lists and charts, and compare them with answers worked out by hand.
   `test/largest_tree.py` runs 500 mirrors through the built page, with and without allowances, and

@@ -175,12 +175,29 @@ def leave_out(page, name):
     print(f"{time.time() - began:5.1f} s to leave out {name}")
 
 
+def tap_at_the_edge(page):
+    """A tap selects the mirror under the finger, though selecting it scrolls the tree."""
+    page.run("document.querySelector('.scrolling').scrollIntoView({block: 'end'})")
+    for _ in range(3):
+        time.sleep(1)
+        x, y, name = json.loads(page.run("""{
+            const box = document.querySelector('.scrolling').getBoundingClientRect()
+            const [x, y] = [box.right - 200, box.bottom - 20]
+            JSON.stringify([x, y, document.elementFromPoint(x, y).dataset.mirror])
+        }"""))
+        page.call("Input.dispatchTouchEvent", type="touchStart", touchPoints=[{"x": x, "y": y}])
+        page.call("Input.dispatchTouchEvent", type="touchEnd", touchPoints=[])
+        time.sleep(1)
+        assert page.text(".inspector h2") == name
+
+
 def check(page, address, before):
     saving = f"localStorage.mirrors = {json.dumps(json.dumps(before))}"
     page.call("Page.enable")
     page.call("Page.addScriptToEvaluateOnNewDocument", source=saving)
     page.call("Page.navigate", url=address)
     assert minutes_in(page.text(".summary .figure")) == longest_delay(before)
+    tap_at_the_edge(page)
 
     page.run("document.querySelector('[role=tab]:last-of-type').click()")
     full = apply_plan(page, before)

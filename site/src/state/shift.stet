@@ -1,7 +1,9 @@
 // Dragging a mirror's lane sideways to shift its schedule.
+import widgets/toasts
 import ../rules/network { Mirror }
 import ../rules/report { Stop }
 import ../rules/timeline { Stretch }
+import ./fingers
 import ./focus
 import ./workspace
 
@@ -32,7 +34,7 @@ pub fn grab(stop: Stop, window: Stretch, pointer: PointerEvent) {
 
 pub fn pull(pointer: PointerEvent) {
   held = @drag else return
-  if pointer.id != held.pointer_id { return }
+  if pointer.id != held.pointer_id or not fingers.may_drag { return }
 
   // If the lane went away in the middle of a drag, it never heard the button come up.
   if pointer.pressure == 0.0 and not pointer.touch { return cancel() }
@@ -56,8 +58,15 @@ pub fn pull(pointer: PointerEvent) {
 }
 
 pub fn let_go() {
-  @drag = none
+  held = @drag.take() else return
   workspace.keep_trial()
+
+  // On a phone, the shift is only a few pixels, and the figures and Undo are off the screen.
+  if fingers.is_in_use
+      and workspace.network.mirror(held.stop.mirror.name) is some(now)
+      and now.schedule != held.stop.mirror.schedule {
+    toasts.show("{now.name} now starts {now.schedule.rhythm()}.", duration: 10s)
+  }
 }
 
 pub fn cancel() {

@@ -23,6 +23,7 @@ pub view MirrorLane(lane: Lane, window: Stretch, is_open: Bool) {
   <span
     class="lane"
     data-mirror={lane.stop.mirror.name}
+    data-host={lane.stop.mirror.name}
     class.missed={missed_by is not none}
     on.pointerdown={
       // The tree would take this as the start of dragging the whole row.

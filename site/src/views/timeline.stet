@@ -11,6 +11,7 @@ import ../rules/report { Standing }
 import ../rules/risk
 import ../rules/timeline { Stretch }
 import ../state/editor
+import ../state/fingers
 import ../state/focus
 import ../state/workspace
 import ./lane { MirrorLane, OriginLane }
@@ -37,6 +38,7 @@ fn width_for_names(network: Network, standings: [Standing]) -> Int {
 }
 
 fn nest(move: movable.Move) {
+  if not fingers.may_drag { return }
   source = move.parent else return toasts.show(
     "Every mirror has to be somewhere under {workspace.network.origin.name}."
   )
@@ -185,7 +187,7 @@ view Ruler(window: Stretch) {
 }
 
 view HostName(name: Str) {
-  <span class="host">
+  <span class="host" data-host={name}>
     <span class="name" title={name}>{name}</span>
     if workspace.network.mirror(name)?.is_locked == true {
       <span class="mark" role="img" aria-label="Locked" data-tip="Locked">

@@ -66,7 +66,7 @@ test "a longer drag shifts a lane as one step, and says so on the screen" {
   tab.finger_up()
   wait(1s)
   expect rows(tab).has("denver,montreal,120,01:30,20,1,Sam,,")
-  box = tab.bounding_box(css("[data-kind]", text: "denver now starts every 2 h from 01:30."))
+  box = tab.bounding_box(css("[data-kind]", showing: "denver now starts every 2 h from 01:30."))
   expect box.x >= 0.0 and box.x + box.width <= 390.0
   expect box.y >= 0.0 and box.y + box.height <= 800.0
   tab.click("Undo")
