@@ -199,6 +199,83 @@ test "a change that eases an overload reads the same when an unrelated one is le
   expect helpful.size == 2 and helpful.all(it => tab.texts(css(".change")).has(it))
 }
 
+// Only lab is over its limit, and y's change clears that whatever the other rows do.
+fn open_beside_lab(other_rows: Str) -> BrowserTab {
+  open_suggestions("""
+    name,source,interval,start,duration,limit,volunteer,locked
+    m0,,,,,1,,
+    {other_rows}
+    lab,m0,1440,23:50,10,1,,yes
+    x,lab,1440,00:00,10,0,,yes
+    y,lab,1440,00:00,10,0,,
+    """)
+}
+
+fn changed(tab: BrowserTab) -> List<Text> { tab.texts(css(".change h4")).sorted() }
+
+fn worst_of(tab: BrowserTab, name: Str) -> Text {
+  at = tab.texts(css(".comparison .mirror")).find(name) else panic("{name} isn't compared")
+  tab.texts(css(".comparison .now"))[at]
+}
+
+const all_kept = "This brings every server back within its connection limit."
+
+test "an overload elsewhere doesn't let Leave out slow a mirror unasked" {
+  tab = open_beside_lab("""
+    m1,m0,240,00:00,30,1,,
+    m2,m1,60,00:10,30,1,,
+    m3,m1,60,00:50,20,1,,yes
+    m4,m3,120,01:00,40,1,,
+    """)
+  screen = tab.texts(css(".suggestions"))
+  expect changed(tab) == ["m1", "m2", "m4", "y"]
+  press(tab, "Leave out m4")
+  expect tab.is_visible(
+    "If only m4's change were left out, m2's worst delay would be longer than it is today. To avoid that, the change for m2 can be left out too."
+  )
+  press(tab, "Cancel")
+  expect tab.texts(css(".suggestions")) == screen
+
+  press(tab, "Leave out m4")
+  press(tab, "Leave out both")
+  expect changed(tab) == ["m1", "y"] and worst_of(tab, "m2") == "5 h 19 min"
+  expect figures(tab)[2] == "13 h 30 min" and tab.is_visible(all_kept)
+}
+
+test "nor the very mirror that's left out" {
+  tab = open_beside_lab("""
+    m1,m0,240,03:10,20,1,,
+    m2,m1,240,03:50,10,1,,
+    m3,m2,60,00:40,40,1,,
+    """)
+  expect changed(tab) == ["m1", "m2", "m3", "y"]
+  press(tab, "Leave out m2")
+  expect tab.is_visible(
+    "If only m2's change were left out, m2's worst delay would be longer than it is today. To avoid that, the changes for m1, m3 can be left out too."
+  )
+  press(tab, "Leave out all 3")
+  expect changed(tab) == ["y"]
+  expect figures(tab)[2] == "14 h 39 min" and tab.is_visible(all_kept)
+}
+
+test "a mirror that the full plan slows may stay that slow" {
+  tab = open_suggestions("""
+    name,source,interval,start,duration,limit,volunteer,locked
+    o,,,,,,,
+    h,o,60,00:00,10,1,,yes
+    p,h,120,01:20,20,,,
+    q,h,60,00:20,10,,,
+    r,p,240,02:30,10,,,
+    g,o,60,00:00,10,,,yes
+    z,g,60,00:05,10,,,
+    """)
+  press(tab, "Allow new sources")
+  expect changed(tab) == ["p", "q", "z"] and worst_of(tab, "q") == "1 h 39 min"
+  press(tab, "Leave out z")
+  expect tab.count(css("dialog")) == 0 and left_out(tab) == ["z"]
+  expect worst_of(tab, "q") == "1 h 39 min" and worst_of(tab, "z") == "2 h 14 min"
+}
+
 fn press_key(tab: BrowserTab, key: Str) {
   wait(1s)
   tab.press(key)
