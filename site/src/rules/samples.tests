@@ -82,3 +82,14 @@ pub fn with_allowances(punctual: Network, seed: u16) -> Network {
 pub fn late_network(seed: u16) -> Network {
   with_allowances(if seed % 4 == 0 { odd_network(seed) } else { network(seed) }, seed)
 }
+
+// A tree with one connection at each host, beside a branch whose overload a plan can always clear.
+pub fn beside_an_overload(seed: u16) -> Network {
+  lab = Mirror { ..mirror("lab", "m0", interval: day, start: 1430), limit: 1, is_locked: true }
+  x = Mirror { ..mirror("x", "lab", interval: day), limit: 0, is_locked: true }
+  narrow = network(seed).mirrors.map(it => Mirror { ..it, limit: 1 })
+  Network(
+    Origin { name: "m0", limit: 1 },
+    narrow + [lab, x, Mirror { ..x, name: "y", is_locked: false }],
+  )
+}

@@ -1,13 +1,17 @@
 // A plan with some of its changes left out. What's left is a Plan too, so it keeps every rule.
 import ./changes { Outcome }
 import ./network { Mirror, Name, Network }
-import ./plan { Plan }
+import ./plan { Plan, is_slowed }
 
 pub type Selection { pub readonly full: Plan, pub readonly plan: Plan }
   claim @plan.before == @full.before and @plan.may_change_sources == @full.may_change_sources
   // Each mirror is just as it is today, or just as the full plan has it.
   claim every i, now in @plan.after.mirrors {
     now == @full.before.mirrors[i] or now == @full.after.mirrors[i]
+  }
+  // No mirror's worst delay is longer than both today's and the full plan's.
+  claim every i in 0..@plan.after.mirrors.size {
+    not (is_slowed(@full.before, @plan.after, i) and is_slowed(@full.after, @plan.after, i))
   }
 
 pub fn Selection.whole(full: Plan) -> Selection {

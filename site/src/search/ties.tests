@@ -2,6 +2,7 @@ import ../examples { Example }
 import ../rules/changes
 import ../rules/network { Origin }
 import ../rules/plan { Plan }
+import ../rules/report
 import ../rules/samples { mirror }
 import ./goal { Options }
 import ./search { Search }
@@ -72,12 +73,22 @@ fn favors(shown: Selection) -> List<Text> {
   all
 }
 
-// The tree with just these mirrors changed, if that's a plan.
+fn worst_delays(network: Network) -> List<Int> {
+  report.standings(network).map(it => it.delays.worst.delay)
+}
+
+// The tree with just these mirrors changed, if that's a plan in which no mirror is slower than both
+// today and the full plan.
 fn model(full: Plan, asked: [Name]) -> Network? {
   mirrors = full.before.mirrors.map(
     was => full.after.mirrors.first_where(it => it.name == was.name and asked.has(it.name)) else was
   )
   after = Network(full.before.origin, mirrors) catch _ { return none }
+  (today, planned) = (worst_delays(full.before), worst_delays(full.after))
+  for i, delay in worst_delays(after) {
+    if delay > max(today[i], planned[i]) { return none }
+  }
+
   Plan.checked(full.before, after, true)?.after
 }
 
@@ -86,7 +97,8 @@ fn toggled(asked: [Name], names: [Name]) -> List<Name> {
 }
 
 test "any presses move just the mirrors named, and ask nothing new" (seed: u16, presses: [u8; 6]) {
-  network = each(samples.network(seed), samples.late_network(seed))
+  network =
+    each(samples.network(seed), samples.late_network(seed), samples.beside_an_overload(seed))
   whole = suggest(network, options: Options { effort: :all_out, may_change_sources: seed % 3 > 0 })
   changed = whole.full.after.mirrors.filter(it => not network.mirrors.has(it)).map(it => it.name)
   if changed.is_empty() { return }
