@@ -44,10 +44,13 @@ It's written in Stet, whose pages are experimental. It has been tried only in Ch
   is offered once the plan is applied.
 - **The figures, the change lists and Apply** always describe the same changes: those on screen.
 - **Some changes depend on others.** What's left of a plan has to keep every rule that a full plan
-  does, so it can't make a loop, take a server over its limit, or slow a mirror that could have
-  stayed as it was. Where one change can't go or come back alone, the page says why, names others
-  to go with it, and asks first. In the example, warsaw's takes denver's with it, since denver was
-  given warsaw's connection.
+  does, so it can't make a loop, take a server over its limit, or slow a mirror whose old route is
+  still free. Where one change can't go or come back alone, the page says why, names others to go
+  with it, and asks first. In the example, warsaw's takes denver's with it, since denver was given
+  warsaw's connection.
+- **No mirror's worst delay may be longer than both today's and the full plan's,** whether or not the
+  plan eases an overload. Where a press would break that, the page names the mirror, and asks in the
+  same way.
 - **An overload that's there today** may stay, if you leave out the change that eased it. The page
   then says that the full plan would ease it.
 - **A change that saves its own mirror nothing** is said to help others. Once anything is left out,
@@ -149,12 +152,11 @@ are judged with every copy at its longest.
   limit, or further over.
 - A plan that eases no overload makes no mirror's worst delay longer.
 - A plan that eases one may slow a mirror, but only if that mirror, or one that was above it, was
-  changed and its old connection is no longer free.
+  changed and its old connection is no longer free. Any overload counts, even in another branch.
 
-The last rule is weaker than "never slow a mirror that could have stayed as it was". Any overload
-counts, even in another branch, and the mirror may be slowed by any amount. So if your tree is over a
-limit today, Leave out and Put back can slow a mirror needlessly, without asking (bug 1 in
-REVIEWS.md). Look for slower mirrors in the comparison before you apply such a plan.
+Whatever is left out or put back, no mirror's worst delay is longer than both today's and the full
+plan's. That's checked at every press too, and it's proved that nothing which breaks it gets through
+(`selection.stet`). That the check refuses nothing else is only tested.
 
 **Only tested:**
 

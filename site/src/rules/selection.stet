@@ -37,7 +37,10 @@ pub fn Selection.without(full: Plan, left_out: [Name]) -> Selection? {
   }
 
   after = Network(full.before.origin, mirrors_without(full, left_out)) catch _ { return none }
-  Selection { full, plan: try Plan.checked(full.before, after, full.may_change_sources) }
+  rest = try Plan.checked(full.before, after, full.may_change_sources)
+  slower_than_today = plan.slowed_positions(full.before, after)
+  if plan.slowed_positions(full.after, after).any(i => slower_than_today.has(i)) { return none }
+  Selection { full, plan: rest }
 }
 
 // The mirrors whose changes are left out, in the tree's order.

@@ -2,7 +2,7 @@
 // This only proposes which they are, and `Selection.without` decides whether that will do.
 import ../rules/connections { may_be_copying }
 import ../rules/network { Mirror, Name, Network }
-import ../rules/plan
+import ../rules/plan { Plan }
 import ../rules/selection { Selection }
 
 pub table Move | label: Str  | done: Str {
@@ -77,7 +77,7 @@ fn snags_after(current: Selection, move: Move, moved: [Name]) -> List<Snag> {
   }
 
   crowds = after.hosts().filter_map(host => crowd_at(host, before, after, goal))
-  if crowds.is_empty() { slowdowns(before, after, goal) } else { crowds }
+  if crowds.is_empty() { slowdowns(current.full, after, goal) } else { crowds }
 }
 
 // The goal has no loop, so some mirror on this one has another source there.
@@ -110,10 +110,15 @@ fn crowd_at(host: Name, before: Network, after: Network, goal: Network) -> Snag?
 }
 
 // Mending a mirror may mend those under it, so they wait for the next round.
-fn slowdowns(before: Network, after: Network, goal: Network) -> List<Snag> {
+fn slowdowns(full: Plan, after: Network, goal: Network) -> List<Snag> {
+  before = full.before
+  beyond_the_plan = plan.slowed_positions(full.after, after)
   eases = before.hosts().any(it => plan.is_eased(before, after, it))
   slowed = plan.slowed_positions(before, after)
-    .filter(i => not (eases and plan.cannot_have_its_route_back(before, after, before.mirrors[i])))
+    .filter(
+      i => beyond_the_plan.has(i)
+        or not (eases and plan.cannot_have_its_route_back(before, after, before.mirrors[i]))
+    )
     .map(i => after.mirrors[i])
   highest = slowed.filter(mirror => after.line_to(mirror).count(it => slowed.has(it)) == 1)
   highest.map(mirror => {
