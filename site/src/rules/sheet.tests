@@ -1,3 +1,4 @@
+import ./report
 import ./samples
 import ./schedule { Schedule }
 
@@ -56,6 +57,28 @@ test "a wrong file is refused with the reason" {
     == "Line 3: “locked” has to be yes, no or blank."
   expect refusal(heading + "a,b,60,00:00,10,,,")
     == "No release could reach a, since its sources don't lead to the origin."
+}
+
+fn file_of(rows: [Text]) -> Text { "{heading.lines()[0]}\n{rows.join("\n")}" }
+
+const misplaced_schedule = "A mirror needs a source, and the origin has no schedule. Fill in the source, or clear the interval, start and duration."
+
+test "a mirror with a blank source isn't taken for the origin" {
+  (a, b): (Text, Text) = ("a,,60,00:00,5,,,", "b,a,60,00:10,5,,,")
+  expect refusal(file_of([a, b])) == "Line 2: {misplaced_schedule}"
+  expect refusal(file_of([a, "o,,,,,,,", b])) == "Line 2: {misplaced_schedule}"
+}
+
+test "a mistyped source is blamed on its own line, and a loop is still a loop" {
+  (o, b): (Text, Text) = ("o,,,,,,,", "b,a,60,00:10,5,,,")
+  expect refusal(file_of([o, b, "a,oo,60,00:00,5,,,"]))
+    == "Line 4: The source “oo” isn't in the file."
+  expect refusal(file_of([o, b, "a,b,60,00:00,5,,,"]))
+    == "No release could reach b, since its sources don't lead to the origin."
+
+  a: Text = "a,o,60,00:00,5,,,"
+  opened = read(each(file_of([o, b, a]), file_of([b, a, o])))
+  expect report.longest(report.standings(opened)) == 74
 }
 
 test "a file with too many mirrors, or an origin with no name, is refused" {
