@@ -1,3 +1,4 @@
+import random
 import ./report
 import ./samples
 import ./schedule { Schedule }
@@ -79,6 +80,55 @@ test "a mistyped source is blamed on its own line, and a loop is still a loop" {
   a: Text = "a,o,60,00:00,5,,,"
   opened = read(each(file_of([o, b, a]), file_of([b, a, o])))
   expect report.longest(report.standings(opened)) == 74
+}
+
+// A tree's rows in any order, each as its cells.
+fn shuffled_rows(seed: u16) -> List<List<Text>> {
+  var rng = random.new(seed)
+  lines = write(samples.network(seed)).lines()[1..].map(it => Text(it))
+  var rows = lines.map(line => line.split(',').list()[..8].map(it => Text(it)))
+  rng.shuffle(edit rows)
+  rows
+}
+
+test "whichever cells are blank, a file opens with every row's schedule or not at all" (
+  seed: u16,
+  row: u8,
+  blanks: [Bool; 4],
+  has_origin: Bool,
+) {
+  var rows = shuffled_rows(seed).filter(it => has_origin or it[0] != "m0")
+  at = row % rows.size
+  for column, is_blank in blanks {
+    if is_blank { rows[at][column + 1] = "" }
+  }
+
+  text = file_of(rows.map(it => it.join(",")))
+  scheduled = rows.filter(it => it[2..5] != ["", "", ""])
+  if rows[at][1] == "" and scheduled.has(rows[at]) {
+    expect refusal(text) == "Line {at + 2}: {misplaced_schedule}"
+  }
+
+  opened = read(text) catch _ { return }
+  expect opened.mirrors
+      .map(it => entry.from_mirror(it))
+      .map(it => [it.interval, it.start, it.duration].join(","))
+    == scheduled.map(it => it[2..5].join(","))
+}
+
+test "whichever sources are mistyped, the first such line is named" (seed: u16, typos: [Bool; 8]) {
+  var rows = shuffled_rows(seed)
+  for at, edit cells in rows {
+    if typos[at] and cells[1] != "" { cells[1] = "The  {cells[1]}" }
+  }
+
+  expected = if rows.find_where(it => it[1].starts_with("The")) is some(at) {
+    "Line {at + 2}: The source “{rows[at][1]}” isn't in the file."
+  } else {
+    "accepted"
+  }
+
+  expect refusal(file_of(rows.map(it => it.join(",")))) == expected
 }
 
 test "a file with too many mirrors, or an origin with no name, is refused" {
