@@ -17,7 +17,9 @@ It's written in Stet, whose pages are experimental. It has been tried only in Ch
 - **Enter a tree.** It opens on a made-up example. Choose New for an empty one, then select a server
   and add mirrors under it. For many mirrors, download the CSV, fill it in and open it again.
   Other columns are skipped, but only if the file has both `limit` and `locked`, so that a
-  misspelled heading can't lose those.
+  misspelled heading can't lose those. Rows may come in any order. The origin's has a blank source
+  and no schedule, and a row with a schedule but no source is refused by its line. So is the first
+  row whose source isn't in the file.
 - **Allow for late copies.** Set the tree's allowance beside the headline figures, and a mirror's own
   in its Edit form.
 - **Trace a release.** Select a mirror to see its worst release travel down the tree, or pick any

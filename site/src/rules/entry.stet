@@ -19,6 +19,7 @@ pub data Entry {
 pub table Mistake | message: Str {
   name            | "Give it a name."
   source          | "Say which server it copies from."
+  origin_schedule | "A mirror needs a source, and the origin has no schedule. Fill in the source, or clear the interval, start and duration."
   interval        | "The interval has to be a number of minutes that divides a day, such as 30, 240 or 1440."
   start           | "The starting time has to be a time of day, such as 04:35."
   duration        | "A copy has to take a whole number of minutes, from 1 up."
@@ -69,7 +70,12 @@ fn follow<T: Equal + Copy>(typed: T, was: T, now: T) -> T {
   if typed == was { now } else { typed }
 }
 
+pub fn Entry.has_schedule(self) -> Bool {
+  not unicode.trim("{@interval}{@start}{@duration}").is_empty()
+}
+
 pub fn Entry.to_origin(self) -> Origin {
+  if @has_schedule() { fail Mistake.origin_schedule }
   Origin {
     name: read_name(@name) else fail Mistake.name,
     limit: read_limit(@limit),

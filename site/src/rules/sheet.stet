@@ -2,7 +2,7 @@
 import csv
 import unicode
 import ./entry { Entry, Mistake }
-import ./network { Flaw, Mirror, Network, Origin }
+import ./network { Flaw, Mirror, Name, Network, Origin }
 
 const needed_columns: List<Text> = ["name", "source", "interval", "start", "duration"]
 const columns: List<Text> = needed_columns + ["limit", "volunteer", "locked", "late"]
@@ -47,6 +47,9 @@ pub fn open(text: Str) -> Opened {
   }
 }
 
+// Where a mirror's source is in the file, and how it was typed there.
+data Citation { source: Name, line: Int, typed: Text }
+
 fn read_rows(text: Str) -> Opened {
   var reader = csv.named_reader(text, csv.guess_separator(text))
   headings = copy reader.names
@@ -56,6 +59,7 @@ fn read_rows(text: Str) -> Opened {
   }
 
   var origin: Origin? = none, mirrors = List<Mirror>(), filled_columns = Set<Int>()
+  var citations = List<Citation>()
   while reader.next() {
     if reader.row.all(it => it.is_blank()) { continue }
     refuse_stray_cells(reader)
@@ -65,17 +69,27 @@ fn read_rows(text: Str) -> Opened {
 
     row = read_entry(reader)
     {
-      if origin is none and row.source.is_blank() {
+      if row.source.is_blank() and (origin is none or row.has_schedule()) {
         origin = row.to_origin()
       } else {
-        mirrors.push(row.to_mirror())
+        mirror = row.to_mirror()
+        citations.push(Citation { source: mirror.source, line: reader.line, typed: row.source })
+        mirrors.push(mirror)
       }
     } catch mistake {
       fail Unreadable { reason: "Line {reader.line}: {mistake.message}" }
     }
   }
 
-  top = origin else fail Unreadable { reason: "One row has to be the origin, with a blank source." }
+  needs_origin = "One row has to be the origin, with a blank source."
+  names = Set.of(mirrors.map(it => it.name))
+  if citations.first_where(it => not names.has(it.source) and origin?.name != it.source)
+      is some(unknown) {
+    reason = "Line {unknown.line}: The source “{unknown.typed}” isn't in the file."
+    fail Unreadable { reason: if origin is none { "{reason} {needs_origin}" } else { reason } }
+  }
+
+  top = origin else fail Unreadable { reason: needs_origin }
   Opened { network: Network(top, mirrors), skipped: skipped_columns(headings, filled_columns) }
 }
 

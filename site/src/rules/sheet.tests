@@ -39,7 +39,8 @@ test "a spreadsheet's habits are accepted" {
 test "a wrong row is named by its line" {
   (row, mistake) = each(
     (" ,top,60,00:00,10,,,", Mistake.name),
-    ("a,,60,00:00,10,,,", Mistake.source),
+    ("a,,,,,,,", Mistake.source),
+    ("a,,60,00:00,10,,,", Mistake.origin_schedule),
     ("a,top,300,00:00,10,,,", Mistake.interval),
     ("a,top,60,25:00,10,,,", Mistake.start),
     ("a,top,60,00:00,0,,,", Mistake.duration),
@@ -56,7 +57,10 @@ test "a wrong file is refused with the reason" {
   expect refusal(heading + "a,top,60") == "Line 3 isn't valid CSV."
   expect refusal(heading + "a,top,60,00:00,10,,,maybe")
     == "Line 3: “locked” has to be yes, no or blank."
-  expect refusal(heading + "a,b,60,00:00,10,,,")
+  expect refusal(heading + "a,b,60,00:00,10,,,") == "Line 3: The source “b” isn't in the file."
+  expect refusal(file_of(["a,b,60,00:00,10,,,"]))
+    == "Line 2: The source “b” isn't in the file. One row has to be the origin, with a blank source."
+  expect refusal(heading + "a,a,60,00:00,10,,,")
     == "No release could reach a, since its sources don't lead to the origin."
 }
 

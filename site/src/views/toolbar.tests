@@ -60,6 +60,13 @@ test "a wrong file is explained, and changes nothing" {
   expect tab.is_disabled("Undo")
 }
 
+test "a file that forgets the origin's row is refused, and the tree stays" {
+  tab = open_with(small)
+  open_file(tab, pair.replace("o,,,,,,,,3\na,o,", "a,,").bytes)
+  expect tab.has_text(css("body"), "That file wasn't opened. Line 2: A mirror needs a source")
+  expect names(tab) == ["top", "hub", "leaf", "side"] and tab.is_disabled("Undo")
+}
+
 test "the help opens and closes" {
   tab = open_with(small)
   tab.click("How it works")
