@@ -185,8 +185,9 @@ pub fn slowed_positions(before: Network, after: Network) -> List<Int> {
 
   var slowed = List<Int>()
   for i, now in after.mirrors {
-    was = route.delays(before.route_to(before.mirrors[i], :late))
-    if route.delays(after.route_to(now, :late)).worst.delay > was.worst.delay { slowed.push(i) }
+    (old_route, new_route) = (before.route_to(before.mirrors[i], :late), after.route_to(now, :late))
+    if new_route == old_route { continue }
+    if route.delays(new_route).worst.delay > route.delays(old_route).worst.delay { slowed.push(i) }
   }
 
   slowed

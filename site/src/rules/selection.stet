@@ -38,8 +38,13 @@ pub fn Selection.without(full: Plan, left_out: [Name]) -> Selection? {
 
   after = Network(full.before.origin, mirrors_without(full, left_out)) catch _ { return none }
   rest = try Plan.checked(full.before, after, full.may_change_sources)
-  slower_than_today = plan.slowed_positions(full.before, after)
-  if plan.slowed_positions(full.after, after).any(i => slower_than_today.has(i)) { return none }
+
+  // A plan that eases no overload slows no mirror.
+  if full.before.hosts().any(it => plan.is_eased(full.before, after, it)) {
+    slower_than_today = plan.slowed_positions(full.before, after)
+    if plan.slowed_positions(full.after, after).any(i => slower_than_today.has(i)) { return none }
+  }
+
   Selection { full, plan: rest }
 }
 

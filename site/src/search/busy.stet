@@ -3,14 +3,43 @@ import ../rules/clock { day }
 import ../rules/schedule { Schedule }
 import ../rules/timeline { Stretch }
 
-// The parts of the day in which these copies take up all of a host's connections.
-pub fn stretches(schedules: [Schedule], limit: Int?) -> List<Stretch> {
-  allowed = limit else return []
-  if schedules.size < allowed { return [] }
+// How many mirrors copy from a host at each minute. Without a limit, they aren't counted.
+pub type Load {
+  limit: Int?,
+  counts: List<Int>,
+  // The parts of the day in which all of its connections are taken.
+  pub readonly busy: List<Stretch>,
+  // Those in which it's over its limit.
+  pub readonly over: List<Stretch>,
+}
 
+pub fn Load.new(limit: Int?) -> Load {
+  allowed = limit else return Load { limit, counts: [], busy: [], over: [] }
+  counted(List.filled(day, 0), allowed)
+}
+
+pub fn Load.plus(self, schedule: Schedule) -> Load { @changed_by(schedule, 1) }
+
+pub fn Load.minus(self, schedule: Schedule) -> Load { @changed_by(schedule, -1) }
+
+fn Load.changed_by(self, schedule: Schedule, change: Int) -> Load {
+  allowed = @limit else return self
+  var counts = @counts
+  for start in schedule.starts(0, day) {
+    for minute in start..start + schedule.duration { counts[minute % day] += change }
+  }
+
+  counted(counts, allowed)
+}
+
+fn counted(take counts: List<Int>, limit: Int) -> Load {
+  Load { limit, busy: stretches(counts, limit), over: stretches(counts, limit + 1), counts }
+}
+
+fn stretches(counts: [Int], least: Int) -> List<Stretch> {
   var found = List<Stretch>(), from: Int? = none
-  for minute, count in loads(schedules) {
-    if count >= allowed {
+  for minute, count in counts {
+    if count >= least {
       from = from else minute
     } else if from.take() is some(start) {
       found.push(Stretch { from: start, to: minute })
@@ -21,15 +50,15 @@ pub fn stretches(schedules: [Schedule], limit: Int?) -> List<Stretch> {
   found
 }
 
-fn loads(schedules: [Schedule]) -> List<Int> {
-  var counts = List.filled(day, 0)
-  for schedule in schedules {
-    for start in schedule.starts(0, day) {
-      for minute in start..start + schedule.duration { counts[minute % day] += 1 }
+// Whether there are fewer connections now, at some minute when there were too many.
+pub fn Load.is_eased_in(self, now: Load) -> Bool {
+  for stretch in @over {
+    for minute in stretch.from..stretch.to {
+      if now.counts[minute] < @counts[minute] { return true }
     }
   }
 
-  counts
+  false
 }
 
 // Whether every copy falls clear of the busy stretches.

@@ -1,5 +1,11 @@
 import ../rules/samples
 
+fn load_of(schedules: [Schedule], limit: Int?) -> Load {
+  var load = Load(limit)
+  for schedule in schedules { load = load.plus(schedule) }
+  load
+}
+
 test "a schedule fits just when a connection is free at each minute of it" (seed: u16) {
   schedules = samples.route(seed)
   (newcomer, others, limit) = (schedules[0], schedules[1..], each(0, 1, 2))
@@ -10,13 +16,15 @@ test "a schedule fits just when a connection is free at each minute of it" (seed
     }
   }
 
-  expect fits(newcomer, stretches(others, limit)) == is_free
+  expect fits(newcomer, load_of(others, limit).busy) == is_free
+  expect fits(newcomer, load_of(schedules, limit).over) == is_free
+  expect load_of(schedules, limit).minus(newcomer) == load_of(others, limit)
 }
 
-expect stretches([Schedule { interval: 60, start: 0, duration: 60 }], none) == []
+expect load_of([Schedule { interval: 60, start: 0, duration: 60 }], none).busy == []
 
 test "a copy may touch a busy stretch, but not overlap it by a minute" {
-  taken = stretches([Schedule { interval: 60, start: 20, duration: 10 }], 1)
+  taken = load_of([Schedule { interval: 60, start: 20, duration: 10 }], 1).busy
   (start, is_free) = each((10, true), (11, false), (29, false), (30, true))
   expect fits(Schedule { interval: 120, start, duration: 10 }, taken) == is_free
 }

@@ -1,9 +1,9 @@
 // A network that the search is rearranging. Hosts are numbered, and the origin is 0. A mirror can
-// be lifted out, which cuts off those under it until it's put back somewhere.
+// be lifted out, which cuts off those under it until it's put back somewhere. Putting it under
+// one of those makes a loop, and they all stay cut off.
 import ../rules/network { Network }
 import ../rules/schedule { Schedule }
-import ../rules/timeline { Stretch }
-import ./busy
+import ./busy { Load }
 import ./waves { Wave }
 
 pub const origin = 0
@@ -16,7 +16,7 @@ pub data Host {
   // This is none for the origin, and for a mirror that's lifted out.
   place: Place? = none,
   fed: List<Int> = [],
-  busy: Frozen<List<Stretch>>,
+  load: Frozen<Load>,
   // This is none while no release can reach the host.
   waves: Frozen<List<Wave>>? = none,
   worst: Int = 0,
@@ -29,7 +29,7 @@ pub fn Draft.new(network: Network) -> Draft {
   var draft = Draft {
     hosts: names.map(name => {
       limit: Int? = network.limit_of(name)
-      Host { limit, busy: Frozen.of(busy.stretches([], limit)) }
+      Host { limit, load: Frozen.of(Load(limit)) }
     }),
   }
 
@@ -49,34 +49,43 @@ pub fn Draft.place_of(self, mirror: Int) -> Place {
 pub fn Draft.put(edit self, mirror: Int, place: Place) {
   @hosts[mirror].place = place
   @hosts[place.source].fed.push(mirror)
-  @count_connections(place.source)
+  @hosts[place.source].load = Frozen.of(@hosts[place.source].load.plus(place.schedule))
   @spread(mirror)
 }
 
 pub fn Draft.lift(edit self, mirror: Int) {
-  source = copy @place_of(mirror).source
+  Place { source, schedule } = @place_of(mirror)
   @hosts[mirror].place = none
   @hosts[source].fed.retain(it => it != mirror)
-  @count_connections(source)
+  @hosts[source].load = Frozen.of(@hosts[source].load.minus(schedule))
   if @hosts[mirror].waves is not none { @spread(mirror) }
 }
 
+pub fn Draft.move(edit self, mirror: Int, place: Place) {
+  @lift(mirror)
+  @put(mirror, place)
+}
+
 // Whether the mirror's source is over its limit during any of its copies.
-pub fn Draft.is_crowded(self, mirror: Int) -> Bool { not @has_room(mirror, @place_of(mirror)) }
+pub fn Draft.is_crowded(self, mirror: Int) -> Bool {
+  place = @place_of(mirror)
+  not busy.fits(place.schedule, @hosts[place.source].load.over)
+}
 
 // Whether the other mirrors leave a connection free for this one at that place.
 pub fn Draft.has_room(self, mirror: Int, place: Place) -> Bool {
-  source = @hosts[place.source]
-  if not source.fed.has(mirror) { return busy.fits(place.schedule, source.busy) }
-  others = source.fed.filter(it => it != mirror).map(it => @place_of(it).schedule)
-  busy.fits(place.schedule, busy.stretches(others, source.limit))
+  load = @hosts[place.source].load
+  if busy.fits(place.schedule, load.busy) { return true }
+  @hosts[mirror].place is some(own)
+    and own.source == place.source
+    and busy.fits(place.schedule, load.minus(own.schedule).busy)
 }
 
-// The mirrors under a host, nearest first.
+// The mirrors under a host, nearest first. One that's on a loop is under itself.
 pub fn Draft.under(self, host: Int) -> List<Int> {
   var found = @hosts[host].fed, done = 0
   while done < found.size {
-    found.extend(@hosts[found[done]].fed)
+    if found[done] != host { found.extend(@hosts[found[done]].fed) }
     done += 1
   }
 
@@ -92,11 +101,6 @@ pub fn Draft.above(self, mirror: Int) -> List<Int> {
   }
 
   found
-}
-
-fn Draft.count_connections(edit self, host: Int) {
-  schedules = @hosts[host].fed.map(it => @place_of(it).schedule)
-  @hosts[host].busy = Frozen.of(busy.stretches(schedules, @hosts[host].limit))
 }
 
 // Works out again when releases reach a mirror and those under it.

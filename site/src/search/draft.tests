@@ -17,5 +17,5 @@ test "lifting a mirror cuts off those under it, until it's put back" (seed: u16)
   draft.lift(1)
   expect draft.hosts.count(it => it.waves is none) == 1 + whole.under(1).size
   draft.put(1, whole.place_of(1))
-  expect draft.hosts.map(it => (it.worst, it.busy)) == whole.hosts.map(it => (it.worst, it.busy))
+  expect draft.hosts.map(it => (it.worst, it.load)) == whole.hosts.map(it => (it.worst, it.load))
 }

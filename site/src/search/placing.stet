@@ -61,7 +61,7 @@ fn free_places(draft: Draft, mirror: Int, at: Place) -> List<Place> {
   var places = List<Place>(), seen = Set<Int>()
   for minute in [at.schedule.start] + promising_starts(draft, mirror, at) {
     schedule = at.schedule.through(minute)
-    if seen.add(schedule.start) and busy.fits(schedule, source.busy) {
+    if seen.add(schedule.start) and busy.fits(schedule, source.load.busy) {
       places.push(Place { source: at.source, schedule })
     }
   }
@@ -73,12 +73,12 @@ fn free_places(draft: Draft, mirror: Int, at: Place) -> List<Place> {
 // origin there's nothing to wait for, so it's best to end just as the next mirror begins.
 fn promising_starts(draft: Draft, mirror: Int, at: Place) -> List<Int> {
   source = draft.hosts[at.source]
-  freed = source.busy.map(it => it.to)
+  freed = source.load.busy.map(it => it.to)
   if source.waves is some(arriving) and not arriving.is_empty() {
     return arriving.map(it => it.arrival) + freed
   }
 
   next_begins = draft.hosts[mirror].fed.flat_map(it => draft.place_of(it).schedule.starts(0, day))
-  ends = next_begins + source.busy.map(it => it.from)
+  ends = next_begins + source.load.busy.map(it => it.from)
   ends.map(end => end - at.schedule.duration) + freed
 }

@@ -1,9 +1,9 @@
 // Finds the changes that have to be left out, or put back, together with the one that's asked for.
 // This only proposes which they are, and `Selection.without` decides whether that will do.
-import ../rules/connections { may_be_copying }
-import ../rules/network { Mirror, Name, Network }
-import ../rules/plan { Plan }
+import ../rules/clock { TimeOfDay }
+import ../rules/network { Name }
 import ../rules/selection { Selection }
+import ./draft { Draft }
 
 pub table Move | label: Str  | done: Str {
   leave_out    | "Leave out" | "left out"
@@ -25,111 +25,140 @@ pub fn Harm.in_words(self) -> Text {
 pub data Proposal { selection: Selection, harm: Harm? = none, others: List<Name> = [] }
 
 // A broken rule, with mirrors that haven't moved yet and may mend it by moving.
-data Snag { harm: Harm, culprits: List<Name> }
+data Snag { harm: Harm, culprits: List<Int> }
+
+// A press can try a thousand sets of changes, which is too many to check as plans. So they're tried
+// in a draft, where a move only costs what it affects. A mirror moves to its place in `goal`.
+type Trial { names: List<Name>, today: Draft, planned: Draft, goal: Draft, draft: Draft }
 
 pub fn propose(current: Selection, move: Move, name: Name) -> Proposal {
-  var moved: List<Name> = [name], harm: Harm? = none
+  var trial = Trial(current, move)
+  pressed = trial.names.find(name) else panic("only a mirror in the plan has a button")
+  shown = copy trial.draft
+  trial.advance(pressed)
 
   // Each round moves more mirrors. That ends, at the latest, with today's tree or the full plan.
-  var found = attempt(current, move, moved)
-  while found is none {
-    snags = snags_after(current, move, moved)
-    first = snags.first() else panic("a refused plan breaks a rule")
-    if harm is none { harm = first.harm }
+  var snags = trial.snags(), moved = List<Int>()
+  harm = snags.first()?.harm
+  while not snags.is_empty() {
     for culprit in snags.flat_map(it => it.culprits) {
-      if not moved.has(culprit) { moved.push(culprit) }
+      if moved.has(culprit) { continue }
+      moved.push(culprit)
+      trial.advance(culprit)
     }
 
-    found = attempt(current, move, moved)
+    snags = trial.snags()
   }
 
   // A later culprit may have made an earlier one needless.
-  for other in moved[1..].reversed() {
-    fewer = moved.filter(it => it != other)
-    if attempt(current, move, fewer) is some(smaller) { (moved, found) = (fewer, smaller) }
+  for other in moved.reversed() {
+    trial.draft.move(other, shown.place_of(other))
+    if trial.snags().is_empty() { moved.retain(it => it != other) } else { trial.advance(other) }
   }
 
-  Proposal { selection: found else panic("the loop ends with one"), harm, others: moved[1..] }
+  others = moved.map(it => trial.names[it])
+  left_out = match move {
+    :leave_out => current.left_out() + [name] + others
+    :put_back => current.left_out().filter(it => it != name and not others.has(it))
+  }
+
+  selection = Selection.without(current.full, left_out) else panic("the trial missed a broken rule")
+  Proposal { selection, harm, others }
 }
 
-fn left_out_after(current: Selection, move: Move, moved: [Name]) -> List<Name> {
-  match move {
-    :leave_out => current.left_out() + moved
-    :put_back => current.left_out().filter(it => not moved.has(it))
+fn Trial.new(current: Selection, move: Move) -> Trial {
+  (today, planned) = (Draft(current.full.before), Draft(current.full.after))
+  goal = if move == :leave_out { today } else { planned }
+  Trial {
+    names: current.full.before.hosts(),
+    today,
+    planned,
+    goal,
+    draft: Draft(current.plan.after),
   }
 }
 
-fn attempt(current: Selection, move: Move, moved: [Name]) -> Selection? {
-  Selection.without(current.full, left_out_after(current, move, moved))
+fn Trial.advance(edit self, mirror: Int) { @draft.move(mirror, @goal.place_of(mirror)) }
+
+fn Trial.can_advance(self, host: Int) -> Bool {
+  @draft.hosts[host].place != @goal.hosts[host].place
 }
 
-fn snags_after(current: Selection, move: Move, moved: [Name]) -> List<Snag> {
-  before = current.full.before
-  goal = match move {
-    :leave_out => before
-    :put_back => current.full.after
+fn Trial.is_changed(self, host: Int) -> Bool {
+  @draft.hosts[host].place != @today.hosts[host].place
+}
+
+fn Trial.hosts(self) -> List<Int> { List.filled_by(@names.size, host => host) }
+
+fn Trial.snags(self) -> List<Snag> {
+  if @draft.hosts.find_where(it => it.waves is none) is some(cut_off) {
+    return [@loop_above(cut_off)]
   }
 
-  mirrors = selection.mirrors_without(current.full, left_out_after(current, move, moved))
-  after = Network(before.origin, mirrors) catch flaw {
-    :cut_off(name) = flaw else panic("a plan keeps the tree's names")
-    return [loop_above(name, mirrors, goal)]
-  }
-
-  crowds = after.hosts().filter_map(host => crowd_at(host, before, after, goal))
-  if crowds.is_empty() { slowdowns(current.full, after, goal) } else { crowds }
+  crowds = @hosts().filter_map(host => @crowd_at(host))
+  if crowds.is_empty() { @slowdowns() } else { crowds }
 }
 
 // The goal has no loop, so some mirror on this one has another source there.
-fn loop_above(name: Name, mirrors: [Mirror], goal: Network) -> Snag {
-  var line = List<Mirror>(), top = name
-  while not line.any(it => it.name == top) {
-    mirror = mirrors.first_where(it => it.name == top) else panic("the line is cut off by a loop")
-    line.push(mirror)
-    top = mirror.source
+fn Trial.loop_above(self, mirror: Int) -> Snag {
+  var line = List<Int>(), top = mirror
+  while not line.has(top) {
+    line.push(top)
+    top = @draft.place_of(top).source
   }
 
-  culprit = line.last_where(it => goal.mirror(it.name)?.source != it.source)
+  culprit = line.last_where(it => @goal.place_of(it).source != @draft.place_of(it).source)
     else panic("the goal has no loop")
-  Snag { harm: :cut_off(top), culprits: [culprit.name] }
+  Snag { harm: :cut_off(@names[top]), culprits: [culprit] }
 }
 
 // The first minute at which a changed mirror has no free connection at this host.
-fn crowd_at(host: Name, before: Network, after: Network, goal: Network) -> Snag? {
-  limit = try after.limit_of(host)
-  fed = after.fed_by(host)
-  for minute, count in connections.daily_load(after, host) {
-    if count <= limit { continue }
-    copying = fed.filter(it => may_be_copying(after, it, minute))
-    if copying.all(it => before.mirrors.has(it)) { continue }
-    culprit = copying.first_where(it => not goal.mirrors.has(it)) else panic("the goal has room")
-    return Snag { harm: :crowded(host), culprits: [culprit.name] }
+fn Trial.crowd_at(self, host: Int) -> Snag? {
+  source = @draft.hosts[host]
+  crowded = source.fed.filter(it => @draft.is_crowded(it) and @is_changed(it))
+  if crowded.is_empty() { return none }
+  for stretch in source.load.over {
+    for minute in stretch.from..stretch.to {
+      if not crowded.any(it => @is_copying(it, minute)) { continue }
+      culprit = source.fed.filter(it => @is_copying(it, minute) and @can_advance(it)).min()
+        else panic("the goal has room")
+      return Snag { harm: :crowded(@names[host]), culprits: [culprit] }
+    }
   }
 
-  none
+  panic("a crowded mirror copies while its source is over its limit")
+}
+
+fn Trial.is_copying(self, mirror: Int, minute: TimeOfDay) -> Bool {
+  @draft.place_of(mirror).schedule.is_copying(minute)
 }
 
 // Mending a mirror may mend those under it, so they wait for the next round.
-fn slowdowns(full: Plan, after: Network, goal: Network) -> List<Snag> {
-  before = full.before
-  beyond_the_plan = plan.slowed_positions(full.after, after)
-  eases = before.hosts().any(it => plan.is_eased(before, after, it))
-  slowed = plan.slowed_positions(before, after)
-    .filter(
-      i => beyond_the_plan.has(i)
-        or not (eases and plan.cannot_have_its_route_back(before, after, before.mirrors[i]))
-    )
-    .map(i => after.mirrors[i])
-  highest = slowed.filter(mirror => after.line_to(mirror).count(it => slowed.has(it)) == 1)
-  highest.map(mirror => {
-    // With its whole line as the full plan has it, any other change may be the one that excuses it.
-    culprits = if after.line_to(mirror).last_where(it => not goal.mirrors.has(it))
-        is some(nearest) {
-      [nearest]
+fn Trial.slowdowns(self) -> List<Snag> {
+  eases = @hosts().any(it => @today.hosts[it].load.is_eased_in(@draft.hosts[it].load))
+  var highest = List<Int>(), waiting: List<Int> = [draft.origin]
+  while waiting.pop() is some(host) {
+    if @is_too_slow(host, eases) {
+      highest.push(host)
     } else {
-      after.mirrors.filter(it => not goal.mirrors.has(it))
+      waiting.extend(@draft.hosts[host].fed)
     }
+  }
 
-    Snag { harm: :slowed(mirror.name), culprits: culprits.map(it => it.name) }
+  highest.sorted().map(mirror => {
+    // With its whole line as the full plan has it, any other change may be the one that excuses it.
+    nearest = ([mirror] + @draft.above(mirror)).first_where(it => @can_advance(it))
+    culprits = if nearest is some(it) { [it] } else { @hosts().filter(it => @can_advance(it)) }
+    Snag { harm: :slowed(@names[mirror]), culprits }
   })
+}
+
+// A mirror may only be slowed while an overload is eased and it can't have its old route back, and
+// then no further than in the full plan.
+fn Trial.is_too_slow(self, host: Int, eases: Bool) -> Bool {
+  worst = @draft.hosts[host].worst
+  if worst <= @today.hosts[host].worst { return false }
+  if worst > @planned.hosts[host].worst or not eases { return true }
+  moved = ([host] + @today.above(host)).filter(it => @is_changed(it))
+  moved.all(it => @draft.has_room(it, @today.place_of(it)))
 }

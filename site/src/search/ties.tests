@@ -1,6 +1,6 @@
 import ../examples { Example }
 import ../rules/changes
-import ../rules/network { Origin }
+import ../rules/network { Mirror, Network, Origin }
 import ../rules/plan { Plan }
 import ../rules/report
 import ../rules/samples { mirror }
