@@ -1,7 +1,7 @@
 #!/usr/bin/env python3
 """Times the built page on trees for which it once took far too long."""
-from chromium import built_page
-from waiting import followers, press, search
+from chromium import built_page, minutes_in
+from waiting import busy_sources, followers, press, search
 
 with built_page() as page:
     for tree, presses in [
@@ -12,3 +12,10 @@ with built_page() as page:
         for label, expected in presses:
             offer, seconds = press(page, label)
             assert offer == expected and seconds < 2
+
+    seconds = search(page, busy_sources(), new_sources=True)
+    print(f"{seconds:5.1f} s to search under ten busy sources")
+    assert seconds < 60
+    (longest, average), = page.texts(".verdict", "dd strong")
+    assert minutes_in(longest) <= 24 * 60 + 20 and minutes_in(average) <= 7 * 60 + 15
+    assert page.text(".limits") == "This brings every server back within its connection limit."
