@@ -9,19 +9,19 @@ import sys
 
 sys.path.append(str(pathlib.Path(__file__).parent.parent / "test"))
 from chromium import built_page
-from waiting import followers, mirror, press, search, tree_of
+from waiting import busy_sources, followers, mirror, press, search, tree_of
 
 USUAL = [60, 120, 240, 360, 720, 1440]
 
 
-def drawn(seed, per_source, limits):
-    """500 mirrors at random times."""
+def drawn(seed, per_source, limits, brisk=0):
+    """500 mirrors at random times, of which the first `brisk` copy every minute."""
     rng = random.Random(seed)
     mirrors = []
     for number in range(1, 501):
         source = rng.randrange(number // per_source + 1)
-        interval = rng.choice(USUAL)
-        duration = rng.randint(5, 40)
+        interval = 1 if number <= brisk else rng.choice(USUAL)
+        duration = min(interval, rng.randint(5, 40))
         mirrors.append(mirror(
             f"m{number}", f"m{source}" if source else "o", interval, rng.randrange(interval), duration,
             limit=rng.choice(limits), is_locked=rng.random() < 0.1,
@@ -29,20 +29,38 @@ def drawn(seed, per_source, limits):
     return tree_of(mirrors, limit=rng.choice(limits))
 
 
-# Each has a name, a tree, whether new sources are allowed, and the seconds that a press may take.
+def rotating(intervals, per_source, limit):
+    """500 mirrors that take a minute, whose intervals go round these."""
+    sources = ["o"] + [f"m{number}" for number in range(1, 501)]
+    return tree_of([
+        mirror(f"m{number}", sources[(number - 1) // per_source], intervals[number % len(intervals)], 7 * number, 1, limit)
+        for number in range(1, 501)
+    ], limit)
+
+
+# Each has a name, a tree, whether new sources are allowed, and the seconds for a search and a press.
 SHAPES = [
-    ("followers, 2 to a source", followers(499, 2), False, 2),
-    ("followers, all of one source", followers(499, 499, interval=60), False, 2),
-    ("followers, all under one limit", followers(499, 499, interval=60, limit=499), False, 2),
-    ("followers, 20 to a limit", followers(499, 20, interval=60, limit=20), False, 2),
-    ("followers, every 30 min", followers(499, 3, interval=30, duration=2), False, 2),
-    ("followers, in a line of 100", followers(100, 1, interval=60), False, 2),
-    ("followers, in a line of 499", followers(499, 1), False, 15),
-    ("drawn, with no limits", drawn(1, 5, [None]), True, 2),
-    ("drawn, with tight limits", drawn(2, 2, [1, 2]), True, 2),
-    ("drawn, with tight limits and old sources", drawn(3, 2, [1, 2]), False, 2),
-    ("drawn, with wide limits", drawn(4, 100, [10, 20]), True, 2),
-    ("drawn, with wide limits and old sources", drawn(5, 250, [20]), False, 2),
+    ("followers, 2 to a source", followers(499, 2), False, 30, 2),
+    ("followers, all of one source", followers(499, 499, interval=60), False, 30, 2),
+    ("followers, all under one limit", followers(499, 499, interval=60, limit=499), False, 30, 2),
+    ("followers, 20 to a limit", followers(499, 20, interval=60, limit=20), False, 30, 2),
+    ("followers, every 30 min", followers(499, 3, interval=30, duration=2), False, 30, 2),
+    ("followers, in a line of 100", followers(100, 1, interval=60), False, 30, 2),
+    ("followers, in a line of 499", followers(499, 1), False, 30, 15),
+    ("drawn, with no limits", drawn(1, 5, [None]), True, 30, 2),
+    ("drawn, with tight limits", drawn(2, 2, [1, 2]), True, 30, 2),
+    ("drawn, with tight limits and old sources", drawn(3, 2, [1, 2]), False, 30, 2),
+    ("drawn, with wide limits", drawn(4, 100, [10, 20]), True, 30, 2),
+    ("drawn, with wide limits and old sources", drawn(5, 250, [20]), False, 30, 2),
+    ("brisk, 10 sources", busy_sources(), True, 30, 2),
+    ("brisk, 2 sources", busy_sources(count=2), True, 30, 2),
+    ("brisk, 10 drawn", drawn(6, 5, [2, 3, 4], brisk=10), True, 30, 2),
+    ("brisk, 100 drawn", drawn(7, 5, [2, 3, 4], brisk=100), True, 180, 2),
+    ("brisk, 250 drawn", drawn(8, 5, [2, 3, 4], brisk=250), True, 180, 2),
+    ("brisk, 500 drawn", drawn(9, 5, [2, 3, 4], brisk=500), True, 180, 2),
+    ("brisk, every few minutes", rotating([2, 3, 5, 10, 15], 4, limit=2), True, 180, 2),
+    ("brisk, among daily mirrors", rotating([1, 1440, 2, 720, 5], 4, limit=3), True, 180, 2),
+    ("brisk, in a line of 500", rotating([1, 2], 1, limit=1), True, 180, 15),
 ]
 
 
@@ -62,10 +80,13 @@ def slowest_press(page):
 
 too_slow = []
 with built_page() as page:
-    for name, tree, new_sources, press_limit in SHAPES:
+    for name, tree, new_sources, search_limit, press_limit in SHAPES:
         if "".join(sys.argv[1:]) not in name:
             continue
-        print(f"{search(page, tree, new_sources):5.1f} s to search: {name}", flush=True)
+        seconds = search(page, tree, new_sources)
+        print(f"{seconds:5.1f} s to search: {name}", flush=True)
+        if seconds > search_limit:
+            too_slow.append(f"the search: {name}")
         if slowest_press(page) > press_limit:
             too_slow.append(f"a press: {name}")
 sys.exit("\n".join(["Too slow:", *too_slow]) if too_slow else 0)

@@ -24,9 +24,9 @@ def followers(count, per_source, interval=240, duration=10, limit=None):
     return tree_of(mirrors)
 
 
-def busy_sources(count=10, every=1):
-    """A few sources copy very often, and each has more mirrors at midnight than its limit allows."""
-    sources = [mirror(f"t{i}", "o", every, 0, 1, limit=10) for i in range(count)]
+def busy_sources(count=10):
+    """A few sources copy every minute, and each has more mirrors at midnight than its limit allows."""
+    sources = [mirror(f"t{i}", "o", 1, 0, 1, limit=10) for i in range(count)]
     intervals = [60, 120, 240, 360, 1440]
     fed = [mirror(f"m{i}", f"t{i % count}", intervals[i // count % 5], 0, 20, limit=5) for i in range(500 - count)]
     return tree_of(sources + fed, limit=2 * count)
