@@ -105,9 +105,18 @@ The brief left these open.
   agreed time, and changes should only be dropped with Leave out, which checks for all three.
 - Whoever uses the page runs the origin, which gets no list of its new mirrors. A mirror that's only
   slowed by one above it gets no list either, and shows as slower in the comparison.
-- A tree has one origin and up to 500 mirrors. At that size a search takes several seconds, or
-  most of a minute if many mirrors copy every minute. Leaving a change out holds the page up for a
-  second or two, or several if hundreds of mirrors share one server's limit.
+- A tree has one origin and up to 500 mirrors.
+
+## How long it takes
+
+These are for 500 mirrors, on a desktop machine. A phone takes longer.
+
+- **A search** takes from one to 15 seconds, or up to half a minute with Every minute. It takes one to
+  three minutes if servers have limits, new sources are allowed, and a hundred or more mirrors copy
+  every quarter of an hour or more often. Every minute may then take longer still.
+- **Leave out or Put back** holds the page up for a second or two at most, however many changes go
+  with it. It can take up to ten seconds if hundreds of mirrors share one server's limit, or if a line
+  of mirrors is hundreds deep.
 
 ## The rules, and how they're checked
 
@@ -186,6 +195,9 @@ plan's. That's checked at every press too, and it's proved that nothing which br
   `test/largest_tree.py` runs 500 mirrors through the built page, with and without allowances, and
   with changes left out. It carries out the change lists, and checks each promised delay, the locks
   and the limits with arithmetic of its own.
+- How long it takes. `test/long_waits.py` times a few presses and a search in the built page.
+  `slow/every_shape.py` does so for some twenty large trees, with Balanced. That takes a quarter of
+  an hour, so it's run by hand, as its first lines say.
 
 ## The code
 

@@ -18,6 +18,9 @@ pub fn route(seed: u16) -> List<Schedule> {
   schedules
 }
 
+// Unlike `route`, this has every interval that's allowed, down to a minute.
+pub fn odd_route(seed: u16) -> List<Schedule> { odd_network(seed).mirrors.map(it => it.schedule) }
+
 pub fn mirror(
   name: Name,
   source: Name,

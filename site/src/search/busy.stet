@@ -63,8 +63,29 @@ pub fn Load.is_eased_in(self, now: Load) -> Bool {
 
 // Whether every copy falls clear of the busy stretches.
 pub fn fits(schedule: Schedule, busy: [Stretch]) -> Bool {
-  busy.all(stretch => {
-    earliest_clash = stretch.from - schedule.duration + 1
-    earliest_clash + schedule.wait(earliest_clash) >= stretch.to
-  })
+  var at = 0
+  while at < busy.size {
+    earliest_clash = busy[at].from - schedule.duration + 1
+    begins = earliest_clash + schedule.wait(earliest_clash)
+    if begins < busy[at].to { return false }
+    at += 1
+
+    // Hundreds of stretches may end before that copy begins.
+    if at < busy.size and busy[at].to <= begins { at = busy.partition_point(it => it.to <= begins) }
+  }
+
+  true
+}
+
+// A schedule that fits can be shifted earlier until a copy begins just as a stretch ends, so only
+// those starts need trying.
+pub fn fits_at_some_start(schedule: Schedule, busy: [Stretch]) -> Bool {
+  var tried = Set<Int>()
+  for stretch in busy {
+    shifted = schedule.through(stretch.to)
+    if tried.add(shifted.start) and fits(shifted, busy) { return true }
+    if tried.size == schedule.interval { break }
+  }
+
+  busy.is_empty()
 }

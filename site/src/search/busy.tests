@@ -7,7 +7,7 @@ fn load_of(schedules: [Schedule], limit: Int?) -> Load {
 }
 
 test "a schedule fits just when a connection is free at each minute of it" (seed: u16) {
-  schedules = samples.route(seed)
+  schedules = each(samples.route(seed), samples.odd_route(seed))
   (newcomer, others, limit) = (schedules[0], schedules[1..], each(0, 1, 2))
   var is_free = true
   for minute in 0..day {
@@ -19,6 +19,13 @@ test "a schedule fits just when a connection is free at each minute of it" (seed
   expect fits(newcomer, load_of(others, limit).busy) == is_free
   expect fits(newcomer, load_of(schedules, limit).over) == is_free
   expect load_of(schedules, limit).minus(newcomer) == load_of(others, limit)
+}
+
+test "a schedule fits at some start just when trying every start finds one" (seed: u16) {
+  schedules = each(samples.route(seed), samples.odd_route(seed))
+  (newcomer, taken) = (schedules[0], load_of(schedules[1..], each(0, 1, 2)).busy)
+  shifted = List.filled_by(newcomer.interval, start => newcomer.through(start))
+  expect fits_at_some_start(newcomer, taken) == shifted.any(it => fits(it, taken))
 }
 
 expect load_of([Schedule { interval: 60, start: 0, duration: 60 }], none).busy == []

@@ -57,13 +57,18 @@ fn freshest_first(draft: Draft) -> List<Int> {
 // first, so that it wins a tie.
 fn free_places(draft: Draft, mirror: Int, at: Place) -> List<Place> {
   source = draft.hosts[at.source]
-  if source.waves is none { return [] }
+  if source.waves is none or not busy.fits_at_some_start(at.schedule, source.load.busy) {
+    return []
+  }
+
   var places = List<Place>(), seen = Set<Int>()
   for minute in [at.schedule.start] + promising_starts(draft, mirror, at) {
     schedule = at.schedule.through(minute)
     if seen.add(schedule.start) and busy.fits(schedule, source.load.busy) {
       places.push(Place { source: at.source, schedule })
     }
+
+    if seen.size == schedule.interval { break }
   }
 
   places

@@ -17,10 +17,16 @@ pub fn pass_on(waves: [Wave], schedule: Schedule) -> List<Wave> {
     })
   }
 
-  var passed = List<Wave>()
-  for wave in waves {
-    arrival = wave.arrival + schedule.wait(wave.arrival) + schedule.duration
-    if passed.last()?.arrival != arrival { passed.push(Wave { ..wave, arrival }) }
+  var passed = List<Wave>(), at = 0
+  while at < waves.size {
+    begins = waves[at].arrival + schedule.wait(waves[at].arrival)
+    passed.push(Wave { ..waves[at], arrival: begins + schedule.duration })
+    at += 1
+
+    // The copy takes every wave that has arrived by then, which may be a thousand.
+    if at < waves.size and waves[at].arrival <= begins {
+      at = waves.partition_point(it => it.arrival <= begins)
+    }
   }
 
   passed
