@@ -111,12 +111,14 @@ The brief left these open.
 
 These are for 500 mirrors, on a desktop machine. A phone takes longer.
 
-- **A search** takes from one to 15 seconds, or up to half a minute with Every minute. It takes one to
-  three minutes if servers have limits, new sources are allowed, and a hundred or more mirrors copy
-  every quarter of an hour or more often. Every minute may then take longer still.
+- **A search** takes from a second to half a minute. It takes longer if servers have limits, new
+  sources are allowed, and many mirrors copy every quarter of an hour or more often. That's most of a
+  minute with a hundred of them, and one to three minutes with several hundred.
 - **Leave out or Put back** holds the page up for a second or two at most, however many changes go
   with it. It can take up to ten seconds if hundreds of mirrors share one server's limit, or if a line
   of mirrors is hundreds deep.
+
+Those are the times that were measured on some thirty shapes of tree, and not proved limits.
 
 ## The rules, and how they're checked
 
