@@ -1,15 +1,11 @@
 import ../search/goal { Options }
-import ../search/search { Search }
-import ./network { Network, Origin }
-import ./samples { mirror }
+import ./network { Network }
+import ./samples { mirror, plan_by_hand, suggest }
 
 fn run_by(volunteer: Text, host: Mirror) -> Mirror { Mirror { ..host, volunteer } }
 
 fn messages(before: List<Mirror>, after: List<Mirror>) -> List<Text> {
-  top = Origin { name: "top", limit: 1 }
-  plan =
-    Plan.checked(Network(top, before), Network(top, after), true) else panic("the plan is refused")
-  by_volunteer(outcomes(plan)).map(it => it.message())
+  by_volunteer(outcomes(plan_by_hand(before, after, limit: 1))).map(it => it.message())
 }
 
 const hub = run_by("Ada", mirror("hub", "top"))
@@ -88,9 +84,7 @@ fn obey(edit mirrors: List<Mirror>, message: Str) {
 
 fn any_plan(seed: u16) -> Plan {
   network = each(samples.network(seed), samples.with_allowances(samples.network(seed), seed))
-  var search = Search(network, Options { effort: :all_out })
-  while search.step() {}
-  search.plan()
+  suggest(network, options: Options { effort: :all_out })
 }
 
 test "doing what the messages say in words gives the plan's tree" (seed: u16) {
@@ -155,7 +149,6 @@ test "a message that isn't safe and true by itself says to wait" (seed: u16) {
 }
 
 test "a list says how long a copy may take, where that exceeds its duration" {
-  top = Origin { name: "top", allowance: 3 }
   slow = mirror("a", "hub", start: 5)
   (was, expected): (Mirror, List<Text>) = each(
     (slow, ["13 min"]),
@@ -164,8 +157,7 @@ test "a list says how long a copy may take, where that exceeds its duration" {
     (Mirror { ..slow, allowance: 0 }, []),
   )
   now = Mirror { ..was, schedule: was.schedule.through(13) }
-  plan = Plan.checked(Network(top, [hub, was]), Network(top, [hub, now]), false)
-    else panic("the plan is refused")
+  plan = plan_by_hand([hub, was], [hub, now], allowance: 3, may_change_sources: false)
   lines = by_volunteer(outcomes(plan))[0].message().lines().map(it => Text(it))
   expect lines.filter(it => it.contains("may take"))
     == expected.map(it => "Its copy may take up to {it}.")

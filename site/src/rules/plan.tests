@@ -1,15 +1,11 @@
-import ./network { Origin }
-import ./samples { mirror }
+import ./samples { mirror, under_top }
 
 const hub = Mirror { ..mirror("hub", "top"), is_locked: true }
 const leaf = mirror("leaf", "hub", start: 30)
 
-fn under_top(mirrors: List<Mirror>) -> Network {
-  Network(Origin { name: "top", limit: 1 }, mirrors)
-}
-
 fn is_accepted(before: List<Mirror>, after: List<Mirror>, may_change_sources: Bool = true) -> Bool {
-  Plan.checked(under_top(before), under_top(after), may_change_sources) is not none
+  (today, planned) = (under_top(before, limit: 1), under_top(after, limit: 1))
+  Plan.checked(today, planned, may_change_sources) is not none
 }
 
 test "a better start or a better source is accepted, as is no change" {

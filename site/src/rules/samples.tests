@@ -1,7 +1,10 @@
 // Inputs for the tests. The random ones are repeatable from a seed.
 import random
+import ../search/goal { Options }
+import ../search/search { Search }
 import ./clock { day }
 import ./network { Limit, Mirror, Name, Network, Origin }
+import ./plan { Plan }
 import ./schedule { Allowance, Interval, Schedule }
 
 const intervals: List<Interval> = [15, 45, 60, 90, 120, 180, 240, 360, 480, 720, 1440]
@@ -29,6 +32,35 @@ pub fn mirror(
   duration: Int = 10,
 ) -> Mirror {
   Mirror { name, source, schedule: Schedule { interval, start, duration } }
+}
+
+pub fn under_top(mirrors: List<Mirror>, limit: Limit? = none, allowance: Allowance = 0) -> Network {
+  Network(Origin { name: "top", limit, allowance }, mirrors)
+}
+
+// A plan between two trees under "top", which has that limit and allowance in both.
+pub fn plan_by_hand(
+  before: List<Mirror>,
+  after: List<Mirror>,
+  limit: Limit? = none,
+  allowance: Allowance = 0,
+  may_change_sources: Bool = true,
+) -> Plan {
+  Plan.checked(
+    under_top(before, limit: limit, allowance: allowance),
+    under_top(after, limit: limit, allowance: allowance),
+    may_change_sources,
+  ) else panic("the plan is refused")
+}
+
+pub fn finished_search(today: Network, options: Options = Options {}) -> Search {
+  var searcher = Search(today, options)
+  while searcher.step() {}
+  searcher
+}
+
+pub fn suggest(today: Network, options: Options = Options {}) -> Plan {
+  finished_search(today, options: options).plan()
 }
 
 // Unlike `network`, this has every interval that's allowed, and hosts that may feed none.

@@ -1,17 +1,11 @@
-import ./network { Limit, Origin }
-import ./samples { mirror }
-
-fn plan_for(before: List<Mirror>, after: List<Mirror>, limit: Limit? = none) -> Plan {
-  top = Origin { name: "top", limit }
-  Plan.checked(Network(top, before), Network(top, after), true) else panic("the plan is refused")
-}
+import ./samples { mirror, plan_by_hand }
 
 const hub = mirror("hub", "top")
 
 test "a mirror that's left out keeps both its start and its source, and the rest still change" {
   (a, b) = (mirror("a", "hub", start: 5), mirror("b", "hub", start: 5))
   (new_a, new_b) = (mirror("a", "top", start: 20), mirror("b", "hub", start: 10))
-  full = plan_for([hub, a, b], [hub, new_a, new_b])
+  full = plan_by_hand([hub, a, b], [hub, new_a, new_b])
   (names, expected): (List<Name>, List<Mirror>) = each(
     ([], [hub, new_a, new_b]),
     (["a"], [hub, a, new_b]),
@@ -24,7 +18,7 @@ test "a mirror that's left out keeps both its start and its source, and the rest
 }
 
 test "a mirror can't stay on a connection that the plan gives to another" {
-  full = plan_for(
+  full = plan_by_hand(
     [hub, mirror("a", "top", start: 10), mirror("b", "hub")],
     [hub, mirror("a", "top", start: 20), mirror("b", "top", start: 10)],
     limit: 1,
@@ -35,7 +29,7 @@ test "a mirror can't stay on a connection that the plan gives to another" {
 
 test "a mirror can't stay under one that the plan puts under it" {
   daily = mirror("daily", "top", interval: 1440)
-  full = plan_for(
+  full = plan_by_hand(
     [daily, mirror("a", "daily"), mirror("b", "a")],
     [daily, mirror("a", "b", start: 20), mirror("b", "top", start: 10)],
   )
@@ -44,7 +38,7 @@ test "a mirror can't stay under one that the plan puts under it" {
 }
 
 test "a mirror can't be left to miss a source that the plan shifts" {
-  full = plan_for(
+  full = plan_by_hand(
     [hub, mirror("a", "hub", start: 10)],
     [mirror("hub", "top", start: 5), mirror("a", "hub", start: 15)],
   )
@@ -53,7 +47,7 @@ test "a mirror can't be left to miss a source that the plan shifts" {
 }
 
 test "today's overload may stay" {
-  full = plan_for([hub, mirror("a", "top")], [hub, mirror("a", "top", start: 10)], limit: 1)
+  full = plan_by_hand([hub, mirror("a", "top")], [hub, mirror("a", "top", start: 10)], limit: 1)
   expect Selection.without(full, ["a"])?.plan.after == full.before
 }
 
@@ -67,8 +61,8 @@ test "a change is only said to help others while it still does" {
   (first, later) = (mirror("first", "top"), mirror("first", "top", start: 10))
   (a, b) = (mirror("a", "first", start: 20), mirror("b", "side"))
   side = mirror("side", "top", start: 30)
-  freeing = plan_for([first, side, b], [later, side, mirror("b", "top")], limit: 1)
-  feeding = plan_for([first, side, b, a], [later, side, mirror("b", "top"), a], limit: 1)
+  freeing = plan_by_hand([first, side, b], [later, side, mirror("b", "top")], limit: 1)
+  feeding = plan_by_hand([first, side, b, a], [later, side, mirror("b", "top"), a], limit: 1)
 
   stays = "Its worst delay stays at 1 h 9 min (release at 00:11)"
   expect effect_on_first(freeing, []) == "{stays}, and the change helps other mirrors."

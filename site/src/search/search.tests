@@ -3,13 +3,7 @@ import ../examples { Example }
 import ../rules/connections
 import ../rules/network { Origin }
 import ../rules/report
-import ../rules/samples { mirror }
-
-fn suggest(network: Network, options: Options = Options {}) -> Network {
-  var search = Search(network, options)
-  while search.step() {}
-  search.plan().after
-}
+import ../rules/samples { finished_search, mirror, suggest, under_top }
 
 fn total(network: Network) -> Int { report.standings(network).sum(it => it.delays.worst.delay) }
 
@@ -29,59 +23,59 @@ fn places(network: Network) -> List<Text> {
 
 fn locked(unlocked: Mirror) -> Mirror { Mirror { ..unlocked, is_locked: true } }
 
-fn under_top(limit: Int?, mirrors: List<Mirror>) -> Network {
-  Network(Origin { name: "top", limit }, mirrors)
-}
-
 const same_sources = Options { may_change_sources: false }
 
 test "a mirror is shifted to begin as its source finishes" {
-  network = under_top(1, [locked(mirror("hub", "top")), mirror("leaf", "hub", start: 5)])
-  expect places(suggest(network, options: same_sources)) == ["top 0", "hub 10"]
+  network = under_top([locked(mirror("hub", "top")), mirror("leaf", "hub", start: 5)], limit: 1)
+  expect places(suggest(network, options: same_sources).after) == ["top 0", "hub 10"]
 }
 
 test "if that mirror is locked, its source is shifted to finish in time" {
-  network = under_top(1, [mirror("hub", "top"), locked(mirror("leaf", "hub", start: 5))])
-  expect places(suggest(network)) == ["top 55", "hub 5"]
+  network = under_top([mirror("hub", "top"), locked(mirror("leaf", "hub", start: 5))], limit: 1)
+  expect places(suggest(network).after) == ["top 55", "hub 5"]
 }
 
 test "mirrors take turns at one connection, and the quicker goes first" {
-  network = under_top(1, [
-    Mirror { ..locked(mirror("hub", "top", interval: 240)), limit: 1 },
-    mirror("slow", "hub", interval: 240, start: 100, duration: 40),
-    mirror("quick", "hub", interval: 240, start: 200),
-  ])
-  expect places(suggest(network, options: same_sources)) == ["top 0", "hub 20", "hub 10"]
+  network = under_top(
+    [
+      Mirror { ..locked(mirror("hub", "top", interval: 240)), limit: 1 },
+      mirror("slow", "hub", interval: 240, start: 100, duration: 40),
+      mirror("quick", "hub", interval: 240, start: 200),
+    ],
+    limit: 1,
+  )
+  expect places(suggest(network, options: same_sources).after) == ["top 0", "hub 20", "hub 10"]
 }
 
 test "a mirror leaves a slow source, but not for one that feeds none" {
   daily = locked(mirror("daily", "top", interval: 1440, start: 1400))
   full = locked(mirror("hourly", "top", duration: 55))
   leaf = mirror("leaf", "daily", start: 30)
-  expect places(suggest(under_top(1, [daily, full, leaf])))[2] == "hourly 55"
-  expect suggest(under_top(1, [daily, Mirror { ..full, limit: 0 }, leaf])).mirrors[2].source
-    == "daily"
+  expect places(suggest(under_top([daily, full, leaf], limit: 1)).after)[2] == "hourly 55"
+  closed = under_top([daily, Mirror { ..full, limit: 0 }, leaf], limit: 1)
+  expect suggest(closed).after.mirrors[2].source == "daily"
 }
 
 test "a small gain is only asked for when every minute counts" {
-  network = under_top(1, [locked(mirror("hub", "top")), mirror("leaf", "hub", start: 11)])
-  expect suggest(network, options: same_sources) == network
-  expect places(suggest(network, options: Options { ..same_sources, effort: :all_out }))[1]
+  network = under_top([locked(mirror("hub", "top")), mirror("leaf", "hub", start: 11)], limit: 1)
+  expect suggest(network, options: same_sources).after == network
+  expect places(suggest(network, options: Options { ..same_sources, effort: :all_out }).after)[1]
     == "hub 10"
 }
 
 test "overloads are cleared, unless the locks or the limits rule that out" {
-  expect connections.overloads(suggest(Example.rush_hour.network())).is_empty()
-  stuck = under_top(1, [locked(mirror("a", "top")), locked(mirror("b", "top"))])
-  expect suggest(stuck) == stuck
-  expect suggest(under_top(0, [mirror("a", "top")])) == under_top(0, [mirror("a", "top")])
-  expect suggest(under_top(1, [])).mirrors.is_empty()
+  expect connections.overloads(suggest(Example.rush_hour.network()).after).is_empty()
+  stuck = under_top([locked(mirror("a", "top")), locked(mirror("b", "top"))], limit: 1)
+  expect suggest(stuck).after == stuck
+  closed = under_top([mirror("a", "top")], limit: 0)
+  expect suggest(closed).after == closed
+  expect suggest(under_top([], limit: 1)).after.mirrors.is_empty()
 }
 
 // `plan` panics if the search breaks a rule, so this shows that the search keeps them by itself.
 test "any network gets a plan" (seed: u16, options: Options) {
   before = each(samples.network(seed), samples.odd_network(seed), samples.late_network(seed))
-  after = suggest(before, options: options)
+  after = suggest(before, options: options).after
   if not options.may_change_sources {
     expect after.mirrors.map(it => it.source) == before.mirrors.map(it => it.source)
   }
@@ -93,8 +87,7 @@ test "any network gets a plan" (seed: u16, options: Options) {
 
 // The search only tries a few starts at each source. This tries them all.
 test "no one move would improve a small plan" {
-  var search = Search(samples.network(u16(each(0..25)), most_mirrors: 4), Options {})
-  while search.step() {}
+  search = finished_search(samples.network(u16(each(0..25)), most_mirrors: 4))
   found = search.goal.total_cost(search.draft)
   for moved in search.draft.under(draft.origin).filter(it => search.goal.may_move(it)) {
     var lifted = copy search.draft
@@ -113,12 +106,12 @@ test "no one move would improve a small plan" {
 
 // Starting the hub eight minutes sooner would spare the crowded mirror, at the bystander's cost.
 test "a mirror isn't slowed to soften the blow for one that has to move" {
-  before = under_top(none, [
+  before = under_top([
     Mirror { ..mirror("hub", "top", interval: 180, start: 67, duration: 22), limit: 1 },
     mirror("crowded", "hub", interval: 90, start: 30, duration: 14),
     locked(mirror("bystander", "hub", interval: 360, start: 109, duration: 62)),
   ])
-  after = suggest(before, options: same_sources)
+  after = suggest(before, options: same_sources).after
   expect connections.overloads(after).is_empty()
   expect slowed(before, after) == ["crowded"]
 }
@@ -129,7 +122,7 @@ test "nor does the search break that rule in other trees where it once did" {
     (samples.network(12955), same_sources),
     (samples.odd_network(23136), Options {}),
   )
-  expect suggest(before, options: options) != before
+  expect suggest(before, options: options).after != before
 }
 
 test "a mirror is shifted to begin as its source's longest copy finishes" {
@@ -137,7 +130,7 @@ test "a mirror is shifted to begin as its source's longest copy finishes" {
     locked(mirror("a", "o")),
     mirror("b", "a", start: 10, duration: 5),
   ])
-  expect places(suggest(pair, options: same_sources)) == ["o 0", "a 13"]
+  expect places(suggest(pair, options: same_sources).after) == ["o 0", "a 13"]
 }
 
 test "an overload that late copies cause is cleared" {
@@ -145,7 +138,7 @@ test "an overload that late copies cause is cleared" {
     locked(mirror("a", "o", start: 50)),
     mirror("c", "o"),
   ])
-  after = suggest(before, options: same_sources)
+  after = suggest(before, options: same_sources).after
   expect 3 <= after.mirrors[1].schedule.start <= 37
   expect connections.overloads(before).size == 1 and connections.overloads(after).is_empty()
 }
@@ -157,7 +150,7 @@ test "with every allowance 0, the example gets the plan that it always did" {
     Origin { ..example.origin, allowance: 30 },
     example.mirrors.map(it => Mirror { ..it, allowance: 0 }),
   )
-  expect places(suggest(each(example, overridden))) == [
+  expect places(suggest(each(example, overridden)).after) == [
     "heron-releases 10", "montreal 70", "heron-releases 190", "osaka 10", "frankfurt 155",
     "heron-releases 40", "frankfurt 35", "denver 60", "montreal 90", "heron-releases 205",
     "heron-releases 75", "heron-releases 230", "frankfurt 35",
@@ -172,10 +165,10 @@ fn average(network: Network) -> Int { report.average_worst(report.standings(netw
 
 test "one late minute ruins the example's plan, unless it was allowed for" {
   example = Example.worldwide.network()
-  tight = suggest(example, options: same_sources)
+  tight = suggest(example, options: same_sources).after
   expect average(tight) == 5 * 60 + 14 and average(a_minute_late(tight)) == 7 * 60 + 6
   expect connections.overloads(a_minute_late(tight)).size == 2
 
-  allowed_for = suggest(a_minute_late(example), options: same_sources)
+  allowed_for = suggest(a_minute_late(example), options: same_sources).after
   expect average(allowed_for) < average(example) and connections.overloads(allowed_for).is_empty()
 }

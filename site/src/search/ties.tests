@@ -1,26 +1,13 @@
 import ../examples { Example }
 import ../rules/changes
-import ../rules/network { Mirror, Network, Origin }
+import ../rules/network { Network }
 import ../rules/plan { Plan }
 import ../rules/report
-import ../rules/samples { mirror }
+import ../rules/samples { mirror, plan_by_hand, suggest }
 import ./goal { Options }
-import ./search { Search }
-
-fn suggest(network: Network, options: Options = Options {}) -> Selection {
-  var search = Search(network, options)
-  while search.step() {}
-  Selection.whole(search.plan())
-}
-
-fn by_hand(before: List<Mirror>, after: List<Mirror>) -> Selection {
-  top = Origin { name: "top" }
-  full = Plan.checked(Network(top, before), Network(top, after), true)
-  Selection.whole(full else panic("the plan is refused"))
-}
 
 test "in the example, only two changes can't be left out alone" {
-  whole = suggest(Example.worldwide.network())
+  whole = Selection.whole(suggest(Example.worldwide.network()))
   var tied = List<(Text, Harm, List<Name>)>()
   for outcome in changes.outcomes(whole.plan).filter(it => it.is_changed()) {
     proposal = propose(whole, :leave_out, outcome.now.mirror.name)
@@ -34,10 +21,11 @@ test "in the example, only two changes can't be left out alone" {
 
 test "a loop is broken at the change that closes it, and not at one that hangs from it" {
   daily = mirror("daily", "top", interval: 1440)
-  whole = by_hand(
+  full = plan_by_hand(
     [mirror("c", "daily"), daily, mirror("a", "daily"), mirror("b", "a")],
     [mirror("c", "b", start: 10), daily, mirror("a", "b", start: 20), mirror("b", "top")],
   )
+  whole = Selection.whole(full)
   both = propose(propose(whole, :leave_out, "c").selection, :leave_out, "b")
   expect both.harm is some(:cut_off(_)) and both.others == ["a"]
   expect propose(both.selection, :put_back, "a").others == ["b"]
@@ -46,10 +34,11 @@ test "a loop is broken at the change that closes it, and not at one that hangs f
 }
 
 test "changes that each need the other go together, and come back together" {
-  whole = by_hand(
+  full = plan_by_hand(
     [mirror("hub", "top"), mirror("a", "hub", start: 10)],
     [mirror("hub", "top", start: 5), mirror("a", "hub", start: 15)],
   )
+  whole = Selection.whole(full)
   neither = propose(whole, :leave_out, each("hub", "a")).selection
   expect neither.left_out() == ["hub", "a"]
   expect propose(neither, :put_back, each("hub", "a")).selection == whole
@@ -99,7 +88,8 @@ fn toggled(asked: [Name], names: [Name]) -> List<Name> {
 test "any presses move just the mirrors named, and ask nothing new" (seed: u16, presses: [u8; 6]) {
   network =
     each(samples.network(seed), samples.late_network(seed), samples.beside_an_overload(seed))
-  whole = suggest(network, options: Options { effort: :all_out, may_change_sources: seed % 3 > 0 })
+  options = Options { effort: :all_out, may_change_sources: seed % 3 > 0 }
+  whole = Selection.whole(suggest(network, options: options))
   changed = whole.full.after.mirrors.filter(it => not network.mirrors.has(it)).map(it => it.name)
   if changed.is_empty() { return }
 
