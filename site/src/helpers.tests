@@ -1,6 +1,6 @@
 // What the page tests share.
 import json
-import test_tabs { BrowserTab, becomes_true, css, open_tab }
+import test_tabs { BrowserTab, becomes_true, css, open_blank_tab, open_tab, wait }
 import ./rules/network { Network }
 import ./rules/sheet
 
@@ -47,10 +47,24 @@ pub const fan = """
   d,a,60,00:08,15,,Bea,,
   """
 
-pub fn open_with(rows: Str) -> BrowserTab {
+fn store_tree(tab: BrowserTab, sheet_rows: Str) {
+  tab.store(:local, "mirrors", json.encode(sheet.read(sheet_rows)))
+}
+
+pub fn open_with(sheet_rows: Str) -> BrowserTab {
   tab = open_tab("/")
-  tab.store(:local, "mirrors", json.encode(sheet.read(rows)))
+  store_tree(tab, sheet_rows)
   tab.reload()
+  tab
+}
+
+// Without any rows, the page opens on its example.
+pub fn open_on_phone(width: Int = 390, height: Int = 800, sheet_rows: Str? = none) -> BrowserTab {
+  tab = open_blank_tab()
+  tab.add_touch_screen()
+  tab.resize(width, height)
+  if sheet_rows is some(given) { store_tree(tab, given) }
+  tab.visit("/")
   tab
 }
 
@@ -58,10 +72,17 @@ pub fn settle(tab: BrowserTab) {
   expect becomes_true(30s, () => tab.count(css(".searching")) == 0)
 }
 
+// Clicks, and waits for any search that this starts. The pause keeps a press from being taken for
+// the second half of a double click.
+pub fn press(tab: BrowserTab, label: Str) {
+  wait(1s)
+  tab.click(label)
+  settle(tab)
+}
+
 pub fn open_suggestions(sheet_rows: Str) -> BrowserTab {
   tab = open_with(sheet_rows)
-  tab.click("Suggestions")
-  settle(tab)
+  press(tab, "Suggestions")
   tab
 }
 

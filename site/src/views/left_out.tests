@@ -1,16 +1,7 @@
-import json
-import test_tabs { BrowserTab, css, open_blank_tab, open_tab, wait }
-import ../helpers { fan, open_suggestions, pick, rows, settle, small }
-import ../rules/sheet
+import test_tabs { BrowserTab, css, open_tab, wait }
+import ../helpers { fan, open_on_phone, open_suggestions, pick, press, rows, settle, small }
 
 with test_tabs
-
-// The pause keeps a press from being taken for the second half of a double click.
-fn press(tab: BrowserTab, label: Str) {
-  wait(1s)
-  tab.click(label)
-  settle(tab)
-}
 
 fn open_fan() -> BrowserTab {
   tab = open_suggestions(fan)
@@ -307,11 +298,7 @@ test "the keyboard keeps its place after the question, whatever the answer" {
 
 test "both buttons fit a phone and take a tap, even beside a long name" {
   name = "mirror.department-of-computer-science.university.example"
-  tab = open_blank_tab()
-  tab.add_touch_screen()
-  tab.resize(320, 640)
-  tab.store(:local, "mirrors", json.encode(sheet.read(fan.replace("\nc,", "\n{name},"))))
-  tab.visit("/")
+  tab = open_on_phone(width: 320, height: 640, sheet_rows: fan.replace("\nc,", "\n{name},"))
   press(tab, "Suggestions")
   expect tab.bounding_box("Leave out {name}").y == tab.bounding_box("Lock {name}").y
   for label in ["Leave out {name}", "Put back {name}"] {

@@ -1,5 +1,5 @@
 import test_tabs { BrowserTab, css, open_tab, wait }
-import ../helpers { back_to_back, open_suggestions, pair, rows, settle, small }
+import ../helpers { back_to_back, open_suggestions, pair, press, rows, settle, small }
 
 with test_tabs
 
@@ -45,15 +45,13 @@ test "a list can be copied or downloaded, even after the plan is applied" {
   tab.click("Undo")
   expect tab.is_visible("Change 1 mirror") and tab.is_disabled("Undo")
   tab.click("Apply to my tree")
-  tab.click("Search again")
-  settle(tab)
+  press(tab, "Search again")
   expect tab.is_visible("No change to suggest")
 }
 
 test "locking a mirror takes it out of the plan" {
   tab = open_suggestions(tight)
-  tab.click("Lock leaf")
-  settle(tab)
+  press(tab, "Lock leaf")
   expect rows(tab)[2] == "leaf,hub,240,00:35,45,,Bo,yes,"
   expect tab.is_visible("No change to suggest") and tab.count(css(".volunteer")) == 0
 }
@@ -61,19 +59,16 @@ test "locking a mirror takes it out of the plan" {
 test "the settings decide what's asked" {
   tab = open_suggestions(small.replace("00:35", "00:41"))
   expect tab.is_visible("Copy from top instead of hub.")
-  tab.click("Allow new sources")
-  settle(tab)
+  press(tab, "Allow new sources")
   expect tab.is_visible("No change to suggest")
-  tab.click("Every minute")
-  settle(tab)
+  press(tab, "Every minute")
   expect tab.is_visible("Start every 4 h from 00:40 UTC instead of 00:41.")
 }
 
 test "with new sources ruled out, applying a plan changes none" {
   tab = open_suggestions(small)
   expect tab.is_visible("Copy from top instead of hub.")
-  tab.click("Allow new sources")
-  settle(tab)
+  press(tab, "Allow new sources")
   tab.click("Apply to my tree")
   expect rows(tab)[1..] == [
     "hub,top,240,00:10,30,1,Ada,yes,", "leaf,hub,240,00:40,20,,Bo,,", "side,top,60,00:45,10,0,Cy,,",
@@ -83,8 +78,7 @@ test "with new sources ruled out, applying a plan changes none" {
 test "it says whether an overload is cleared" {
   tab = open_suggestions(small.replace("00:45", "00:39"))
   expect tab.texts(css(".limits")) == ["This brings every server back within its connection limit."]
-  tab.click("Lock side")
-  settle(tab)
+  press(tab, "Lock side")
   expect tab.texts(css(".limits")) == [
     "top is still over its limit of 1, with 2 at 00:39. No free connection was found for a mirror that may be moved.",
   ]
@@ -131,8 +125,7 @@ test "an applied plan's lists are still there after a reload" {
   tab.click("Apply to my tree")
   expect downloads_on_offer(tab) == lists
   tab.reload()
-  tab.click("Suggestions")
-  settle(tab)
+  press(tab, "Suggestions")
   expect downloads_on_offer(tab) == lists
 }
 
@@ -160,18 +153,15 @@ test "whatever is done next, the last applied plan's lists can be downloaded" {
     :other_tab => open_tab("/").click("Remove leaf")
   }
 
-  tab.click("Suggestions")
-  settle(tab)
+  press(tab, "Suggestions")
   expect downloads_on_offer(tab).has(lists)
 }
 
 test "an overload that late copies cause is cleared, or else said to be theirs" {
   tab = open_suggestions(back_to_back)
-  tab.click("Allow new sources")
-  settle(tab)
+  press(tab, "Allow new sources")
   expect tab.texts(css(".limits")) == ["This brings every server back within its connection limit."]
-  tab.click("Lock c")
-  settle(tab)
+  press(tab, "Lock c")
   expect tab.texts(css(".limits"))[0].starts_with(
     "o is still over its limit of 1, with 2 at 00:00, only because of late copies. No free"
   )
@@ -179,8 +169,7 @@ test "an overload that late copies cause is cleared, or else said to be theirs" 
 
 test "while no copy can be late, it says that there's no slack, and leads to the allowance" {
   tab = open_tab("/")
-  tab.click("Suggestions")
-  settle(tab)
+  press(tab, "Suggestions")
   expect tab.has_text(css(".no-slack"), "This plan leaves no slack")
   tab.click("Set an allowance")
   expect tab.is_focused("Allowance for late copies")
@@ -192,8 +181,7 @@ test "while no copy can be late, it says that there's no slack, and leads to the
 
 test "a plan shortens the worst with late copies, though the worst on time grows" {
   tab = open_suggestions(pair)
-  tab.click("Allow new sources")
-  settle(tab)
+  press(tab, "Allow new sources")
   expect tab.texts(css(".volunteer p:not(.cron)")) == [
     "Start every 1 h from 00:13 UTC instead of 00:10.",
     "Its copy may take up to 8 min.",

@@ -1,16 +1,8 @@
 import random
-import test_tabs { BrowserTab, css, open_blank_tab, open_tab, wait }
-import ../helpers { rows }
+import test_tabs { BrowserTab, css, open_tab, wait }
+import ../helpers { open_on_phone, rows }
 
 with test_tabs
-
-fn open_on_phone(height: Int = 800) -> BrowserTab {
-  tab = open_blank_tab()
-  tab.add_touch_screen()
-  tab.resize(390, height)
-  tab.visit("/")
-  tab
-}
 
 fn lane(name: Str) -> Text { css("[data-mirror={name}]") }
 
