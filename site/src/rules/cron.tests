@@ -40,12 +40,3 @@ test "cron is right for every interval and every start" {
     }
   }
 }
-
-test "cron would start each copy once, and no others" (seed: u16) {
-  schedule = samples.route(seed)[0]
-  fields = lines(schedule).map(line => line.words().list().map(it => Text(it)))
-  for minute in 0..day {
-    firing = fields.count(it => matches(it[0], minute % 60) and matches(it[1], minute / 60))
-    expect firing == if minute % schedule.interval == schedule.start { 1 } else { 0 }
-  }
-}

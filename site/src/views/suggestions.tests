@@ -85,9 +85,7 @@ test "it says whether an overload is cleared" {
 }
 
 test "a mirror that is slowed to keep a limit is shown as slower" {
-  tab = open_suggestions(
-    small.replace("leaf,hub,240,00:35,20,,Bo,\n", "").replace("00:10,30", "00:10,230")
-  )
+  tab = open_suggestions(small.replace("00:10,30", "00:10,230"))
   expect tab.texts(css(".slower :is(.mirror, .now, .saved)"))
     == ["side", "7 h 59 min", "+6 h 50 min"]
   expect tab.is_visible("Let side copy from hub, every 1 h from 00:00 UTC.")
