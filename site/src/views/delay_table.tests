@@ -1,4 +1,4 @@
-import test_tabs { css }
+import test_tabs { css, open_tab, wait }
 import ../helpers { brisk, open_with, pair, small }
 
 with test_tabs
@@ -19,6 +19,16 @@ test "the table lists the stalest first" {
   (track, bar) = (tab.bounding_boxes(css(".range"))[0], tab.bounding_boxes(css(".range span"))[0])
   expect ((bar.x - track.x) / track.width - 285.0 / 524.0).abs() < 0.01
   expect (bar.width / track.width - 239.0 / 524.0).abs() < 0.01
+}
+
+test "a search finds a volunteer's mirrors, or a mirror and those that copy from it" {
+  tab = open_tab("/")
+  tab.click("All delays")
+  (words, expected): (Text, List<Text>) =
+    each(("Wanjiru", ["cape-town", "nairobi"]), ("singapore", ["sydney", "osaka", "singapore"]))
+  tab.type(css("[type=search]"), words)
+  wait(1s)
+  expect tab.texts(css("tbody button")) == expected
 }
 
 test "a name leads to its worst case" {

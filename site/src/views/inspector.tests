@@ -1,4 +1,4 @@
-import test_tabs { css }
+import test_tabs { css, open_tab }
 import ../helpers { open_with, pair, pick, small }
 
 with test_tabs
@@ -74,6 +74,16 @@ test "once a copy can be late, it gives the worst on time too, and traces each c
   expect tab.is_visible("The 00:01 release takes 1 h 14 min")
   expect tab.is_visible("with every copy on time")
   expect (tab.attribute(css(".delays polygon"), "points") else "").starts_with("0,0 0,15 1,74 ")
+}
+
+test "a double click removes only one mirror, and selects its source" {
+  tab = open_tab("/")
+  names = tab.texts(css(".host .name"))
+  tab.double_click("Remove cape-town")
+  expect tab.texts(css(".host .name")) == names.filter(it => it != "cape-town")
+  expect tab.texts(css(".inspector h2")) == ["nairobi"]
+  expect tab.texts(css(".summary .figure"))[0] == "9 h 44 min"
+  expect tab.texts(css(".summary .link"))[0].starts_with("santiago,")
 }
 
 test "no length of time breaks across lines, at any width" {

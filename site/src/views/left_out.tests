@@ -13,6 +13,8 @@ fn figures(tab: BrowserTab) -> List<Text> { tab.texts(css(".verdict :is(h2, stro
 
 fn asked(tab: BrowserTab) -> List<Text> { tab.texts(css(".volunteer :is(h3, h4)")) }
 
+fn changed(tab: BrowserTab) -> List<Text> { tab.texts(css(".change h4")).sorted() }
+
 fn left_out(tab: BrowserTab) -> List<Text> { tab.texts(css(".left-out .name")) }
 
 fn download(tab: BrowserTab, label: Str = "Download all") -> Text {
@@ -97,6 +99,39 @@ test "it lasts while another view is open, and a new search forgets it" {
   expect figures(tab) == ["Change 2 mirrors", "2 h 22 min", "1 h 36 min"]
 }
 
+// Leaves out c, and comes back from an edit that was undone.
+fn open_fan_after_an_undone_lock() -> BrowserTab {
+  tab = open_fan()
+  expect changed(tab) == ["b", "c", "d"]
+  for label in ["Leave out c", "Trace a release", "Lock", "Undo", "Suggestions"] {
+    press(tab, label)
+  }
+
+  tab
+}
+
+test "it outlasts an edit that's undone before Suggestions is opened again" {
+  tab = open_fan_after_an_undone_lock()
+  expect left_out(tab) == ["c"] and figures(tab)[0] == "Change 2 mirrors"
+}
+
+fn headings_of_kept_lists(tab: BrowserTab) -> List<Text> {
+  text = download(tab, label: "Download the lists of the last plan that you applied")
+  text.lines().filter(it => it.starts_with("Changes for")).map(it => Text(it))
+}
+
+test "a second plan's lists replace the first one's, and Undo doesn't bring those back" {
+  tab = open_fan_after_an_undone_lock()
+  press(tab, "Apply to my tree")
+  press(tab, "Search again")
+  expect headings_of_kept_lists(tab) == ["Changes for Bea"] and changed(tab) == ["c"]
+  press(tab, "Apply to my tree")
+  press(tab, "Undo")
+  expect rows(tab)[2..]
+    == ["b,a,60,00:10,5,,Bea,,", "c,a,60,00:00,20,,Cal,,", "d,a,60,00:10,15,,Bea,,"]
+  expect headings_of_kept_lists(tab) == ["Changes for Cal"]
+}
+
 test "a lock forgets it, and so does a reload" {
   tab = open_fan()
   press(tab, "Leave out c")
@@ -161,6 +196,35 @@ test "a change that another depends on only goes with it, and only once that's a
   expect tab.texts(css(".suggestions")) == screen
 }
 
+test "changes that would make a loop apart go together, and come back together" {
+  tab = open_suggestions("""
+    name,source,interval,start,duration,limit,volunteer,locked
+    o,,,,,1,,
+    d,o,1440,00:00,10,1,Di,yes
+    a,d,60,00:10,55,,Al,
+    b,a,60,00:10,10,,Bo,
+    """)
+  screen = tab.texts(css(".suggestions"))
+  expect tab.texts(css(".change :is(h4, p:not([class]))")) == [
+    "a",
+    "Copy from b instead of d.",
+    "Start every 1 h from 00:20 UTC instead of 00:10.",
+    "b",
+    "Copy from o instead of a.",
+  ]
+  press(tab, "Leave out b")
+  expect tab.is_visible(
+    "If only b's change were left out, no release could reach a, since its sources would make a loop. To avoid that, the change for a can be left out too."
+  )
+  press(tab, "Leave out both")
+  press(tab, "Put back a")
+  expect tab.is_visible(
+    "If only a's change were put back, no release could reach a, since its sources would make a loop. To avoid that, the change for b can be put back too."
+  )
+  press(tab, "Put back both")
+  expect tab.texts(css(".suggestions")) == screen
+}
+
 test "an answer is dropped if another tab has changed the tree meanwhile" {
   tab = open_example()
   press(tab, "Leave out osaka")
@@ -201,8 +265,6 @@ fn open_beside_lab(other_rows: Str) -> BrowserTab {
     y,lab,1440,00:00,10,0,,
     """)
 }
-
-fn changed(tab: BrowserTab) -> List<Text> { tab.texts(css(".change h4")).sorted() }
 
 fn worst_of(tab: BrowserTab, name: Str) -> Text {
   at = tab.texts(css(".comparison .mirror")).find(name) else panic("{name} isn't compared")

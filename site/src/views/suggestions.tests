@@ -65,6 +65,31 @@ test "the settings decide what's asked" {
   expect tab.is_visible("Start every 4 h from 00:40 UTC instead of 00:41.")
 }
 
+test "Few changes asks only for what saves hours, where Balanced asks for more" {
+  tab = open_suggestions("""
+    name,source,interval,start,duration,limit,volunteer,locked
+    o,,,,,,,
+    a,o,240,00:00,10,,Ann,yes
+    b,a,240,00:05,5,,Bea,
+    c,a,240,01:10,5,,Cal,
+    """)
+  for_b: List<Text> = [
+    "b",
+    "Start every 4 h from 00:10 UTC instead of 00:05.",
+    "Its worst delay falls from 8 h 9 min (release at 00:01) to 4 h 14 min (release at 00:01).",
+  ]
+  for_c: List<Text> = [
+    "c",
+    "Start every 4 h from 00:10 UTC instead of 01:10.",
+    "Its worst delay falls from 5 h 14 min (release at 00:01) to 4 h 14 min (release at 00:01).",
+  ]
+  press(tab, "Allow new sources")
+  for (effort, expected) in [("Few changes", for_b), ("Balanced", for_b + for_c)] {
+    press(tab, effort)
+    expect tab.texts(css(".change :is(h4, p:not(.cron))")) == expected
+  }
+}
+
 test "with new sources ruled out, applying a plan changes none" {
   tab = open_suggestions(small)
   expect tab.is_visible("Copy from top instead of hub.")

@@ -60,6 +60,16 @@ test "a wrong file is explained, and changes nothing" {
   expect tab.is_disabled("Undo")
 }
 
+test "a file may have a million bytes, and no more" {
+  text = "name,source,interval,start,duration,limit,volunteer,locked\no,,,,,,,\na,o,60,00:00,5,,,"
+  tab = open_tab("/")
+  open_file(tab, text.pad_end(1_000_001).bytes)
+  expect tab.is_visible("That file wasn't opened. It's too large to be a list of mirrors.")
+  expect names(tab).size == 14 and tab.is_disabled("Undo")
+  open_file(tab, text.pad_end(1_000_000).bytes)
+  expect names(tab) == ["o", "a"] and tab.texts(css(".summary .figure"))[0] == "1 h 4 min"
+}
+
 test "a file that forgets the origin's row is refused, and the tree stays" {
   tab = open_with(small)
   open_file(tab, pair.replace("o,,,,,,,,3\na,o,", "a,,").bytes)

@@ -65,6 +65,18 @@ test "a longer drag shifts a lane as one step, and says so on the screen" {
   expect rows(tab).has("denver,montreal,120,00:20,20,1,Sam,,") and tab.is_disabled("Undo")
 }
 
+test "a drag that comes back to where it landed changes nothing, and says nothing" {
+  tab = open_on_phone()
+  tab.finger_down(lane("denver"), 60.0, 15.0)
+  tab.finger_move(lane("denver"), 100.0, 15.0)
+  expect not is_untouched(tab)
+  tab.finger_move(lane("denver"), 60.0, 15.0)
+  tab.finger_up()
+  wait(1s)
+  expect tab.has_text(css(".about"), "Copies from montreal every 2 h from 00:20")
+  expect is_untouched(tab) and not tab.has_text(css("body"), "now starts")
+}
+
 test "a mouse still shifts a lane by a few pixels, with no message" {
   tab = open_tab("/")
   tab.resize(1400, 900)
