@@ -4,39 +4,12 @@
     stet build && SITE=site/tmp/site slow/every_shape.py [WORD]
 """
 import pathlib
-import random
 import sys
 
 sys.path.append(str(pathlib.Path(__file__).parent.parent / "test"))
 from chromium import built_page
-from waiting import busy_sources, followers, mirror, press, search, tree_of
-
-USUAL = [60, 120, 240, 360, 720, 1440]
-
-
-def drawn(seed, per_source, limits, brisk=0):
-    """500 mirrors at random times, of which the first `brisk` copy every minute."""
-    rng = random.Random(seed)
-    mirrors = []
-    for number in range(1, 501):
-        source = rng.randrange(number // per_source + 1)
-        interval = 1 if number <= brisk else rng.choice(USUAL)
-        duration = min(interval, rng.randint(5, 40))
-        mirrors.append(mirror(
-            f"m{number}", f"m{source}" if source else "o", interval, rng.randrange(interval), duration,
-            limit=rng.choice(limits), is_locked=rng.random() < 0.1,
-        ))
-    return tree_of(mirrors, limit=rng.choice(limits))
-
-
-def rotating(intervals, per_source, limit):
-    """500 mirrors that take a minute, whose intervals go round these."""
-    sources = ["o"] + [f"m{number}" for number in range(1, 501)]
-    return tree_of([
-        mirror(f"m{number}", sources[(number - 1) // per_source], intervals[number % len(intervals)], 7 * number, 1, limit)
-        for number in range(1, 501)
-    ], limit)
-
+from trees import busy_sources, drawn, followers, rotating
+from waiting import press, search
 
 # Each has a name, a tree, whether new sources are allowed, and the seconds for a search and a press.
 SHAPES = [

@@ -7,31 +7,20 @@ and applied again with some of its changes left out.
 """
 import copy
 import json
-import os
-import random
 import re
 import time
 
 from chromium import built_page, minutes_in
+from trees import drawn
+from waiting import press
 
-MIRRORS = int(os.environ.get("MIRRORS", 500))
 DAY = 1440
 
 
-def make_tree():
-    rng = random.Random(1)
-    mirrors = []
-    for number in range(1, MIRRORS + 1):
-        interval = rng.choice([60, 120, 240, 240, 360, 360, 720, 1440])
-        mirrors.append({
-            "name": f"m{number}",
-            "source": f"m{rng.randrange(number // 5 + 1)}",
-            "schedule": {"interval": interval, "start": rng.randrange(interval), "duration": rng.randint(5, 40)},
-            "limit": rng.choice([2, 3, 4]),
-            "volunteer": f"v{number // 2}",
-            "is_locked": rng.random() < 0.15,
-        })
-    return {"origin": {"name": "m0", "limit": 3}, "mirrors": mirrors}
+def with_volunteers(tree):
+    for number, mirror in enumerate(tree["mirrors"], 1):
+        mirror["volunteer"] = f"v{number // 2}"
+    return tree
 
 
 def with_allowances(tree):
@@ -48,7 +37,7 @@ def longest_copy(tree, mirror):
 
 def worst_cases(tree):
     """For each host, its worst delay and the first release time that produces it."""
-    arrivals = {"m0": range(DAY)}
+    arrivals = {"o": range(DAY)}
     waiting = list(tree["mirrors"])
     while waiting:
         mirror = waiting.pop(next(i for i, it in enumerate(waiting) if it["source"] in arrivals))
@@ -97,15 +86,8 @@ def obey(tree, cards):
     return changed
 
 
-def leave_out(page, name):
-    """Presses Leave out, and agrees to any changes that have to go with it."""
-    button = f"""document.querySelector('[aria-label="Leave out {name}"]')"""
-    began = time.time()
-    while page.run(f"{button} !== null"):
-        assert time.time() - began < 120, f"{name} was never left out"
-        page.run(f"(document.querySelector('dialog .primary') ?? {button}).click()")
-        time.sleep(0.05)
-    print(f"{time.time() - began:5.1f} s to leave out {name}")
+def left_out(page):
+    return {name for name, in page.texts(".left-out li", ".name")}
 
 
 def tap_at_the_edge(page):
@@ -136,11 +118,13 @@ def check(page, before):
     page.text(".verdict .primary")
     chosen = [now["name"] for was, now in zip(before["mirrors"], full["mirrors"]) if now != was][:40:10]
     for name in chosen:
-        leave_out(page, name)
-    left_out = {name for name, in page.texts(".left-out li", ".name")}
-    assert left_out > set(chosen), "some of these can't be left out alone"
+        if name not in left_out(page):
+            _, seconds = press(page, f"Leave out {name}")
+            assert seconds < 60
+    unchanged = left_out(page)
+    assert unchanged > set(chosen), "some of these can't be left out alone"
     for was, planned, now in zip(before["mirrors"], full["mirrors"], apply_plan(page, before)["mirrors"]):
-        assert now == (was if was["name"] in left_out else planned)
+        assert now == (was if was["name"] in unchanged else planned)
 
 
 def apply_plan(page, before):
@@ -156,12 +140,13 @@ def apply_plan(page, before):
     before["origin"].setdefault("allowance", 0)
     assert obey(before, cards) == after
     shown = {name: (minutes_in(delay), time_in(release)) for name, delay, release in figures}
-    assert {"m0": (0, 0), **shown} == worst_cases(after)
+    assert {"o": (0, 0), **shown} == worst_cases(after)
     assert all(now == was for was, now in zip(before["mirrors"], after["mirrors"]) if was["is_locked"])
     assert all(now <= was for was, now in zip(excess_connections(before), excess_connections(after)))
     return after
 
 
 with built_page() as page:
-    for tree in make_tree(), with_allowances(make_tree()):
-        check(page, tree)
+    tree = with_volunteers(drawn(1, 5, [2, 3, 4]))
+    check(page, tree)
+    check(page, with_allowances(tree))

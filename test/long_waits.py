@@ -1,7 +1,8 @@
 #!/usr/bin/env python3
 """Times the built page on trees for which it once took far too long."""
 from chromium import built_page, minutes_in
-from waiting import busy_sources, followers, press, search
+from trees import busy_sources, followers
+from waiting import press, search
 
 with built_page() as page:
     for tree, presses in [

@@ -1,35 +1,5 @@
-"""Trees to build and presses to time, for the scripts that check how long the page takes."""
+"""Searching and pressing in the built page, and how long each takes."""
 import time
-
-
-def mirror(name, source, interval, start, duration, limit=None, is_locked=False):
-    schedule = {"interval": interval, "start": start % interval, "duration": duration}
-    found = {"name": name, "source": source, "schedule": schedule, "volunteer": "", "is_locked": is_locked}
-    return found if limit is None else {**found, "limit": limit}
-
-
-def tree_of(mirrors, limit=None):
-    return {"origin": {"name": "o"} if limit is None else {"name": "o", "limit": limit}, "mirrors": mirrors}
-
-
-def followers(count, per_source, interval=240, duration=10, limit=None):
-    """m1 begins too soon, and each of the others begins just as its source finishes."""
-    mirrors = [mirror("a", "o", interval, 0, duration, is_locked=True)]
-    starts = {1: duration // 2}
-    mirrors.append(mirror("m1", "a", interval, starts[1], duration, limit))
-    for number in range(2, count + 1):
-        source = (number - 2) // per_source + 1
-        starts[number] = starts[source] + duration
-        mirrors.append(mirror(f"m{number}", f"m{source}", interval, starts[number], duration, limit))
-    return tree_of(mirrors)
-
-
-def busy_sources(count=10):
-    """A few sources copy every minute, and each has more mirrors at midnight than its limit allows."""
-    sources = [mirror(f"t{i}", "o", 1, 0, 1, limit=10) for i in range(count)]
-    intervals = [60, 120, 240, 360, 1440]
-    fed = [mirror(f"m{i}", f"t{i % count}", intervals[i // count % 5], 0, 20, limit=5) for i in range(500 - count)]
-    return tree_of(sources + fed, limit=2 * count)
 
 
 def seconds_until(page, action, condition):
