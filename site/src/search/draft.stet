@@ -81,6 +81,18 @@ pub fn Draft.has_room(self, mirror: Int, place: Place) -> Bool {
     and busy.fits(place.schedule, load.minus(own.schedule).busy)
 }
 
+// If the route that a mirror has in `today` is still free, this gives the mirrors on it that have
+// moved, each of which has room to go back.
+pub fn Draft.free_route_back(self, mirror: Int, today: Draft) -> List<Int>? {
+  moved = ([mirror] + today.above(mirror)).filter(it => @differs_from(today, it))
+  if moved.all(it => @has_room(it, today.place_of(it))) { moved } else { none }
+}
+
+// Whether a host has another place in the other draft.
+pub fn Draft.differs_from(self, other: Draft, host: Int) -> Bool {
+  @hosts[host].place != other.hosts[host].place
+}
+
 // The mirrors under a host, nearest first. One that's on a loop is under itself.
 pub fn Draft.under(self, host: Int) -> List<Int> {
   var found = @hosts[host].fed, done = 0

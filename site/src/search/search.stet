@@ -89,15 +89,11 @@ fn Search.give_routes_back(self, edit trial: Draft) {
   }
 }
 
-// The mirrors that have moved on a slowed mirror's old route, if there's room for them all to
-// return.
+// The mirrors to move back, for the first slowed mirror whose old route is still free.
 fn Search.route_to_give_back(self, trial: Draft) -> List<Int>? {
-  today = @goal.today
-  for slowed, host in trial.hosts {
-    if host.worst <= today.hosts[slowed].worst { continue }
-    moved =
-      ([slowed] + today.above(slowed)).filter(it => trial.hosts[it].place != today.hosts[it].place)
-    if moved.all(it => trial.has_room(it, today.place_of(it))) { return moved }
+  for mirror, host in trial.hosts {
+    if host.worst <= @goal.today.hosts[mirror].worst { continue }
+    if trial.free_route_back(mirror, @goal.today) is some(moved) { return moved }
   }
 
   none

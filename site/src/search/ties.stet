@@ -80,13 +80,7 @@ fn Trial.new(current: Selection, move: Move) -> Trial {
 
 fn Trial.advance(edit self, mirror: Int) { @draft.move(mirror, @goal.place_of(mirror)) }
 
-fn Trial.can_advance(self, host: Int) -> Bool {
-  @draft.hosts[host].place != @goal.hosts[host].place
-}
-
-fn Trial.is_changed(self, host: Int) -> Bool {
-  @draft.hosts[host].place != @today.hosts[host].place
-}
+fn Trial.can_advance(self, host: Int) -> Bool { @draft.differs_from(@goal, host) }
 
 fn Trial.hosts(self) -> List<Int> { List.filled_by(@names.size, host => host) }
 
@@ -115,7 +109,7 @@ fn Trial.loop_above(self, mirror: Int) -> Snag {
 // The first minute at which a changed mirror has no free connection at this host.
 fn Trial.crowd_at(self, host: Int) -> Snag? {
   source = @draft.hosts[host]
-  crowded = source.fed.filter(it => @draft.is_crowded(it) and @is_changed(it))
+  crowded = source.fed.filter(it => @draft.is_crowded(it) and @draft.differs_from(@today, it))
   if crowded.is_empty() { return none }
   for stretch in source.load.over {
     for minute in stretch.from..stretch.to {
@@ -159,6 +153,5 @@ fn Trial.is_too_slow(self, host: Int, eases: Bool) -> Bool {
   worst = @draft.hosts[host].worst
   if worst <= @today.hosts[host].worst { return false }
   if worst > @planned.hosts[host].worst or not eases { return true }
-  moved = ([host] + @today.above(host)).filter(it => @is_changed(it))
-  moved.all(it => @draft.has_room(it, @today.place_of(it)))
+  @draft.free_route_back(host, @today) is not none
 }
