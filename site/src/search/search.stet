@@ -63,37 +63,37 @@ pub fn Search.plan(self) -> Plan {
 // A mirror is only ever put where there's a free connection. So if one of these was crowded, the
 // move eases an overload, which matters more than any delay.
 fn Search.try_moving(edit self, mirrors: [Int]) {
-  var trial = copy @draft
-  for mirror in mirrors { trial.lift(mirror) }
+  var candidate = copy @draft
+  for mirror in mirrors { candidate.lift(mirror) }
   for at, mirror in mirrors {
     weight = 1 + mirrors[at + 1..].count(it => @draft.above(it).has(mirror))
-    trial.put(mirror, placing.best_place(@goal, trial, mirror, weight) else return)
+    candidate.put(mirror, placing.best_place(@goal, candidate, mirror, weight) else return)
   }
 
   cost = @goal.total_cost(@draft)
   eases_overload = mirrors.any(it => @draft.is_crowded(it))
-  if not eases_overload and @goal.total_cost(trial) >= cost { return }
-  @give_routes_back(edit trial)
-  if eases_overload or @goal.total_cost(trial) < cost {
-    @draft = trial
+  if not eases_overload and @goal.total_cost(candidate) >= cost { return }
+  @give_routes_back(edit candidate)
+  if eases_overload or @goal.total_cost(candidate) < cost {
+    @draft = candidate
     @has_improved = true
   }
 }
 
 // A mirror may only be slowed if it can't have its old route back. Each pass leaves fewer mirrors
 // changed, so this ends.
-fn Search.give_routes_back(self, edit trial: Draft) {
-  while @route_to_give_back(trial) is some(moved) {
-    for mirror in moved { trial.lift(mirror) }
-    for mirror in moved { trial.put(mirror, @goal.today.place_of(mirror)) }
+fn Search.give_routes_back(self, edit candidate: Draft) {
+  while @route_to_give_back(candidate) is some(moved) {
+    for mirror in moved { candidate.lift(mirror) }
+    for mirror in moved { candidate.put(mirror, @goal.today.place_of(mirror)) }
   }
 }
 
 // The mirrors to move back, for the first slowed mirror whose old route is still free.
-fn Search.route_to_give_back(self, trial: Draft) -> List<Int>? {
-  for mirror, host in trial.hosts {
+fn Search.route_to_give_back(self, candidate: Draft) -> List<Int>? {
+  for mirror, host in candidate.hosts {
     if host.worst <= @goal.today.hosts[mirror].worst { continue }
-    if trial.free_route_back(mirror, @goal.today) is some(moved) { return moved }
+    if candidate.free_route_back(mirror, @goal.today) is some(moved) { return moved }
   }
 
   none

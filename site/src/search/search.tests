@@ -96,9 +96,9 @@ test "no one move would improve a small plan" {
     for source, host in lifted.hosts {
       for start in 0..usual.interval {
         if host.waves is none or not busy.fits(usual.through(start), host.load.busy) { continue }
-        var trial = copy lifted
-        trial.put(moved, draft.Place { source, schedule: usual.through(start) })
-        expect search.goal.total_cost(trial) >= found
+        var candidate = copy lifted
+        candidate.put(moved, draft.Place { source, schedule: usual.through(start) })
+        expect search.goal.total_cost(candidate) >= found
       }
     }
   }
