@@ -58,7 +58,7 @@ pub fn show_worst(name: Str) {
 }
 
 pub fn open(next: Tab) {
-  workspace.drop_trial()
+  workspace.drop_preview()
   @tab = next
 }
 

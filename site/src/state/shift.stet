@@ -54,12 +54,12 @@ pub fn pull(pointer: PointerEvent) {
     held.minutes_in(snap_pixels),
   )
   shifted = Mirror { ..mirror, schedule: mirror.schedule.through(start) }
-  workspace.try_out(workspace.network.replacing(mirror.name, shifted))
+  workspace.show_preview(workspace.network.replacing(mirror.name, shifted))
 }
 
 pub fn let_go() {
   held = @drag.take() else return
-  workspace.keep_trial()
+  workspace.keep_preview()
 
   // On a phone, the shift is only a few pixels, and the figures and Undo are off the screen.
   if fingers.is_in_use
@@ -71,7 +71,7 @@ pub fn let_go() {
 
 pub fn cancel() {
   @drag = none
-  workspace.drop_trial()
+  workspace.drop_preview()
 }
 
 fn Drag.minutes_in(self, pixels: F64) -> Int {
