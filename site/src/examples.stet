@@ -19,7 +19,7 @@ pub fn Example.network(self) -> Network {
     :rush_hour => rush_hour_sheet
   }
 
-  sheet.read(text) catch e { panic("an example can't be read: {e}") }
+  sheet.read(text).network catch e { panic("an example can't be read: {e}") }
 }
 
 pub fn empty() -> Network {

@@ -48,7 +48,7 @@ pub const fan = """
   """
 
 fn store_tree(tab: BrowserTab, sheet_rows: Str) {
-  tab.store(:local, "mirrors", json.encode(sheet.read(sheet_rows)))
+  tab.store(:local, "mirrors", json.encode(sheet.read(sheet_rows).network))
 }
 
 pub fn open_with(sheet_rows: Str) -> BrowserTab {

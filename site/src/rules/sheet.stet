@@ -2,11 +2,12 @@
 import csv
 import unicode
 import ./entry { Entry, Mistake }
-import ./network { Flaw, Mirror, Name, Network, Origin }
+import ./network { Flaw, Mirror, Network, Origin }
 
 const needed_columns: List<Text> = ["name", "source", "interval", "start", "duration"]
 const columns: List<Text> = needed_columns + ["limit", "volunteer", "locked", "late"]
 const binding_columns: List<Text> = ["limit", "locked"]
+const needs_origin = "One row has to be the origin, with a blank source."
 
 pub data Unreadable { reason: Text }
 
@@ -32,13 +33,11 @@ pub fn write(network: Network) -> Text {
   "\u{feff}{writer.take_text()}"
 }
 
-// `skipped` names each column that wasn't read.
-pub data Opened { network: Network, skipped: List<Text> }
+pub data Contents { network: Network, skipped_columns: List<Text> }
 
-pub fn read(text: Str) -> Network { open(text).network }
-
-pub fn open(text: Str) -> Opened {
-  read_rows(text) catch e {
+// However the text is wrong, this fails with an Unreadable.
+pub fn read(text: Str) -> Contents {
+  contents_of(text) catch e {
     match e {
       Unreadable(problem) => fail problem
       csv.ParseError(problem) => fail Unreadable { reason: "Line {problem.line} isn't valid CSV." }
@@ -47,50 +46,74 @@ pub fn open(text: Str) -> Opened {
   }
 }
 
-// Where a mirror's source is in the file, and how it was typed there.
-data Citation { source: Name, line: Int, typed: Text }
+// The line and the source as it was typed are for saying that the source isn't in the file.
+data MirrorRow { mirror: Mirror, line: Int, typed_source: Text }
 
-fn read_rows(text: Str) -> Opened {
+// `filled_columns` are those in which some row has a value.
+data Rows {
+  origin: Origin? = none,
+  mirrors: List<MirrorRow> = [],
+  filled_columns: Set<Int> = Set(),
+}
+
+fn contents_of(text: Str) -> Contents {
   var reader = csv.named_reader(text, csv.guess_separator(text))
   headings = copy reader.names
   reader.rename_columns(name => unicode.name_key(name))
-  if needed_columns.first_where(it => not reader.names.has(it)) is some(missing) {
-    fail Unreadable { reason: "The first line has no column called “{missing}”." }
+  refuse_missing_columns(reader)
+  rows = read_rows(edit reader)
+  refuse_unknown_sources(rows)
+  origin = rows.origin else fail Unreadable { reason: needs_origin }
+  Contents {
+    network: Network(origin, rows.mirrors.map(it => it.mirror)),
+    skipped_columns: skipped_columns(headings, rows.filled_columns),
   }
+}
 
-  var origin: Origin? = none, mirrors = List<Mirror>(), filled_columns = Set<Int>()
-  var citations = List<Citation>()
+fn refuse_missing_columns(reader: csv.Reader) {
+  missing = needed_columns.first_where(it => not reader.names.has(it)) else return
+  fail Unreadable { reason: "The first line has no column called “{missing}”." }
+}
+
+fn read_rows(edit reader: csv.Reader) -> Rows {
+  var rows = Rows {}
   while reader.next() {
     if reader.row.all(it => it.is_blank()) { continue }
     refuse_stray_cells(reader)
-    for at, value in reader.row {
-      if not value.is_blank() { _ = filled_columns.add(at) }
-    }
-
+    rows.note_filled_columns(reader.row)
     row = read_entry(reader)
-    {
-      if row.source.is_blank() and (origin is none or row.has_schedule()) {
-        origin = row.to_origin()
-      } else {
-        mirror = row.to_mirror()
-        citations.push(Citation { source: mirror.source, line: reader.line, typed: row.source })
-        mirrors.push(mirror)
-      }
-    } catch mistake {
+    rows.add_host(row, reader.line) catch mistake {
       fail Unreadable { reason: "Line {reader.line}: {mistake.message}" }
     }
   }
 
-  needs_origin = "One row has to be the origin, with a blank source."
-  names = Set.of(mirrors.map(it => it.name))
-  if citations.first_where(it => not names.has(it.source) and origin?.name != it.source)
-      is some(unknown) {
-    reason = "Line {unknown.line}: The source “{unknown.typed}” isn't in the file."
-    fail Unreadable { reason: if origin is none { "{reason} {needs_origin}" } else { reason } }
-  }
+  rows
+}
 
-  top = origin else fail Unreadable { reason: needs_origin }
-  Opened { network: Network(top, mirrors), skipped: skipped_columns(headings, filled_columns) }
+fn Rows.note_filled_columns(edit self, cells: [Text]) {
+  for at, value in cells {
+    if not value.is_blank() { _ = @filled_columns.add(at) }
+  }
+}
+
+// The first row with no source is the origin's. A later one is refused, for its schedule if it has
+// one, and otherwise as a mirror that's incomplete.
+fn Rows.add_host(edit self, row: Entry, line: Int) {
+  if row.source.is_blank() and @origin is none {
+    @origin = row.to_origin()
+  } else if row.source.is_blank() and row.has_schedule() {
+    fail Mistake.origin_schedule
+  } else {
+    @mirrors.push(MirrorRow { mirror: row.to_mirror(), line, typed_source: row.source })
+  }
+}
+
+fn refuse_unknown_sources(rows: Rows) {
+  var names = Set.of(rows.mirrors.map(it => it.mirror.name))
+  if rows.origin is some(origin) { _ = names.add(origin.name) }
+  unknown = rows.mirrors.first_where(it => not names.has(it.mirror.source)) else return
+  reason = "Line {unknown.line}: The source “{unknown.typed_source}” isn't in the file."
+  fail Unreadable { reason: if rows.origin is none { "{reason} {needs_origin}" } else { reason } }
 }
 
 // Spreadsheets leave columns with no heading and no values, which aren't worth a mention.

@@ -5,27 +5,30 @@ import ./schedule { Schedule }
 
 const heading = "name,source,interval,start,duration,limit,volunteer,locked\ntop,,,,,2,,\n"
 
+fn network_in(text: Str) -> Network { read(text).network }
+
 fn refusal(text: Str) -> Text {
   _ = read(text) catch problem { return problem.reason }
   "accepted"
 }
 
 test "what is written reads back" (seed: u16) {
-  expect read(write(samples.network(seed))) == samples.network(seed)
-  expect read(write(samples.odd_network(seed))) == samples.odd_network(seed)
-  expect read(write(samples.late_network(seed))) == samples.late_network(seed)
+  expect network_in(write(samples.network(seed))) == samples.network(seed)
+  expect network_in(write(samples.odd_network(seed))) == samples.odd_network(seed)
+  expect network_in(write(samples.late_network(seed))) == samples.late_network(seed)
 }
 
 test "awkward names read back" {
   name = each("=SUM(1)", "'quoted", "a,b;c", `say "hi"`, "São Paulo", "-1")
   network =
     Network(Origin { name: "top" }, [Mirror { ..samples.mirror(name, "top"), volunteer: name }])
-  expect read(write(network)) == network
+  expect network_in(write(network)) == network
 }
 
 test "a spreadsheet's habits are accepted" {
-  network =
-    read("Source; Name;Duration;Start;Interval\r\ntop; a ;20;14:20:00;240\r\n;;;;\r\n;top;;;\r\n")
+  network = network_in(
+    "Source; Name;Duration;Start;Interval\r\ntop; a ;20;14:20:00;240\r\n;;;;\r\n;top;;;\r\n"
+  )
   expect network.origin == Origin { name: "top" }
   expect network.mirrors == [
     Mirror {
@@ -40,6 +43,7 @@ test "a wrong row is named by its line" {
   (row, mistake) = each(
     (" ,top,60,00:00,10,,,", Mistake.name),
     ("a,,,,,,,", Mistake.source),
+    (",,,,,3,,", Mistake.name),
     ("a,,60,00:00,10,,,", Mistake.origin_schedule),
     ("a,top,300,00:00,10,,,", Mistake.interval),
     ("a,top,60,25:00,10,,,", Mistake.start),
@@ -82,7 +86,7 @@ test "a mistyped source is blamed on its own line, and a loop is still a loop" {
     == "No release could reach b, since its sources don't lead to the origin."
 
   a: Text = "a,o,60,00:00,5,,,"
-  opened = read(each(file_of([o, b, a]), file_of([b, a, o])))
+  opened = network_in(each(file_of([o, b, a]), file_of([b, a, o])))
   expect report.longest(report.standings(opened)) == 74
 }
 
@@ -113,7 +117,7 @@ test "whichever cells are blank, a file opens with every row's schedule or not a
     expect refusal(text) == "Line {at + 2}: {misplaced_schedule}"
   }
 
-  opened = read(text) catch _ { return }
+  opened = network_in(text) catch _ { return }
   expect opened.mirrors
       .map(it => entry.from_mirror(it))
       .map(it => [it.interval, it.start, it.duration].join(","))
@@ -161,7 +165,10 @@ test "however its heading is spelled, a file opens with its limits and locks or 
   network = samples.network(seed)
   column = each("limit", "locked")
   respelled = each("{column}s", "", "{column}\u{a0}", spelling).replace(`"`, `""`)
-  opened = read(write(network).replace(",{column}", `,"` + respelled + `"`)) catch _ { return }
+  opened = network_in(write(network).replace(",{column}", `,"` + respelled + `"`)) catch _ {
+    return
+  }
+
   expect opened == network
 }
 
@@ -178,7 +185,7 @@ const late_heading = "name,source,interval,start,duration,limit,volunteer,locked
 
 test "the origin's row has the tree's allowance, where blank means 0" {
   (typed, allowance) = each(("", 0), (" 7 ", 7), ("1440", 1440))
-  expect read(late_heading + "top,,,,,,,,{typed}").origin.allowance == allowance
+  expect network_in(late_heading + "top,,,,,,,,{typed}").origin.allowance == allowance
 }
 
 test "a bad allowance is named by its line" {
@@ -190,13 +197,13 @@ test "a bad allowance is named by its line" {
 
 test "a mirror's own allowance may fill its interval, but no more" {
   text = late_heading + "top,,,,,,,,\nb,top,60,00:10,5,,,,"
-  expect read(text + "55").mirrors[0].allowance == 55
+  expect network_in(text + "55").mirrors[0].allowance == 55
   expect refusal(text + "56") == "Line 3: {Mistake.late_overlap.message}"
 }
 
 test "skipped columns are named as the file spells them" {
   text = "Notes,name,source,interval,start,duration,limit,locked,,, Lates,LATE\n,top,,,,,,,,x,3,4\n"
-  expect open(text).skipped == ["“Notes”", "number 10 (no heading)", "“Lates”"]
-  expect open(text).network.origin.allowance == 4
-  expect open(heading).skipped == []
+  expect read(text).skipped_columns == ["“Notes”", "number 10 (no heading)", "“Lates”"]
+  expect read(text).network.origin.allowance == 4
+  expect read(heading).skipped_columns == []
 }

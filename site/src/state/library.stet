@@ -31,8 +31,8 @@ pub action open_file(file: File) {
 
   if Files.size(file) > largest_file { return refuse("It's too large to be a list of mirrors.") }
   text = await Files.read_text(file) else return refuse("It isn't UTF-8 text.")
-  opened = sheet.open(text) catch problem { return refuse(problem.reason) }
-  start_from(opened.network, skipped_columns: opened.skipped)
+  contents = sheet.read(text) catch problem { return refuse(problem.reason) }
+  start_from(contents.network, skipped_columns: contents.skipped_columns)
 }
 
 fn tell_of(skipped_columns: [Text]) {

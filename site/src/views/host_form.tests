@@ -186,7 +186,7 @@ test "a form follows its source's new name, and an unusual interval" {
   first = open_with(small)
   first.click("Edit")
   first.type("Name", "twig")
-  changed = sheet.read(small.replace("hub", "core").replace("240,00:35", "48,00:35"))
+  changed = sheet.read(small.replace("hub", "core").replace("240,00:35", "48,00:35")).network
   first.store(:local, "mirrors", json.encode(changed))
   expect first.value("Every") == "48"
   first.click("Save")
