@@ -3,7 +3,7 @@ import unicode
 import ./clock
 import ./cron
 import ./network { Mirror, Name }
-import ./plan { Plan, cannot_go_back, eases_an_overload, is_displaced, is_slowed }
+import ./plan { Plan, check_has_lost_its_place, eases_an_overload, is_displaced, is_slowed }
 import ./report { Standing }
 import ./schedule { Allowance, Schedule }
 
@@ -72,7 +72,7 @@ fn is_seen_to_help(plan: Plan, before: [Standing], after: [Standing], at: Int) -
     }
   }
 
-  cannot_go_back(plan.after, was.mirror)
+  check_has_lost_its_place(plan.after, was.mirror)
 }
 
 pub fn Outcome.is_changed(self) -> Bool { @now.mirror != @was.mirror }

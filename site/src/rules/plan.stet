@@ -1,5 +1,8 @@
 // What a suggestion may do. The search only proposes, and nothing is shown unless it's a Plan.
 // Delays and connections are judged with every copy at its longest.
+//
+// Each rule is a spec function, which never runs. `check_RULE` works out the rule of that name, and
+// is proved to agree with it.
 import ./clock { TimeOfDay, day }
 import ./connections { is_over_limit, keeps_limits, load, may_be_copying }
 import ./network { Mirror, Network }
@@ -41,12 +44,14 @@ spec fn keeps_sources(before: Network, after: Network) -> Bool {
   every i, now in after.mirrors { now.source == before.mirrors[i].source }
 }
 
-// Whenever a mirror that was changed is copying, its source is within its limit.
 spec fn finds_free_connections(before: Network, after: Network) -> Bool {
-  every i, now in after.mirrors {
-    now == before.mirrors[i] or every minute in 0..day {
-      if may_be_copying(after, now, minute) { not is_over_limit(after, now.source, minute) }
-    }
+  every i, now in after.mirrors { now == before.mirrors[i] or has_connection(after, now) }
+}
+
+// Whenever the mirror is copying, its source is within its limit.
+spec fn has_connection(network: Network, mirror: Mirror) -> Bool {
+  every minute in 0..day {
+    if may_be_copying(network, mirror, minute) { not is_over_limit(network, mirror.source, minute) }
   }
 }
 
@@ -82,12 +87,14 @@ pub spec fn has_lost_its_place(after: Network, was: Mirror) -> Bool {
   }
 }
 
-// At some minute when a host was over its limit, it now has fewer connections.
 pub spec fn eases_an_overload(before: Network, after: Network) -> Bool {
-  any host in before.hosts() {
-    any minute in 0..day {
-      is_over_limit(before, host, minute) and load(after, host, minute) < load(before, host, minute)
-    }
+  any host in before.hosts() { is_eased(before, after, host) }
+}
+
+// At some minute when the host was over its limit, it now has fewer connections.
+pub spec fn is_eased(before: Network, after: Network, host: Str) -> Bool {
+  any minute in 0..day {
+    is_over_limit(before, host, minute) and load(after, host, minute) < load(before, host, minute)
   }
 }
 
@@ -106,31 +113,30 @@ pub fn Plan.checked(before: Network, after: Network, may_change_sources: Bool) -
   for i, was in before.mirrors {
     now = after.mirrors[i]
     if now.source != was.source and not may_change_sources { return none }
-    if now != was and not (may_become(was, now) and has_connection(after, now)) { return none }
+    if now != was and not (may_become(was, now) and check_has_connection(after, now)) {
+      return none
+    }
   }
 
   slowed = slowed_positions(before, after)
   for i in slowed {
-    if not cannot_have_its_route_back(before, after, before.mirrors[i]) { return none }
+    if not check_is_displaced(before, after, before.mirrors[i]) { return none }
   }
 
-  if not slowed.is_empty() and not before.hosts().any(it => is_eased(before, after, it)) {
-    return none
-  }
+  if not slowed.is_empty() and not check_eases_an_overload(before, after) { return none }
 
   prove if keeps_limits(before) { not eases_an_overload(before, after) }
   Plan { before, after, may_change_sources }
 }
 
+// One changed mirror's part of `changes_only_what_it_may`.
 fn may_become(was: Mirror, now: Mirror) -> Bool {
   moved = Mirror { ..was, source: now.source, schedule: was.schedule.through(now.schedule.start) }
   not was.is_locked and now == moved
 }
 
-fn has_connection(network: Network, mirror: Mirror) -> Bool {
-  claim result == every minute in 0..day {
-    if may_be_copying(network, mirror, minute) { not is_over_limit(network, mirror.source, minute) }
-  }
+fn check_has_connection(network: Network, mirror: Mirror) -> Bool {
+  claim result == has_connection(network, mirror)
 
   limit = network.limit_of(mirror.source) else return true
   for minute, count in connections.daily_load(network, mirror.source) {
@@ -140,21 +146,13 @@ fn has_connection(network: Network, mirror: Mirror) -> Bool {
   true
 }
 
-pub fn is_eased(before: Network, after: Network, host: Str) -> Bool {
-  claim result == any minute in 0..day {
-    is_over_limit(before, host, minute) and load(after, host, minute) < load(before, host, minute)
-  }
+fn check_is_displaced(before: Network, after: Network, mirror: Mirror) -> Bool {
+  claim result == is_displaced(before, after, mirror)
 
-  limit = before.limit_of(host) else return false
-  now = connections.daily_load(after, host)
-  for minute, was in connections.daily_load(before, host) {
-    if was > limit and now[minute] < was { return true }
-  }
-
-  false
+  before.line_to(mirror).any(it => check_has_lost_its_place(after, it))
 }
 
-pub fn cannot_go_back(after: Network, was: Mirror) -> Bool {
+pub fn check_has_lost_its_place(after: Network, was: Mirror) -> Bool {
   claim result == has_lost_its_place(after, was)
 
   limit = after.limit_of(was.source) else return false
@@ -170,12 +168,25 @@ pub fn cannot_go_back(after: Network, was: Mirror) -> Bool {
   false
 }
 
-pub fn cannot_have_its_route_back(before: Network, after: Network, mirror: Mirror) -> Bool {
-  claim result == is_displaced(before, after, mirror)
+pub fn check_eases_an_overload(before: Network, after: Network) -> Bool {
+  claim result == eases_an_overload(before, after)
 
-  before.line_to(mirror).any(it => cannot_go_back(after, it))
+  before.hosts().any(it => check_is_eased(before, after, it))
 }
 
+pub fn check_is_eased(before: Network, after: Network, host: Str) -> Bool {
+  claim result == is_eased(before, after, host)
+
+  limit = before.limit_of(host) else return false
+  now = connections.daily_load(after, host)
+  for minute, was in connections.daily_load(before, host) {
+    if was > limit and now[minute] < was { return true }
+  }
+
+  false
+}
+
+// The positions of the mirrors for which `is_slowed` holds.
 pub fn slowed_positions(before: Network, after: Network) -> List<Int> {
   require after.mirrors.size == before.mirrors.size
   claim every i in result { 0 <= i < after.mirrors.size and is_slowed(before, after, i) }

@@ -39,8 +39,9 @@ pub fn Selection.without(full: Plan, left_out: [Name]) -> Selection? {
   after = Network(full.before.origin, mirrors_without(full, left_out)) catch _ { return none }
   rest = try Plan.checked(full.before, after, full.may_change_sources)
 
-  // A plan that eases no overload slows no mirror.
-  if full.before.hosts().any(it => plan.is_eased(full.before, after, it)) {
+  // No mirror may be slower than both today and the full plan, which is Selection's last claim.
+  // Unless `rest` eases an overload, none is slower than today, so the delays needn't be compared.
+  if plan.check_eases_an_overload(full.before, after) {
     slower_than_today = plan.slowed_positions(full.before, after)
     if plan.slowed_positions(full.after, after).any(i => slower_than_today.has(i)) { return none }
   }
