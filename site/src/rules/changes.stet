@@ -6,13 +6,15 @@ import ./network { Mirror, Name }
 import ./plan { Plan, check_has_lost_its_place, eases_an_overload, is_displaced, is_slowed }
 import ./report { Standing }
 import ./schedule { Allowance, Schedule }
+import ./selection { Selection }
 
 // A mirror before and after a plan. Its delays may change even if it doesn't.
 pub type Outcome {
   pub readonly was: Standing,
   pub readonly now: Standing,
   allowance: Allowance,
-  helps_others: Bool,
+  // The mirror is changed for the sake of others, and its own worst delay stays the same.
+  only_helps_others: Bool,
 }
   // Nothing differs that a step couldn't ask for.
   claim @now.mirror == Mirror {
@@ -21,58 +23,69 @@ pub type Outcome {
     schedule: @was.mirror.schedule.through(@now.mirror.schedule.start),
   }
 
-// The search only asks for what helps some mirror. In part of a plan, that one may be left out.
-pub fn outcomes(plan: Plan, is_partial: Bool = false) -> List<Outcome> {
-  claim result.size == plan.before.mirrors.size
+// What becomes of each mirror, with just the changes that are selected.
+pub fn outcomes(shown: Selection) -> List<Outcome> {
+  claim result.size == shown.plan.before.mirrors.size
   claim every i, outcome in result {
-    outcome.was.mirror == plan.before.mirrors[i] and outcome.now.mirror == plan.after.mirrors[i]
+    outcome.was.mirror == shown.plan.before.mirrors[i]
+      and outcome.now.mirror == shown.plan.after.mirrors[i]
   }
 
   claim every outcome in result {
-    outcome.was.is_exact(plan.before) and outcome.now.is_exact(plan.after)
+    outcome.was.is_exact(shown.plan.before) and outcome.now.is_exact(shown.plan.after)
   }
 
   claim every outcome in result {
-    outcome.allowance == plan.after.allowance_of(outcome.now.mirror)
+    outcome.allowance == shown.plan.after.allowance_of(outcome.now.mirror)
   }
 
   // A list says that a delay rises "to keep a connection limit" only when that's so.
   claim every outcome in result {
     if outcome.minutes_saved() < 0 {
-      eases_an_overload(plan.before, plan.after)
-        and is_displaced(plan.before, plan.after, outcome.was.mirror)
+      eases_an_overload(shown.plan.before, shown.plan.after)
+        and is_displaced(shown.plan.before, shown.plan.after, outcome.was.mirror)
     }
   }
 
+  plan = shown.plan
   (before, after) = (report.standings(plan.before), report.standings(plan.after))
   prove every i in 0..before.size {
     if after[i].delays.worst.delay > before[i].delays.worst.delay {
       is_slowed(plan.before, plan.after, i)
-        and is_displaced(plan.before, plan.after, before[i].mirror)
     }
   }
 
+  prove every i in 0..before.size {
+    if is_slowed(plan.before, plan.after, i) {
+      is_displaced(plan.before, plan.after, plan.before.mirrors[i])
+    }
+  }
+
+  // The search only asks for what helps some mirror. In part of a plan, that one may be left out.
+  is_whole = shown.is_whole()
   List.filled_by(before.size, i => Outcome {
     was: before[i],
     now: after[i],
     allowance: plan.after.allowance_of(after[i].mirror),
-    helps_others: not is_partial or is_seen_to_help(plan, before, after, i),
+    only_helps_others: changes_for_no_gain(before[i], after[i])
+      and (is_whole or is_seen_to_help(plan, before, after, i)),
   })
 }
 
-// Whether another mirror needs the connection that it gave up, or one under it is now faster. This
-// is only worked out for a change that saves its own mirror nothing.
+fn changes_for_no_gain(was: Standing, now: Standing) -> Bool {
+  now.mirror != was.mirror and now.delays.worst.delay == was.delays.worst.delay
+}
+
+// Whether a mirror under this one is now faster, or another needs the connection that it gave up.
 fn is_seen_to_help(plan: Plan, before: [Standing], after: [Standing], at: Int) -> Bool {
-  (was, now) = (before[at], after[at])
-  if now.mirror == was.mirror or now.delays.worst.delay != was.delays.worst.delay { return false }
   for i, other in after {
     if other.delays.worst.delay < before[i].delays.worst.delay
-        and plan.after.line_to(other.mirror).has(now.mirror) {
+        and plan.after.line_to(other.mirror).has(after[at].mirror) {
       return true
     }
   }
 
-  check_has_lost_its_place(plan.after, was.mirror)
+  check_has_lost_its_place(plan.after, before[at].mirror)
 }
 
 pub fn Outcome.is_changed(self) -> Bool { @now.mirror != @was.mirror }
@@ -128,7 +141,7 @@ pub fn Outcome.effect(self) -> Text {
     return "Its worst delay rises from {was} to {now}, to keep a connection limit."
   }
 
-  if not @helps_others { return "Its worst delay stays at {now}." }
+  if not @only_helps_others { return "Its worst delay stays at {now}." }
   "Its worst delay stays at {now}, and the change helps other mirrors."
 }
 
@@ -218,12 +231,12 @@ spec fn times_listed(lists: [ChangeList], name: Str) -> Int {
 
 // A mirror is listed once if the plan changes it, and otherwise never. Taking the steps that are
 // listed for it gives the planned mirror. So doing just what the lists say gives the plan's tree.
-pub proof fn lists_give_the_plan(plan: Plan, is_partial: Bool, at: Int) {
-  require 0 <= at < plan.before.mirrors.size
+pub proof fn lists_give_the_plan(shown: Selection, at: Int) {
+  require 0 <= at < shown.plan.before.mirrors.size
 
-  spec was = plan.before.mirrors[at]
-  spec now = plan.after.mirrors[at]
-  spec lists = by_volunteer(outcomes(plan, is_partial: is_partial))
+  spec was = shown.plan.before.mirrors[at]
+  spec now = shown.plan.after.mirrors[at]
+  spec lists = by_volunteer(outcomes(shown))
   claim times_listed(lists, was.name) == if now == was { 0 } else { 1 }
   claim every list in lists {
     every change in list.changes {
@@ -232,7 +245,7 @@ pub proof fn lists_give_the_plan(plan: Plan, is_partial: Bool, at: Int) {
   }
 
   // Only one outcome has the mirror's name, and only one list is its volunteer's.
-  all = outcomes(plan, is_partial: is_partial)
+  all = outcomes(shown)
   owner = recipient_of(now)
   prove every i, outcome in all { (outcome.was.mirror.name == was.name) == (i == at) }
   prove all[at].was.mirror == was and all[at].now.mirror == now
@@ -248,6 +261,19 @@ pub proof fn lists_give_the_plan(plan: Plan, is_partial: Bool, at: Int) {
       list => list.changes.count(it => it.was.mirror.name == was.name),
       _ => 0,
     )
+  }
+}
+
+// The harm to avoid is a new favor to ask. Whatever a list asks, the full plan asked the same of
+// the same volunteer.
+pub proof fn asks_nothing_new(shown: Selection, at: Int) {
+  require 0 <= at < shown.full.before.mirrors.size
+
+  spec asked = outcomes(shown)[at]
+  spec planned = outcomes(Selection.whole(shown.full))[at]
+  claim if asked.is_changed() {
+    asked.steps() == planned.steps()
+      and recipient_of(asked.now.mirror) == recipient_of(planned.now.mirror)
   }
 }
 

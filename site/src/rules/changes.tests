@@ -4,8 +4,10 @@ import ./samples { mirror, plan_by_hand, suggest }
 
 fn run_by(volunteer: Text, host: Mirror) -> Mirror { Mirror { ..host, volunteer } }
 
+fn lists_of(plan: Plan) -> List<ChangeList> { by_volunteer(outcomes(Selection.whole(plan))) }
+
 fn messages(before: List<Mirror>, after: List<Mirror>) -> List<Text> {
-  by_volunteer(outcomes(plan_by_hand(before, after, limit: 1))).map(it => it.message())
+  lists_of(plan_by_hand(before, after, limit: 1)).map(it => it.message())
 }
 
 const hub = run_by("Ada", mirror("hub", "top"))
@@ -90,7 +92,7 @@ fn any_plan(seed: u16) -> Plan {
 test "doing what the messages say in words gives the plan's tree" (seed: u16) {
   plan = any_plan(seed)
   var mirrors = copy plan.before.mirrors
-  for list in by_volunteer(outcomes(plan)) { obey(edit mirrors, list.message()) }
+  for list in lists_of(plan) { obey(edit mirrors, list.message()) }
   expect mirrors == plan.after.mirrors
 }
 
@@ -104,7 +106,7 @@ test "whoever runs a new source hears of each newcomer once, and no list is empt
     }
   }
 
-  lists = by_volunteer(outcomes(plan))
+  lists = lists_of(plan)
   told = lists.flat_map(
     list => list.message()
       .lines()
@@ -137,13 +139,13 @@ fn works_alone(plan: Plan, list: ChangeList) -> Bool {
   obey(edit mirrors, list.message())
   alone = Network(plan.before.origin, mirrors) catch _ { return false }
   part = Plan.checked(plan.before, alone, true) else return false
-  reached = outcomes(part).map(it => it.now)
+  reached = outcomes(Selection.whole(part)).map(it => it.now)
   list.changes.all(it => reached.has(it.now))
 }
 
 test "a message that isn't safe and true by itself says to wait" (seed: u16) {
   plan = any_plan(seed)
-  for list in by_volunteer(outcomes(plan)) {
+  for list in lists_of(plan) {
     expect works_alone(plan, list) or says_to_wait(list.message())
   }
 }
@@ -158,7 +160,7 @@ test "a list says how long a copy may take, where that exceeds its duration" {
   )
   now = Mirror { ..was, schedule: was.schedule.through(13) }
   plan = plan_by_hand([hub, was], [hub, now], allowance: 3, may_change_sources: false)
-  lines = by_volunteer(outcomes(plan))[0].message().lines().map(it => Text(it))
+  lines = lists_of(plan)[0].message().lines().map(it => Text(it))
   expect lines.filter(it => it.contains("may take"))
     == expected.map(it => "Its copy may take up to {it}.")
 }

@@ -1,5 +1,4 @@
 // A plan with some of its changes left out. What's left is a Plan too, so it keeps every rule.
-import ./changes { Outcome }
 import ./network { Mirror, Name, Network }
 import ./plan { Plan, is_slowed }
 
@@ -19,6 +18,8 @@ pub fn Selection.whole(full: Plan) -> Selection {
 
   Selection { full, plan: full }
 }
+
+pub fn Selection.is_whole(self) -> Bool { @plan == @full }
 
 // These may have a loop, so they aren't a Network yet.
 pub fn mirrors_without(full: Plan, left_out: [Name]) -> List<Mirror> {
@@ -63,21 +64,4 @@ pub fn Selection.left_out(self) -> List<Name> {
   }
 
   names
-}
-
-pub fn Selection.outcomes(self) -> List<Outcome> {
-  changes.outcomes(@plan, is_partial: @plan != @full)
-}
-
-// The harm to avoid is a new favor to ask. Whatever a list asks, the full plan asked the same of
-// the same volunteer.
-pub proof fn asks_nothing_new(selection: Selection, at: Int) {
-  require 0 <= at < selection.full.before.mirrors.size
-
-  spec shown = selection.outcomes()[at]
-  spec planned = changes.outcomes(selection.full)[at]
-  claim if shown.is_changed() {
-    shown.steps() == planned.steps()
-      and changes.recipient_of(shown.now.mirror) == changes.recipient_of(planned.now.mirror)
-  }
 }

@@ -1,3 +1,4 @@
+import ./changes
 import ./samples { mirror, plan_by_hand }
 
 const hub = mirror("hub", "top")
@@ -53,7 +54,7 @@ test "today's overload may stay" {
 
 fn effect_on_first(full: Plan, left_out: [Name]) -> Text {
   made = Selection.without(full, left_out) else panic("the rest is refused")
-  made.outcomes()[0].effect()
+  changes.outcomes(made)[0].effect()
 }
 
 test "a change is only said to help others while it still does" {
@@ -68,4 +69,9 @@ test "a change is only said to help others while it still does" {
   expect effect_on_first(freeing, []) == "{stays}, and the change helps other mirrors."
   expect effect_on_first(freeing, ["b"]) == "{stays}."
   expect effect_on_first(feeding, ["b"]) == "{stays}, and the change helps other mirrors."
+}
+
+test "a mirror that doesn't change isn't said to help others" {
+  full = plan_by_hand([hub, mirror("a", "hub", start: 5)], [hub, mirror("a", "hub", start: 10)])
+  expect effect_on_first(full, []) == "Its worst delay stays at 1 h 9 min (release at 00:01)."
 }

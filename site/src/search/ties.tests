@@ -9,7 +9,7 @@ import ./goal { Options }
 test "in the example, only two changes can't be left out alone" {
   whole = Selection.whole(suggest(Example.worldwide.network()))
   var tied = List<(Text, Harm, List<Name>)>()
-  for outcome in changes.outcomes(whole.plan).filter(it => it.is_changed()) {
+  for outcome in changes.outcomes(whole).filter(it => it.is_changed()) {
     proposal = propose(whole, :leave_out, outcome.now.mirror.name)
     if proposal.harm is some(harm) { tied.push((outcome.now.mirror.name, harm, proposal.others)) }
   }
@@ -47,7 +47,7 @@ test "changes that each need the other go together, and come back together" {
 // Each line of a message that asks for something, with who it's for and the mirror that it's under.
 fn favors(shown: Selection) -> List<Text> {
   var all = List<Text>()
-  for list in changes.by_volunteer(shown.outcomes()) {
+  for list in changes.by_volunteer(changes.outcomes(shown)) {
     var heading = ""
     for line in list.message().lines() {
       if shown.plan.before.mirror(line) is not none { heading = line }

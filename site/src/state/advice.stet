@@ -24,7 +24,7 @@ var found: (Selection, Options)? = none
 pub live plan: Plan? = @found.map(it => it.0.plan)
 pub live full_plan: Plan? = @found.map(it => it.0.full)
 pub live left_out: List<Name> = @found.map(it => it.0.left_out()) else []
-pub live outcomes = @found.map(it => it.0.outcomes()) else []
+pub live outcomes = @found.map(it => changes.outcomes(it.0)) else []
 
 // Applying a plan overwrites the schedules that its lists start from, so they can't be worked out
 // again. The last applied plan's are kept as text.
