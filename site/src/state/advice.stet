@@ -17,14 +17,16 @@ const time_slice = 25ms
 
 pub var options = Options {}
 
-// The last plan that was found, less what's left out, with the options that it was found for.
-var found: (Selection, Options)? = none
+// A plan, less what's left out, with the options that it was found for.
+data Finding { selection: Selection, options: Options }
+
+var found: Finding? = none
 
 // The figures, the change lists and Apply all go by this one plan.
-pub live plan: Plan? = @found.map(it => it.0.plan)
-pub live full_plan: Plan? = @found.map(it => it.0.full)
-pub live left_out: List<Name> = @found.map(it => it.0.left_out()) else []
-pub live outcomes = @found.map(it => changes.outcomes(it.0)) else []
+pub live plan: Plan? = @found?.selection.plan
+pub live full_plan: Plan? = @found?.selection.full
+pub live left_out: List<Name> = @found.map(it => it.selection.left_out()) else []
+pub live outcomes = @found.map(it => changes.outcomes(it.selection)) else []
 
 // Applying a plan overwrites the schedules that its lists start from, so they can't be worked out
 // again. The last applied plan's are kept as text.
@@ -35,8 +37,9 @@ pub live has_kept_lists = not @kept_lists.value.is_empty()
 pub type Stage = searching | ready | applied
 
 pub live stage: Stage = match @found {
-  some((last, used)) if used == @options and last.plan.before == workspace.network => :ready
-  some((last, used)) if used == @options and last.plan.after == workspace.network => :applied
+  some(last) if last.options != @options => :searching
+  some(last) if last.selection.plan.before == workspace.network => :ready
+  some(last) if last.selection.plan.after == workspace.network => :applied
   else => :searching
 }
 
@@ -65,27 +68,26 @@ task find_plan {
     pause_at = Clock.monotonic() + time_slice
   }
 
-  @found = (Selection.whole(searcher.plan()), @options)
+  @found = Finding { selection: Selection.whole(searcher.plan()), options: @options }
 }
 
 fn put_all_back() {
-  if @found is some((last, used)) and not @left_out.is_empty() {
-    @found = (Selection.whole(last.full), used)
+  if @found is some(last) and not @left_out.is_empty() {
+    @found = Finding { ..last, selection: Selection.whole(last.selection.full) }
   }
 }
 
-// Leaves a mirror's change out, or puts it back. If others have to go with it, this asks first.
-// Returns whether it was done.
-pub fn make(move: Move, name: Name) -> Bool {
-  (current, used) = @found else return false
-  proposal = ties.propose(current, move, name)
+// If other changes have to go with this mirror's, this asks first. Returns whether it was done.
+pub fn leave_out_or_put_back(move: Move, name: Name) -> Bool {
+  current = @found else return false
+  proposal = ties.propose(current.selection, move, name)
   if proposal.harm is some(harm) and not await agrees(move, name, harm, proposal.others) {
     return false
   }
 
   // Another tab may have changed the tree while the question was open.
-  if @stage != :ready or @found != (current, used) { return false }
-  @found = (proposal.selection, used)
+  if @stage != :ready or @found != current { return false }
+  @found = Finding { ..current, selection: proposal.selection }
   true
 }
 

@@ -27,7 +27,7 @@ pub view LeftOut(names: [Name]) {
 fn carry_out(move: Move, name: Name, by_keyboard: Bool = false) {
   alike = "button.{move.name}"
   position = Window.find(alike, "").find_where(it => it.1) else 0
-  has_moved = await advice.make(move, name)
+  has_moved = await advice.leave_out_or_put_back(move, name)
   if not has_moved or not by_keyboard { return }
   await next_draw()
   remaining = Window.find(alike, "").size

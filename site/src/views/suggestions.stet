@@ -150,7 +150,8 @@ view Limits(plan: Plan) {
   live left = connections.overloads(plan.after)
 
   for overload in @left {
-    why = if advice.full_plan is some(full) and check_is_eased(plan.after, full.after, overload.host) {
+    why = if advice.full_plan is some(full)
+        and check_is_eased(plan.after, full.after, overload.host) {
       "The full plan would ease this."
     } else {
       "No free connection was found for a mirror that may be moved."
