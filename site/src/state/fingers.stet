@@ -1,14 +1,13 @@
 // What the fingers on the screen are doing. A pen counts as a finger.
 import browser
-import ../rules/touch { Point }
+import ../rules/gesture { Point, Touch }
 import ./focus
-import ./shift
 
 // The browser's click, if there is one, comes this soon after a finger lifts.
 const click_time = 50ms
 
 // The touch that is going on, or else the last one.
-var current: touch.Touch? = none
+var current: Touch? = none
 
 // The host whose row the first finger landed on.
 var touched_host: Text? = none
@@ -19,16 +18,18 @@ pub var is_in_use = false
 // Whatever moves a mirror by dragging has to ask this first.
 pub live may_drag = not @is_in_use or @current == :drag
 
+pub fn is_finger(event: browser.PointerEvent) -> Bool { event.pointer_type != "mouse" }
+
 // These listen to the whole window, and before any element does. A second finger may land
 // anywhere, and the tree keeps the events of a row that it's dragging.
 task watch {
   window.on_keydown(_ => @is_in_use = false, capture: true)
   window.on_pointerdown(event => land(event), capture: true)
   window.on_pointermove(event => {
-    if event.pointer_type != "mouse" { slide(event.client_x, event.client_y) }
+    if is_finger(event) { slide(event.client_x, event.client_y) }
   }, capture: true)
 
-  window.on_pointerup(event => @is_in_use = event.pointer_type != "mouse", capture: true)
+  window.on_pointerup(event => @is_in_use = is_finger(event), capture: true)
 
   // If the browser takes a finger over to scroll, only these two go on.
   window.on_touchmove(event => {
@@ -39,9 +40,8 @@ task watch {
 }
 
 fn land(event: browser.PointerEvent) {
-  @is_in_use = event.pointer_type != "mouse"
+  @is_in_use = is_finger(event)
   if not @is_in_use { return }
-  shift.cancel()
   @current = if event.is_primary {
     :tap(Point { x: event.client_x, y: event.client_y })
   } else {

@@ -1,5 +1,7 @@
 // Dragging a mirror's lane sideways to shift its schedule.
+import browser
 import widgets/toasts
+import ../rules/gesture
 import ../rules/network { Mirror }
 import ../rules/report { Stop }
 import ../rules/timeline { Stretch }
@@ -7,8 +9,7 @@ import ./fingers
 import ./focus
 import ./workspace
 
-// A shorter move is a click.
-const least_pixels = 4.0
+// A start that's dragged this near to its source's finish snaps to it.
 const snap_pixels = 4.0
 
 // The stop and the window are as they were when the lane was grabbed.
@@ -26,6 +27,13 @@ var drag: Drag? = none
 // The timeline keeps its scale during a drag, though the delays change.
 pub live held_window: Stretch? = @drag?.window
 
+// A finger that lands anywhere abandons a drag. This hears of it before a lane can be grabbed.
+task cancel_when_a_finger_lands {
+  window.on_pointerdown(event => {
+    if fingers.is_finger(event) { cancel() }
+  }, capture: true)
+}
+
 pub fn grab(stop: Stop, window: Stretch, pointer: PointerEvent) {
   cancel()
   minutes_per_pixel = F64(window.minutes()) / pointer.width
@@ -39,7 +47,7 @@ pub fn pull(pointer: PointerEvent) {
   // If the lane went away in the middle of a drag, it never heard the button come up.
   if pointer.pressure == 0.0 and not pointer.touch { return cancel() }
   pixels = pointer.client_x - held.from_x
-  if not held.has_moved and pixels.abs() < least_pixels { return }
+  if not held.has_moved and not gesture.begins_a_shift(pixels) { return }
   mirror = workspace.network.mirror(held.stop.mirror.name) else return cancel()
 
   // The worst release would otherwise change, and take the whole picture with it.

@@ -16,3 +16,8 @@ test "a drag or a pinch stays one, wherever a finger goes" (point: Point) {
   touch = each(Touch.drag, Touch.pinch)
   expect touch.moved_to(point) == touch
 }
+
+test "a lane begins to shift at 4 px to either side" {
+  side = each(-1.0, 1.0)
+  expect begins_a_shift(4.0 * side) and not begins_a_shift(3.5 * side)
+}
