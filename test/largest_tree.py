@@ -98,7 +98,7 @@ def tap_at_the_edge(page):
         x, y, name = json.loads(page.run("""{
             const box = document.querySelector('.scrolling').getBoundingClientRect()
             const [x, y] = [box.right - 200, box.bottom - 20]
-            JSON.stringify([x, y, document.elementFromPoint(x, y).dataset.mirror])
+            JSON.stringify([x, y, document.elementFromPoint(x, y).dataset.host])
         }"""))
         page.call("Input.dispatchTouchEvent", type="touchStart", touchPoints=[{"x": x, "y": y}])
         page.call("Input.dispatchTouchEvent", type="touchEnd", touchPoints=[])

@@ -17,7 +17,7 @@ test "the first visit shows an example, until it's changed" {
 test "every tab fits a phone" {
   tab = open_tab("/")
   tab.resize(375, 740)
-  expect tab.bounding_box(css("[data-mirror=osaka]")).width > 150.0
+  expect tab.bounding_box(css(".lane[data-host=osaka]")).width > 150.0
   for name in ["Trace a release", "All delays", "Suggestions"] {
     tab.click(name)
     wait(2s)

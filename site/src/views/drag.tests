@@ -3,7 +3,7 @@ import ../helpers { open_with, rows, small }
 
 with test_tabs
 
-const leaf_lane = "[data-mirror=leaf]"
+const leaf_lane = ".lane[data-host=leaf]"
 
 // Presses on the leaf's lane and moves this many minutes along it, without letting go.
 fn pull_leaf(tab: BrowserTab, minutes: F64) {
@@ -71,7 +71,7 @@ test "a mirror that gets its mirrors back by Undo shows them" {
 
 test "a click on a lane only selects its mirror" {
   tab = open_with(small)
-  tab.click(css("[data-mirror=side]"))
+  tab.click(css(".lane[data-host=side]"))
   expect tab.texts(css(".inspector h2")) == ["side"] and tab.is_disabled("Undo")
 }
 

@@ -7,7 +7,7 @@
   font-variant-numeric: tabular-nums;
 }
 
-.lane[data-mirror] { cursor: ew-resize; touch-action: pan-y; user-select: none }
+.lane[data-host] { cursor: ew-resize; touch-action: pan-y; user-select: none }
 
 .lane > span {
   pointer-events: none;

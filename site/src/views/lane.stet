@@ -22,7 +22,6 @@ pub view MirrorLane(lane: Lane, window: Stretch, is_open: Bool) {
 
   <span
     class="lane"
-    data-mirror={lane.stop.mirror.name}
     data-host={lane.stop.mirror.name}
     class.missed={missed_by is not none}
     on.pointerdown={

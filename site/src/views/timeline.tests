@@ -15,7 +15,7 @@ test "it begins with the stalest mirror's worst release" {
   expect tab.texts(css("[aria-selected=true] .name")) == ["leaf"]
   expect arrivals(tab) == ["00:11", "04:40", "08:55", "00:55"]
   expect tab.count(css(".lane.missed")) == 2
-  expect tab.texts(css("[data-mirror=leaf] .miss")) == ["5 min early"]
+  expect tab.texts(css(".lane[data-host=leaf] .miss")) == ["5 min early"]
 }
 
 test "the worst and best cases follow the selection, and a chosen time stays" {
@@ -54,7 +54,7 @@ test "bars are drawn at their times" {
   tab = open_with(small)
   expect drawn(tab, ".wait") == [(11, 250), (280, 515), (11, 45)]
   expect drawn(tab, ".carry") == [(250, 280), (515, 535), (45, 55)]
-  expect drawn(tab, "[data-mirror=leaf] .copy") == [(35, 55), (275, 295), (515, 535)]
+  expect drawn(tab, ".lane[data-host=leaf] .copy") == [(35, 55), (275, 295), (515, 535)]
 }
 
 fn branches(tab: BrowserTab, part: Str) -> List<Int> {
@@ -123,7 +123,8 @@ test "the axis marks each new day, at its midnight" {
 }
 
 fn shows_selected_lane(tab: BrowserTab, name: Str) -> Bool {
-  (lane, ruler) = (tab.bounding_box(css("[data-mirror={name}]")), tab.bounding_box(css(".ruler")))
+  (lane, ruler) =
+    (tab.bounding_box(css(".lane[data-host={name}]")), tab.bounding_box(css(".ruler")))
   box = tab.bounding_box(css(".scrolling"))
   ruler.y + ruler.height <= lane.y and lane.y + lane.height <= min(800.0, box.y + box.height)
 }

@@ -4,7 +4,7 @@ import ../helpers { open_on_phone, rows }
 
 with test_tabs
 
-fn lane(name: Str) -> Text { css("[data-mirror={name}]") }
+fn lane(name: Str) -> Text { css(".lane[data-host={name}]") }
 
 fn selected(tab: BrowserTab) -> Text { tab.texts(css(".inspector h2")).join("") }
 
