@@ -109,16 +109,17 @@ The brief left these open.
 
 ## How long it takes
 
-These are for 500 mirrors, on a desktop machine. A phone takes longer.
+These times are for 500 mirrors on an idle desktop machine. A phone takes longer.
 
-- **A search** takes from a second to half a minute. It takes longer if servers have limits, new
-  sources are allowed, and many mirrors copy every quarter of an hour or more often. That's most of a
-  minute with a hundred of them, and one to three minutes with several hundred.
-- **Leave out or Put back** holds the page up for a second or two at most, however many changes go
-  with it. It can take up to ten seconds if hundreds of mirrors share one server's limit, or if a line
-  of mirrors is hundreds deep.
+- **A search** takes up to 30 seconds. It takes longer if servers have limits, new sources are
+  allowed, and many mirrors copy every quarter of an hour or more often. That's up to 90 seconds
+  with a hundred such mirrors, and up to three minutes with several hundred.
+- **Leave out or Put back** holds the page up for at most two seconds, however many changes go with
+  it. It can take up to ten seconds if hundreds of mirrors compete for one server's connections, or
+  if a line of mirrors is hundreds deep.
 
-Those are the times that were measured on some thirty shapes of tree, and not proved limits.
+`slow/every_shape.py` holds 22 shapes of tree to these times, with Balanced. They aren't proved, and
+the slowest search comes so near to three minutes that a busy machine can take it over.
 
 ## The rules, and how they're checked
 
@@ -198,7 +199,7 @@ plan's. That's checked at every press too, and it's proved that nothing which br
   with changes left out. It carries out the change lists, and checks each promised delay, the locks
   and the limits with arithmetic of its own.
 - How long it takes. `test/long_waits.py` times a few presses and a search in the built page.
-  `slow/every_shape.py` does so for some twenty large trees, with Balanced. That takes a quarter of
+  `slow/every_shape.py` does so for 22 large trees, with Balanced. That takes a quarter of
   an hour, so it's run by hand, as its first lines say.
 
 ## The code

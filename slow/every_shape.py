@@ -1,39 +1,50 @@
 #!/usr/bin/env python3
-"""Times the built page on large trees of many shapes, against what README.md promises.
+"""Times the built page on large trees of many shapes, against the times that README.md gives.
 
     stet build && SITE=site/tmp/site slow/every_shape.py [WORD]
+
+With WORD, it only tries the shapes that have that in their names. All of them take about a quarter
+of an hour, and need an idle machine.
 """
 import pathlib
 import sys
 
 sys.path.append(str(pathlib.Path(__file__).parent.parent / "test"))
 from chromium import built_page
-from trees import busy_sources, drawn, followers, rotating
+from trees import busy_sources, crowd, drawn, followers, rotating
 from waiting import press, search
+
+# The most seconds that each may take. These are the figures under "How long it takes" in README.md.
+SEARCH = 30
+SEARCH_WITH_100_BRISK = 90
+SEARCH_WITH_HUNDREDS_BRISK = 180
+PRESS = 2
+PRESS_IF_DEEP_OR_CROWDED = 10
 
 # Each has a name, a tree, whether new sources are allowed, and the seconds for a search and a press.
 SHAPES = [
-    ("followers, 2 to a source", followers(499, 2), False, 30, 2),
-    ("followers, all of one source", followers(499, 499, interval=60), False, 30, 2),
-    ("followers, all under one limit", followers(499, 499, interval=60, limit=499), False, 30, 2),
-    ("followers, 20 to a limit", followers(499, 20, interval=60, limit=20), False, 30, 2),
-    ("followers, every 30 min", followers(499, 3, interval=30, duration=2), False, 30, 2),
-    ("followers, in a line of 100", followers(100, 1, interval=60), False, 30, 2),
-    ("followers, in a line of 499", followers(499, 1), False, 30, 15),
-    ("drawn, with no limits", drawn(1, 5, [None]), True, 30, 2),
-    ("drawn, with tight limits", drawn(2, 2, [1, 2]), True, 30, 2),
-    ("drawn, with tight limits and old sources", drawn(3, 2, [1, 2]), False, 30, 2),
-    ("drawn, with wide limits", drawn(4, 100, [10, 20]), True, 30, 2),
-    ("drawn, with wide limits and old sources", drawn(5, 250, [20]), False, 30, 2),
-    ("brisk, 10 sources", busy_sources(), True, 30, 2),
-    ("brisk, 2 sources", busy_sources(count=2), True, 30, 2),
-    ("brisk, 10 drawn", drawn(6, 5, [2, 3, 4], brisk=10), True, 30, 2),
-    ("brisk, 100 drawn", drawn(7, 5, [2, 3, 4], brisk=100), True, 180, 2),
-    ("brisk, 250 drawn", drawn(8, 5, [2, 3, 4], brisk=250), True, 180, 2),
-    ("brisk, 500 drawn", drawn(9, 5, [2, 3, 4], brisk=500), True, 180, 2),
-    ("brisk, every few minutes", rotating([2, 3, 5, 10, 15], 4, limit=2), True, 180, 2),
-    ("brisk, among daily mirrors", rotating([1, 1440, 2, 720, 5], 4, limit=3), True, 180, 2),
-    ("brisk, in a line of 500", rotating([1, 2], 1, limit=1), True, 180, 15),
+    ("followers, 2 to a source", followers(499, 2), False, SEARCH, PRESS),
+    ("followers, all of one source", followers(499, 499, interval=60), False, SEARCH, PRESS),
+    ("followers, all under one limit", followers(499, 499, interval=60, limit=499), False, SEARCH, PRESS),
+    ("followers, 20 to a limit", followers(499, 20, interval=60, limit=20), False, SEARCH, PRESS),
+    ("followers, every 30 min", followers(499, 3, interval=30, duration=2), False, SEARCH, PRESS),
+    ("followers, in a line of 100", followers(100, 1, interval=60), False, SEARCH, PRESS),
+    ("followers, in a line of 499", followers(499, 1), False, SEARCH, PRESS_IF_DEEP_OR_CROWDED),
+    ("crowded, all at midnight", crowd(), False, SEARCH, PRESS_IF_DEEP_OR_CROWDED),
+    ("drawn, with no limits", drawn(1, 5, [None]), True, SEARCH, PRESS),
+    ("drawn, with tight limits", drawn(2, 2, [1, 2]), True, SEARCH, PRESS),
+    ("drawn, with tight limits and old sources", drawn(3, 2, [1, 2]), False, SEARCH, PRESS),
+    ("drawn, with wide limits", drawn(4, 100, [10, 20]), True, SEARCH, PRESS),
+    ("drawn, with wide limits and old sources", drawn(5, 250, [20]), False, SEARCH, PRESS),
+    ("brisk, 10 sources", busy_sources(), True, SEARCH, PRESS),
+    ("brisk, 2 sources", busy_sources(count=2), True, SEARCH, PRESS),
+    ("brisk, 10 drawn", drawn(6, 5, [2, 3, 4], brisk=10), True, SEARCH, PRESS),
+    ("brisk, 100 drawn", drawn(7, 5, [2, 3, 4], brisk=100), True, SEARCH_WITH_100_BRISK, PRESS),
+    ("brisk, 250 drawn", drawn(8, 5, [2, 3, 4], brisk=250), True, SEARCH_WITH_HUNDREDS_BRISK, PRESS),
+    ("brisk, 500 drawn", drawn(9, 5, [2, 3, 4], brisk=500), True, SEARCH_WITH_HUNDREDS_BRISK, PRESS),
+    ("brisk, every few minutes", rotating([2, 3, 5, 10, 15], 4, limit=2), True, SEARCH_WITH_HUNDREDS_BRISK, PRESS),
+    ("brisk, among daily mirrors", rotating([1, 1440, 2, 720, 5], 4, limit=3), True, SEARCH_WITH_HUNDREDS_BRISK, PRESS),
+    ("brisk, in a line of 500", rotating([1, 2], 1, limit=1), True, SEARCH_WITH_HUNDREDS_BRISK, PRESS_IF_DEEP_OR_CROWDED),
 ]
 
 

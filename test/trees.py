@@ -26,6 +26,12 @@ def followers(count, per_source, interval=240, duration=10, limit=None):
     return tree_of(mirrors)
 
 
+def crowd():
+    """499 daily mirrors all begin at midnight, at a source that has ten connections."""
+    source = mirror("a", "o", 1440, 0, 10, limit=10, is_locked=True)
+    return tree_of([source] + [mirror(f"m{number}", "a", 1440, 0, 20) for number in range(1, 500)])
+
+
 def busy_sources(count=10):
     """A few sources copy every minute, and each has more mirrors at midnight than its limit allows."""
     sources = [mirror(f"t{i}", "o", 1, 0, 1, limit=10) for i in range(count)]
