@@ -1,7 +1,7 @@
 import json
 import test_tabs { css, open_tab, wait }
 import ./examples { Example }
-import ./helpers { open_with, pick, small }
+import ./helpers { open_file, open_with, pick, press, rows, small }
 import ./rules/network { Network }
 
 with test_tabs
@@ -12,6 +12,33 @@ test "the first visit shows an example, until it's changed" {
   expect tab.is_visible("Example tree")
   tab.click("Lock")
   expect not tab.is_visible("Example tree")
+}
+
+test "the steps under Try it in README.md give what they show" {
+  sheet_rows = """
+    name,source,interval,start,duration,limit,volunteer,locked
+    origin,,,,,1,,
+    national,origin,60,00:00,45,2,Noor,yes
+    campus,national,60,00:40,20,,Theo,
+    """
+  tab = open_tab("/")
+  open_file(tab, sheet_rows.bytes)
+  expect tab.texts(css(".summary dd"))[..2] == ["2 h 59 min", "to campus, for a release at 00:01"]
+  expect tab.texts(css(".journey strong")) == ["national has it at 01:45", "campus has it at 03:00"]
+  press(tab, "Suggestions")
+  press(tab, "Copy the changes for Theo")
+  expect tab.copied() == """
+    Changes for Theo
+    The changes work as a set, so wait for the agreed time. Making only some can slow a mirror or cut it off.
+
+    campus
+    - Start every 1 h from 00:45 UTC instead of 00:40.
+      In cron (UTC): 45 * * * *
+    Its worst delay falls from 2 h 59 min (release at 00:01) to 2 h 4 min (release at 00:01).
+
+    """
+  press(tab, "Apply to my tree")
+  expect rows(tab)[2] == "campus,national,60,00:45,20,,Theo,,"
 }
 
 test "every tab fits a phone" {

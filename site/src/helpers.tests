@@ -68,6 +68,11 @@ pub fn open_on_phone(width: Int = 390, height: Int = 800, sheet_rows: Str? = non
   tab
 }
 
+pub fn open_file(tab: BrowserTab, contents: [u8]) {
+  tab.add_file("tree.csv", "text/csv", contents)
+  tab.type("Open CSV", "tree.csv")
+}
+
 pub fn settle(tab: BrowserTab) {
   expect becomes_true(30s, () => tab.count(css(".searching")) == 0)
 }

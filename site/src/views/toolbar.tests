@@ -1,14 +1,9 @@
 import test_tabs { BrowserTab, css, open_tab }
-import ../helpers { open_with, pair, rows, small }
+import ../helpers { open_file, open_with, pair, rows, small }
 
 with test_tabs
 
 fn names(tab: BrowserTab) -> List<Text> { tab.texts(css(".host .name")) }
-
-fn open_file(tab: BrowserTab, contents: [u8]) {
-  tab.add_file("tree.csv", "text/csv", contents)
-  tab.type("Open CSV", "tree.csv")
-}
 
 test "a tree is built from nothing" {
   tab = open_tab("/")
